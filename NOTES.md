@@ -1,0 +1,16 @@
+# Notes
+
+## Open questions about the spec
+- Does the bear know the dimmer setting? The spec doesn't say, and a child can turn the dial, so
+  the bear counts the lit slots of the first block. A block is "wrongly lit" if its count differs
+  from the first block's, or if it's fully on or fully off.
+- May the dimmer move during a story? It's taken that it may not: such a story is refused.
+
+## Rules that must always hold
+1. Over a clean link the bear gets every byte back, at any setting and any story length.
+2. The glow never changes: every block has exactly the chosen number of lit slots, including those
+   that carry the length, padding or the checksum.
+3. The lamp is never fully on or fully off.
+4. A story with a wrongly lit block is refused.
+5. A story with a failed checksum is refused, and the bear tells no part of a refused story.
+6. The report says that a story arrived only if it really made the trip, and came back the same.

@@ -1,0 +1,55 @@
+// Puts a story in a frame, which says where it ends and shows whether it was damaged:
+//
+//   8 bytes   the story's length, lowest byte first
+//   n bytes   the story
+//   padding   the fewest zero bytes that make the frame fill whole groups of blocks
+//   8 bytes   the CRC-64 of all the rest, lowest byte first
+//
+// Eight blocks make a group, which carries `width` bytes, so no bits are left over.
+//
+// The checksum comes last, so that a damaged length can't move it. A CRC-64 catches all damage that
+// lies within 64 bits in a row, and a block carries at most 60, so one bad block is always caught.
+import crc
+import ./dimmer { Width }
+
+const length_bytes = 8
+const checksum_bytes = 8
+
+pub table Damage | message: Str {
+  cut_short      | "the light stops before the story ends"
+  runs_on        | "the light goes on after the story ends"
+  bad_checksum   | "the checksum doesn't match"
+  bad_padding    | "the padding isn't blank"
+}
+
+fn frame_size(story_size: Size, width: Width) -> Int {
+  (length_bytes + story_size + checksum_bytes).round_up(width)
+}
+
+pub fn wrap(story: [u8], width: Width) -> List<u8> {
+  size = frame_size(story.size, width)
+  var frame = List<u8>()
+  frame.reserve(size)
+  frame.put_le64(u64(story.size))
+  frame.extend(story)
+  frame.grow_to(size - checksum_bytes, 0)
+  frame.put_le64(crc.crc64(0, frame))
+  frame
+}
+
+// Returns the story, if this is exactly the frame that `wrap` makes for it.
+pub fn unwrap(frame: [u8], width: Width) -> [u8] fails Damage {
+  if frame.size < length_bytes + checksum_bytes { fail :cut_short }
+  checksum_at = frame.size - checksum_bytes
+  length = frame.load_le64(0)
+  if length > u64(checksum_at - length_bytes) { fail :cut_short }
+
+  expected_size = frame_size(Int(length), width)
+  if frame.size < expected_size { fail :cut_short }
+  if frame.size > expected_size { fail :runs_on }
+  if crc.crc64(0, frame[..checksum_at]) != frame.load_le64(checksum_at) { fail :bad_checksum }
+
+  story_end = length_bytes + Int(length)
+  if frame[story_end..checksum_at].any(byte => byte != 0) { fail :bad_padding }
+  frame[length_bytes..story_end]
+}

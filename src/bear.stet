@@ -1,0 +1,57 @@
+// The teddy bear's end of the link.
+import ./dimmer { Dimmer, bits_per_block }
+import ./frame
+import ./packing
+import ./patterns
+
+// Eight blocks carry a whole number of bytes, whatever their width.
+const group_blocks = 8
+
+pub data Heard { story: List<u8>, dimmer: Dimmer }
+
+// Blocks are counted from 0.
+pub type Refusal =
+  | no_light
+  | not_dimmed
+  | wrongly_lit(block: Int, lit: Int, expected: Dimmer)
+  | unused_pattern(block: Int)
+  | damaged(frame.Damage)
+
+pub Refusal is Shown {
+  fn text(self) -> Text {
+    match self {
+      :no_light => "there's no light"
+      :not_dimmed => "block 0 is fully on or fully off"
+      :wrongly_lit(block, lit, expected) =>
+        "block {block} has {lit.with_noun("lit slot", "lit slots")}, but block 0 has {expected}"
+      :unused_pattern(block) => "block {block} has a pattern that the lamp never uses"
+      :damaged(damage) => damage.message
+    }
+  }
+}
+
+// The bear can't see the dial, so it takes the dimmer's setting from the first block.
+pub fn receive(blocks: [u64]) -> Heard fails Refusal {
+  first = blocks.first() else fail :no_light
+  dimmer = Dimmer.of(first.count_ones()) else fail :not_dimmed
+  if blocks.find_where(block => block.count_ones() != dimmer) is some(at) {
+    fail :wrongly_lit(at, blocks[at].count_ones(), dimmer)
+  }
+
+  spare_blocks = blocks.size % group_blocks
+  framed = read_groups(blocks[..blocks.size - spare_blocks], dimmer)
+  story = frame.unwrap(framed, bits_per_block(dimmer)) catch damage { fail :damaged(damage) }
+  if spare_blocks > 0 { fail :damaged(:runs_on) }
+  Heard { story, dimmer }
+}
+
+// Returns the bytes that whole groups of rightly lit blocks carry.
+fn read_groups(blocks: [u64], dimmer: Dimmer) -> List<u8> fails Refusal {
+  width = bits_per_block(dimmer)
+  ranks = blocks.map(block => patterns.rank(block))
+  if ranks.find_where(rank => rank >> width != 0) is some(at) { fail :unused_pattern(at) }
+
+  var bytes = List.filled(blocks.size / group_blocks * width, u8(0))
+  packing.join(ranks, width, edit bytes)
+  bytes
+}

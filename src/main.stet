@@ -1,4 +1,4 @@
-// The command line. Each command reads a file or standard input, and writes to standard output.
+// The command line. Every command writes to standard output, and none changes a file.
 import cli
 import io
 import system
@@ -6,11 +6,18 @@ import ./bear
 import ./dimmer { Dimmer }
 import ./lamp
 import ./recording
+import ./stories
 
 // A simulated nightlight that blinks stories to a teddy bear, while its glow holds steady.
 type Command =
+  | invent(Invent)    // make up bedtime stories
   | send(Send)        // be the lamp: turn a story into a recording of its light
   | receive(Receive)  // be the bear: turn a recording back into its story
+
+data Invent {
+  bytes: Size = 1,  // go on until the stories come to at least N bytes
+  seed: Int = 1,    // choose other stories
+}
 
 data Send {
   story: cli.File?,     // the story, or else standard input
@@ -22,6 +29,7 @@ data Receive {
 }
 
 Command is cli.Cli
+Invent is cli.Cli
 Send is cli.Cli { story as "STORY", dimmer as "-d --dimmer" }
 Receive is cli.Cli { light as "LIGHT" }
 
@@ -45,6 +53,10 @@ fn print_with(fill: fn(fn([u8]) fails io.Error) fails io.Error) {
   io.with_stdout(fill) catch e { fail Failure.write_failed("the output is incomplete: {e}") }
 }
 
+fn invent(options: Invent) {
+  print_with(add => stories.tell(options.bytes, options.seed, add))
+}
+
 fn send(options: Send) {
   blocks = lamp.send(read_story(options.story), options.dimmer)
   print_with(add => recording.write(blocks, add))
@@ -58,6 +70,7 @@ fn receive(options: Receive) {
 
 fn run(command: Command) {
   match command {
+    :invent(options) => invent(options)
     :send(options) => send(options)
     :receive(options) => receive(options)
   }

@@ -16,6 +16,16 @@ fn refusal(reason: Str) -> CommandResult {
   CommandResult { exit_code: 1, stderr: "nightlight: refused: {reason}\n" }
 }
 
+test "invent makes up one story, or as many as are asked for" with scenarios {
+  with_tool(() => {
+    one = run_command("invent")
+    expect one.exit_code == 0 and one.stdout.count("Once upon a time") == 1
+    expect run_command("invent --seed 2").stdout != one.stdout
+    expect 3000 <= run_command("invent --bytes 3000").stdout.size < 4000
+    expect run_command("invent --bytes 0") == CommandResult {}
+  })
+}
+
 test "the bear tells a story from a file or from standard input" with scenarios {
   with_tool(() => {
     write_file("light", recorded(bedtime, 5))

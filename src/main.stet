@@ -7,12 +7,14 @@ import ./dimmer { Dimmer }
 import ./lamp
 import ./recording
 import ./stories
+import ./trips
 
 // A simulated nightlight that blinks stories to a teddy bear, while its glow holds steady.
 type Command =
   | invent(Invent)    // make up bedtime stories
   | send(Send)        // be the lamp: turn a story into a recording of its light
   | receive(Receive)  // be the bear: turn a recording back into its story
+  | report(Report)    // send a story at every setting, and show how much each carries
 
 data Invent {
   bytes: Size = 1,  // go on until the stories come to at least N bytes
@@ -28,13 +30,18 @@ data Receive {
   light: cli.File?,  // the recording, or else standard input
 }
 
+data Report {
+  story: cli.File?,  // the story, or else standard input
+}
+
 Command is cli.Cli
 Invent is cli.Cli
 Send is cli.Cli { story as "STORY", dimmer as "-d --dimmer" }
 Receive is cli.Cli { light as "LIGHT" }
+Report is cli.Cli { story as "STORY" }
 
-// The ways that a run can fail. Each one holds the message for the user.
-type Failure = refused(Text) | read_failed(Text) | write_failed(Text)
+// The ways that a run can fail. A Text is the message for the user.
+type Failure = refused(Text) | story_lost | read_failed(Text) | write_failed(Text)
 
 fn read_story(file: cli.File?) -> List<u8> {
   io.reader_or_stdin(file?.path()).read_all() catch e { fail Failure.read_failed("{e}") }
@@ -68,11 +75,19 @@ fn receive(options: Receive) {
   print_with(add => add(heard.story))
 }
 
+fn report(options: Report) {
+  story = read_story(options.story)
+  made = trips.at_every_setting(story)
+  print_with(add => add(trips.report(story.size, made)))
+  if not made.all(trip => trip.has_arrived()) { fail Failure.story_lost }
+}
+
 fn run(command: Command) {
   match command {
     :invent(options) => invent(options)
     :send(options) => send(options)
     :receive(options) => receive(options)
+    :report(options) => report(options)
   }
 }
 
@@ -85,6 +100,7 @@ fn main() -> u8 {
   run(command) catch failure {
     return match failure {
       :refused(reason) => report_error(1, "refused: {reason}")
+      :story_lost => report_error(1, "the story didn't arrive at every setting")
       :read_failed(message) => report_error(2, message)
       :write_failed(message) => report_error(3, message)
     }

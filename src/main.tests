@@ -55,6 +55,16 @@ test "a refused story prints nothing but the reason" with scenarios {
   })
 }
 
+test "report has a line for every setting" with scenarios {
+  with_tool(() => {
+    result = run_command("report story")
+    expect result.exit_code == 0 and result.stderr == ""
+    expect result.stdout.starts_with("A story of 18 bytes")
+    expect result.stdout.count("  arrived  ") == 63
+    expect result.stdout.ends_with("It arrived whole at 63 of 63 settings.\n")
+  })
+}
+
 test "the dimmer can't be set fully off or fully on" with scenarios {
   with_tool(() => {
     for setting in ["0", "64", "-1", "half"] {

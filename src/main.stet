@@ -5,6 +5,7 @@ import system
 import ./bear
 import ./dimmer { Dimmer }
 import ./lamp
+import ./picture
 import ./recording
 import ./stories
 import ./trips
@@ -14,6 +15,7 @@ type Command =
   | invent(Invent)    // make up bedtime stories
   | send(Send)        // be the lamp: turn a story into a recording of its light
   | receive(Receive)  // be the bear: turn a recording back into its story
+  | show(Show)        // draw a recording's blocks, slot by slot
   | report(Report)    // send a story at every setting, and show how much each carries
 
 data Invent {
@@ -30,6 +32,12 @@ data Receive {
   light: cli.File?,  // the recording, or else standard input
 }
 
+data Show {
+  light: cli.File?,   // the recording, or else standard input
+  from: Size = 0,     // start at block N
+  blocks: Size = 16,  // draw at most N blocks
+}
+
 data Report {
   story: cli.File?,  // the story, or else standard input
 }
@@ -38,6 +46,7 @@ Command is cli.Cli
 Invent is cli.Cli
 Send is cli.Cli { story as "STORY", dimmer as "-d --dimmer" }
 Receive is cli.Cli { light as "LIGHT" }
+Show is cli.Cli { light as "LIGHT", blocks as "-n --blocks" }
 Report is cli.Cli { story as "STORY" }
 
 // The ways that a run can fail. A Text is the message for the user.
@@ -75,6 +84,11 @@ fn receive(options: Receive) {
   print_with(add => add(heard.story))
 }
 
+fn show(options: Show) {
+  blocks = read_light(options.light)
+  print_with(add => picture.draw(blocks, options.from, options.blocks, add))
+}
+
 fn report(options: Report) {
   story = read_story(options.story)
   made = trips.at_every_setting(story)
@@ -87,6 +101,7 @@ fn run(command: Command) {
     :invent(options) => invent(options)
     :send(options) => send(options)
     :receive(options) => receive(options)
+    :show(options) => show(options)
     :report(options) => report(options)
   }
 }

@@ -55,6 +55,15 @@ test "a refused story prints nothing but the reason" with scenarios {
   })
 }
 
+test "show draws the blocks that are asked for" with scenarios {
+  with_tool(() => {
+    write_file("light", recorded(bedtime, 1))
+    expect run_command("show light").stdout.count("1 lit\n") == 16
+    expect run_command("show light --from 1 -n 1")
+      == CommandResult { stdout: " 1  ●{"·".repeat(63)}  1 lit\nThe recording has 48 blocks.\n" }
+  })
+}
+
 test "report has a line for every setting" with scenarios {
   with_tool(() => {
     result = run_command("report story")

@@ -48,7 +48,8 @@ pub fn receive(blocks: [u64]) -> Heard fails Refusal {
 // Returns the bytes that whole groups of rightly lit blocks carry.
 fn read_groups(blocks: [u64], dimmer: Dimmer) -> List<u8> fails Refusal {
   width = bits_per_block(dimmer)
-  ranks = blocks.map(block => patterns.rank(block))
+  var ranks = copy blocks
+  patterns.rank_all(edit ranks, dimmer)
   if ranks.find_where(rank => rank >> width != 0) is some(at) { fail :unused_pattern(at) }
 
   var bytes = List.filled(blocks.size / group_blocks * width, u8(0))

@@ -3,41 +3,119 @@
 // Bit i of a pattern is set if slot i is lit. The patterns with the same number of lit slots are
 // ranked from 0 in numerical order. So if the lit slots are s1 < s2 < … < sk, the rank is
 // C(s1, 1) + C(s2, 2) + … + C(sk, k). This is the combinatorial number system.
+//
+// Both directions take one step for each lit slot. Above half brightness they work on the dark
+// slots instead, since inverting every pattern just reverses their order.
 import ./binomials { block_slots, choose }
 import ./dimmer { Dimmer }
+
+const half = block_slots / 2
+
+// Each step of a block waits for the one before, so this many blocks take their steps side by side.
+const batch_size = 64
+
+type Slot = u8 where it < block_slots
+type SparseCount = Int where 1 <= it <= half
 
 // Replaces each rank with the pattern that has that rank.
 pub fn unrank_all(edit words: [u64], dimmer: Dimmer) {
   require every rank in words { rank < choose(block_slots, dimmer) }
   tested claim every pattern in words { pattern.count_ones() == dimmer }
 
-  for edit word in words { word = unrank(word, dimmer) }
+  if dimmer <= half {
+    unrank_sparse(edit words, dimmer)
+  } else {
+    reverse_ranks(edit words, dimmer)
+    unrank_sparse(edit words, block_slots - dimmer)
+    invert(edit words)
+  }
 }
 
-fn unrank(rank: u64, dimmer: Dimmer) -> u64 {
-  var pattern = u64(0), rest = rank, unplaced: Int = dimmer
-  for slot in reverse 0..block_slots {
-    // This many patterns have all of the remaining lit slots below this one, and they come first.
-    earlier = choose(slot, unplaced)
-    if rest >= earlier {
-      pattern |= u64(1) << slot
-      rest -= earlier
-      unplaced -= 1
+// Replaces each pattern with its rank, which is how many smaller patterns are just as bright.
+pub fn rank_all(edit words: [u64], dimmer: Dimmer) {
+  require every pattern in words { pattern.count_ones() == dimmer }
+
+  if dimmer <= half {
+    rank_sparse(edit words, dimmer)
+  } else {
+    invert(edit words)
+    rank_sparse(edit words, block_slots - dimmer)
+    reverse_ranks(edit words, dimmer)
+  }
+}
+
+fn invert(edit patterns: [u64]) {
+  for edit pattern in patterns { pattern = ~pattern }
+}
+
+fn reverse_ranks(edit ranks: [u64], dimmer: Dimmer) {
+  last = choose(block_slots, dimmer) - 1
+  for edit rank in ranks { rank = last - rank }
+}
+
+// This and unrank_sparse are `simd` to get the processor's instructions for counting bits.
+simd fn rank_sparse(edit words: [u64], lit_count: SparseCount) {
+  for edit word in words {
+    var rank = u64(0), rest = word
+    for lit in 1..=lit_count {
+      rank += choose(rest.trailing_zeros(), lit)
+      rest &= rest - 1
+    }
+
+    word = rank
+  }
+}
+
+simd fn unrank_sparse(edit words: [u64], lit_count: SparseCount) {
+  var rests = [u64(0); batch_size]
+  for start in 0..words.size by batch_size {
+    edit batch = words[start..min(start + batch_size, words.size)]
+    rests[..batch.size].copy_from(batch)
+    batch.fill(0)
+    for lit in reverse 1..=lit_count {
+      for i, edit pattern in batch {
+        slot = highest_slot(rests[i], lit)
+        rests[i] -= choose(slot, lit)
+        pattern |= u64(1) << slot
+      }
+    }
+  }
+}
+
+// Returns the highest lit slot of the pattern with this rank, which is the last slot for which
+// C(slot, lit) <= rank. In place of a search, it looks up a guess that's right or one too low.
+inline fn highest_slot(rank: u64, lit: SparseCount) -> Int {
+  guess = Int(guesses[lit - 1][bucket_of(rank)])
+  guess + Int(choose(guess + 1, lit) <= rank)
+}
+
+// Ranks share a bucket if they have the same length and the same first six bits, so they differ by
+// less than 1 part in 32. With two or more lit slots, each coefficient exceeds the one before by at
+// least 1 part in 31, so a bucket holds at most one of them. With one lit slot the ranks are below
+// 64, and each has a bucket to itself.
+inline fn bucket_of(rank: u64) -> Int {
+  dropped_bits = (rank | 32).bit_width() - 6
+  32 * dropped_bits + Int(rank >> dropped_bits)
+}
+
+const bucket_count = 32 * (64 - 6) + 64  // This covers every u64.
+
+fn lowest_rank_in(bucket: Int) -> u64 {
+  if bucket < 32 { u64(bucket) } else { u64(32 + bucket % 32) << (bucket / 32 - 1) }
+}
+
+// For each count of lit slots, the highest slot of the lowest rank in each bucket.
+const guesses = make_guesses()
+
+fn make_guesses() -> [[Slot; bucket_count]; half] {
+  var rows: [[Slot; bucket_count]; half] = [[0; bucket_count]; half]
+  for lit in 1..=half {
+    var slot = 0
+    for bucket in 0..bucket_count {
+      while slot + 1 < block_slots and choose(slot + 1, lit) <= lowest_rank_in(bucket) { slot += 1 }
+      rows[lit - 1][bucket] = u8(slot)
     }
   }
 
-  pattern
-}
-
-// Returns how many smaller patterns have the same number of lit slots.
-pub fn rank(pattern: u64) -> u64 {
-  var total = u64(0), lit = 0
-  for slot in 0..block_slots {
-    if (pattern >> slot) & 1 == 1 {
-      lit += 1
-      total += choose(slot, lit)
-    }
-  }
-
-  total
+  rows
 }

@@ -1,11 +1,8 @@
 // The teddy bear's end of the link.
 import ./dimmer { Dimmer, bits_per_block }
 import ./frame
-import ./packing
+import ./packing { group_size, groups_per_piece }
 import ./patterns
-
-// Eight blocks carry a whole number of bytes, whatever their width.
-const group_blocks = 8
 
 pub data Heard { story: List<u8>, dimmer: Dimmer }
 
@@ -38,7 +35,7 @@ pub fn receive(blocks: [u64]) -> Heard fails Refusal {
     fail :wrongly_lit(at, blocks[at].count_ones(), dimmer)
   }
 
-  spare_blocks = blocks.size % group_blocks
+  spare_blocks = blocks.size % group_size
   framed = read_groups(blocks[..blocks.size - spare_blocks], dimmer)
   story = frame.unwrap(framed, bits_per_block(dimmer)) catch damage { fail :damaged(damage) }
   if spare_blocks > 0 { fail :damaged(:runs_on) }
@@ -48,11 +45,17 @@ pub fn receive(blocks: [u64]) -> Heard fails Refusal {
 // Returns the bytes that whole groups of rightly lit blocks carry.
 fn read_groups(blocks: [u64], dimmer: Dimmer) -> List<u8> fails Refusal {
   width = bits_per_block(dimmer)
-  var ranks = copy blocks
-  patterns.rank_all(edit ranks, dimmer)
-  if ranks.find_where(rank => rank >> width != 0) is some(at) { fail :unused_pattern(at) }
+  var bytes = List.filled(blocks.size / group_size * width, u8(0))
+  bytes.parallel_chunks(groups_per_piece * width, (start, edit piece) => {
+    first_block = start / width * group_size
+    var ranks = copy blocks[first_block..][..piece.size / width * group_size]
+    patterns.rank_all(edit ranks, dimmer)
+    if ranks.find_where(rank => rank >> width != 0) is some(at) {
+      fail Refusal.unused_pattern(first_block + at)
+    }
 
-  var bytes = List.filled(blocks.size / group_blocks * width, u8(0))
-  packing.join(ranks, width, edit bytes)
+    packing.join(ranks, width, edit piece)
+  })
+
   bytes
 }

@@ -20,6 +20,18 @@ test "at every setting, with the least and the most padding" {
   }
 }
 
+test "stories that end near the edge of a core's piece" {
+  dimmer = each(1, 26, 62)
+  story = random.new(1).bytes(2 * groups_per_piece * bits_per_block(dimmer) - 16 + each(0, 1))
+  expect receive(lamp.send(story, dimmer)) == Heard { story, dimmer }
+}
+
+test "the first unused pattern is the one named, whichever core finds it" {
+  var blocks = lamp.send(List.filled(8000, u8(1)), 2)
+  for at in [3000, 5000] { blocks[at] = u64(0b11) << 62 }
+  expect receive(blocks) fails :unused_pattern(3000)
+}
+
 test "a flipped slot is refused as wrong lighting, in any block" {
   dimmer = each(1, 20, 63)
   clean = lamp.send(bedtime, dimmer)

@@ -1,7 +1,7 @@
 // The nightlight's end of the link.
 import ./dimmer { Dimmer, bits_per_block }
 import ./frame
-import ./packing
+import ./packing { group_size, groups_per_piece }
 import ./patterns
 
 // Returns the blocks that tell the story.
@@ -11,8 +11,12 @@ pub fn send(story: [u8], dimmer: Dimmer) -> List<u64> {
 
   width = bits_per_block(dimmer)
   framed = frame.wrap(story, width)
-  var blocks = List.filled(framed.size * 8 / width, u64(0))
-  packing.split(framed, width, edit blocks)
-  patterns.unrank_all(edit blocks, dimmer)
+  var blocks = List.filled(framed.size / width * group_size, u64(0))
+  blocks.parallel_chunks(groups_per_piece * group_size, (start, edit piece) => {
+    bytes = framed[start / group_size * width..][..piece.size / group_size * width]
+    packing.split(bytes, width, edit piece)
+    patterns.unrank_all(edit piece, dimmer)
+  })
+
   blocks
 }

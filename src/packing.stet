@@ -1,6 +1,13 @@
 // Cuts bytes into numbers of a few bits each, lowest bit first, and joins them again.
 import ./dimmer { Width }
 
+// Eight numbers fill a whole number of bytes, whatever their width.
+pub const group_size = 8
+
+// Whole groups can be worked on apart, so each core takes this many at a time. Their numbers fit in
+// its fastest cache.
+pub const groups_per_piece = 256
+
 // Fills `numbers` with the bits of `bytes`, `width` bits to each.
 pub fn split(bytes: [u8], width: Width, edit numbers: [u64]) {
   require bytes.size * 8 == numbers.size * width

@@ -1,0 +1,51 @@
+#!/usr/bin/env python3
+"""Sends megabytes of stories through the built program, and checks its light with a second bear."""
+import math
+import os
+import subprocess
+
+
+def run(*arguments, data=b""):
+    command = [os.environ["PROGRAM"], *map(str, arguments)]
+    return subprocess.run(command, input=data, stdout=subprocess.PIPE, check=True).stdout
+
+
+def blocks_of(light):
+    return (int.from_bytes(light[at : at + 8], "little") for at in range(0, len(light), 8))
+
+
+def crc64(data):
+    register = 2**64 - 1
+    for byte in data:
+        register ^= byte
+        for _ in range(8):
+            register = (register >> 1) ^ (0xC96C5795D7870F42 if register & 1 else 0)
+    return register ^ (2**64 - 1)
+
+
+def plain_receive(light, dimmer):
+    """Follows README.md's account of the format."""
+    width = math.comb(64, dimmer).bit_length() - 1
+    number = 0
+    for index, block in enumerate(blocks_of(light)):
+        lit_slots = [slot for slot in range(64) if block >> slot & 1]
+        assert len(lit_slots) == dimmer
+        rank = sum(math.comb(slot, i + 1) for i, slot in enumerate(lit_slots))
+        number |= rank << (index * width)
+    frame = number.to_bytes(len(light) // 64 * width, "little")
+    assert crc64(frame[:-8]) == int.from_bytes(frame[-8:], "little")
+    return frame[8 : 8 + int.from_bytes(frame[:8], "little")]
+
+
+story = run("invent")
+for dimmer in range(1, 64):
+    assert plain_receive(run("send", "-d", dimmer, data=story), dimmer) == story
+
+stories = run("invent", "--bytes", 5_000_000)
+assert len(stories) >= 5_000_000
+assert run("report", data=stories).endswith(b"It arrived whole at 63 of 63 settings.\n")
+
+for dimmer in [1, 26, 63]:
+    light = run("send", "-d", dimmer, data=stories)
+    assert all(bin(block).count("1") == dimmer for block in set(blocks_of(light)))
+    assert run("receive", data=light) == stories

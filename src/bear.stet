@@ -29,6 +29,28 @@ pub Refusal is Shown {
 
 // The bear can't see the dial, so it takes the dimmer's setting from the first block.
 pub fn receive(blocks: [u64]) -> Heard fails Refusal {
+  // A story with a wrongly lit block is refused, wherever the block is.
+  claim if succeeds {
+    every block in blocks { block.count_ones() == result.dimmer }
+  }
+
+  // Light that's dark, fully on or flickering never tells a story.
+  claim if blocks.is_empty() or blocks.has(0) or blocks.has(u64.max_value()) { fails }
+  claim if (any a in blocks {
+    any b in blocks { a.count_ones() != b.count_ones() }
+  }) {
+    fails
+  }
+
+  // The story that's told is the one in the frame that the blocks carry, so its checksum is right.
+  claim if succeeds {
+    frame.holds_story(
+      read_groups(blocks, result.dimmer),
+      result.story,
+      bits_per_block(result.dimmer),
+    )
+  }
+
   first = blocks.first() else fail :no_light
   dimmer = Dimmer.of(first.count_ones()) else fail :not_dimmed
   if blocks.find_where(block => block.count_ones() != dimmer) is some(at) {
@@ -44,6 +66,8 @@ pub fn receive(blocks: [u64]) -> Heard fails Refusal {
 
 // Returns the bytes that whole groups of rightly lit blocks carry.
 fn read_groups(blocks: [u64], dimmer: Dimmer) -> List<u8> fails Refusal {
+  proved require every block in blocks { block.count_ones() == dimmer }
+
   width = bits_per_block(dimmer)
   var bytes = List.filled(blocks.size / group_size * width, u8(0))
   bytes.parallel_chunks(groups_per_piece * width, (start, edit piece) => {

@@ -79,6 +79,10 @@ fn send(options: Send) {
 }
 
 fn receive(options: Receive) {
+  // No part of a refused story is told.
+  claim before print_with(_) { bear.receive returned _ }
+  claim never uses Stdout except [print_with]
+
   blocks = read_light(options.light)
   heard = bear.receive(blocks) catch refusal { fail Failure.refused("{refusal}") }
   print_with(add => add(heard.story))

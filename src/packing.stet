@@ -11,6 +11,7 @@ pub const groups_per_piece = 256
 // Fills `numbers` with the bits of `bytes`, `width` bits to each.
 pub fn split(bytes: [u8], width: Width, edit numbers: [u64]) {
   require bytes.size * 8 == numbers.size * width
+  claim every number in numbers { number >> width == 0 }
 
   mask = (u64(1) << width) - 1
   for i, edit number in numbers {

@@ -33,7 +33,7 @@ pub fn unrank_all(edit words: [u64], dimmer: Dimmer) {
 
 // Replaces each pattern with its rank, which is how many smaller patterns are just as bright.
 pub fn rank_all(edit words: [u64], dimmer: Dimmer) {
-  require every pattern in words { pattern.count_ones() == dimmer }
+  proved require every pattern in words { pattern.count_ones() == dimmer }
 
   if dimmer <= half {
     rank_sparse(edit words, dimmer)

@@ -22,6 +22,12 @@ fn trip(story: [u8], dimmer: Dimmer) -> Trip {
 
 // The bear checks that all of the blocks are equally bright, and this checks how bright.
 fn outcome(story: [u8], dimmer: Dimmer, blocks: [u64]) -> Outcome {
+  // A trip counts only if the bear heard this very story, and the glow was as chosen throughout.
+  claim if result is :arrived { bear.receive(blocks).story == story }
+  claim if result is :arrived {
+    every block in blocks { block.count_ones() == dimmer }
+  }
+
   heard = bear.receive(blocks) catch refusal { return :refused(refusal) }
   if heard.story == story and heard.dimmer == dimmer { :arrived } else { :changed }
 }

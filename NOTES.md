@@ -14,3 +14,9 @@
 4. A story with a wrongly lit block is refused.
 5. A story with a failed checksum is refused, and the bear tells no part of a refused story.
 6. The report says that a story arrived only if it really made the trip, and came back the same.
+
+## Other rules
+- `send` won't write a recording to a terminal, and exits with 2.
+- An empty story is a story: it's sent in a frame like any other. An empty recording is refused.
+- A recording holds one story. Any block after the story's end has it refused.
+- `show` draws damaged recordings too, unless they stop partway through a block.

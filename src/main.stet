@@ -50,7 +50,12 @@ Show is cli.Cli { light as "LIGHT", blocks as "-n --blocks" }
 Report is cli.Cli { story as "STORY" }
 
 // The ways that a run can fail. A Text is the message for the user.
-type Failure = refused(Text) | story_lost | read_failed(Text) | write_failed(Text)
+type Failure =
+  | refused(Text)
+  | story_lost
+  | binary_to_terminal
+  | read_failed(Text)
+  | write_failed(Text)
 
 fn read_story(file: cli.File?) -> List<u8> {
   io.reader_or_stdin(file?.path()).read_all() catch e { fail Failure.read_failed("{e}") }
@@ -74,6 +79,7 @@ fn invent(options: Invent) {
 }
 
 fn send(options: Send) {
+  if Terminal.is_terminal(:output) { fail Failure.binary_to_terminal }
   blocks = lamp.send(read_story(options.story), options.dimmer)
   print_with(add => recording.write(blocks, add))
 }
@@ -120,6 +126,7 @@ fn main() -> u8 {
     return match failure {
       :refused(reason) => report_error(1, "refused: {reason}")
       :story_lost => report_error(1, "the story didn't arrive at every setting")
+      :binary_to_terminal => report_error(2, "a recording isn't text: save it, or pipe it to show")
       :read_failed(message) => report_error(2, message)
       :write_failed(message) => report_error(3, message)
     }

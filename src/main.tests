@@ -83,6 +83,15 @@ test "the dimmer can't be set fully off or fully on" with scenarios {
   })
 }
 
+test "send doesn't garble a terminal" with scenarios {
+  with_tool(() => {
+    expect run_command("send story", has_terminal: true) == CommandResult {
+      exit_code: 2,
+      stderr: "nightlight: a recording isn't text: save it, or pipe it to show\n",
+    }
+  })
+}
+
 test "a missing file, and help" with scenarios {
   with_tool(() => {
     missing = CommandResult { exit_code: 2, stderr: "nightlight: \"x\": no such file or folder\n" }

@@ -35,7 +35,7 @@ from 1 to 63. The story is carried by *which* slots are lit.
     It arrived whole at 63 of 63 settings.
 
 The seconds are the simulated lamp's. On four cores, that whole report takes about 0.6 s. A story
-can be any bytes, and is held in memory with its light, which takes up to 13 times its size.
+can be any bytes, and is held in memory with its light, which takes up to 14 times its size.
 
 The exit code is 1 if a story is refused or doesn't arrive, 2 for a bad command line or input that
 can't be read, and 3 if the output can't be written.

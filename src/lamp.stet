@@ -14,9 +14,14 @@ pub fn send(story: [u8], dimmer: Dimmer) -> List<u64> {
   var blocks = List.filled(framed.size / width * group_size, u64(0))
   blocks.parallel_chunks(groups_per_piece * group_size, (start, edit piece) => {
     bytes = framed[start / group_size * width..][..piece.size / group_size * width]
-    packing.split(bytes, width, edit piece)
-    patterns.unrank_all(edit piece, dimmer)
+    blink(bytes, dimmer, edit piece)
   })
 
   blocks
+}
+
+// This is `simd` so that the check of unrank_all's `require` is vectorized.
+simd fn blink(bytes: [u8], dimmer: Dimmer, edit blocks: [u64]) {
+  packing.split(bytes, bits_per_block(dimmer), edit blocks)
+  patterns.unrank_all(edit blocks, dimmer)
 }

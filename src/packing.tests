@@ -11,15 +11,15 @@ fn plain_split(bytes: [u8], width: Width) -> List<u64> {
 }
 
 test "the lowest bits come first" {
-  var numbers = [u64(0); 4]
-  split([0b10_000001, 0b0011_0000, 0b111111_00], 6, edit numbers)
-  expect numbers == [1, 2, 3, 63]
+  var numbers = [u64(0); 8]
+  split([0b10_000001, 0b0011_0000, 0b111111_00, 0, 0, 0b000001_00], 6, edit numbers)
+  expect numbers == [1, 2, 3, 63, 0, 0, 0, 1]
 }
 
 test "split matches a plain version, and join undoes it, at every width" {
   var rng = random.new(1)
   for width in 6..=60 {
-    for groups in [0, 1, 2, 9] {
+    for groups in [0, 1, 2, 9, 16, 27] {
       for bytes in [rng.bytes(groups * width), List.filled(groups * width, u8(255))] {
         var numbers = List.filled(groups * 8, u64(7))
         split(bytes, width, edit numbers)

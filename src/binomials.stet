@@ -5,6 +5,9 @@ pub const block_slots = 64
 
 pub type Count = Int where 0 <= it <= block_slots
 
+// A count of lit slots, up to half of a block.
+pub type SparseCount = Int where 1 <= it <= block_slots / 2
+
 // It's indexed by the number chosen first, since a search for a lit slot keeps that fixed. The
 // largest entry, C(64, 32), is below 2^61.
 const coefficients = pascals_triangle()

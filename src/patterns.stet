@@ -6,8 +6,9 @@
 //
 // Both directions take one step for each lit slot. Above half brightness they work on the dark
 // slots instead, since inverting every pattern just reverses their order.
-import ./binomials { block_slots, choose }
+import ./binomials { SparseCount, block_slots, choose }
 import ./dimmer { Dimmer }
+import ./ranking
 
 const half = block_slots / 2
 
@@ -15,7 +16,6 @@ const half = block_slots / 2
 const batch_size = 64
 
 type Slot = u8 where it < block_slots
-type SparseCount = Int where 1 <= it <= half
 
 // Replaces each rank with the pattern that has that rank.
 pub fn unrank_all(edit words: [u64], dimmer: Dimmer) {
@@ -53,8 +53,14 @@ fn reverse_ranks(edit ranks: [u64], dimmer: Dimmer) {
   for edit rank in ranks { rank = last - rank }
 }
 
+fn rank_sparse(edit words: [u64], lit_count: SparseCount) {
+  batched = words.size.round_down(ranking.batch_size)
+  ranking.rank_batches(edit words[..batched], lit_count)
+  rank_singly(edit words[batched..], lit_count)
+}
+
 // This and unrank_sparse are `simd` to get the processor's instructions for counting bits.
-simd fn rank_sparse(edit words: [u64], lit_count: SparseCount) {
+simd fn rank_singly(edit words: [u64], lit_count: SparseCount) {
   for edit word in words {
     var rank = u64(0), rest = word
     for lit in 1..=lit_count {

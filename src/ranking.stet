@@ -1,0 +1,87 @@
+// Ranks patterns with vector instructions, one in each lane.
+import masks
+import cpu/simd
+import ./binomials { SparseCount, block_slots, choose }
+
+pub const batch_size = 32
+
+// Up to this many lit slots, a lookup for each of them is quicker than one for each byte.
+const max_few = 9
+
+// Replaces each pattern with its rank. Each has to have `lit_count` lit slots.
+pub simd fn rank_batches(edit words: [u64], lit_count: SparseCount) {
+  require words.size % batch_size == 0
+
+  simd.enable_gathers()
+  for start in 0..words.size / batch_size {
+    edit batch = words[start * batch_size..][..batch_size]
+    if lit_count <= max_few {
+      rank_by_lit_slots(edit batch, lit_count)
+    } else {
+      rank_by_bytes(edit batch)
+    }
+  }
+}
+
+inline fn rank_by_lit_slots(edit batch: [u64], lit_count: SparseCount) {
+  require batch.size == batch_size
+
+  var rests = [[u64(0); 8]; 4], ranks = [[u64(0); 8]; 4]
+  for row in 0..4 {
+    for i in 0..8 { rests[row][i] = batch[8 * row + i] }
+    for i in 0..8 { ranks[row][i] = u64(rests[row][i].trailing_zeros()) }
+  }
+
+  for lit in 2..=lit_count {
+    for row in 0..4 {
+      for i in 0..8 {
+        rests[row][i] = masks.clear_first_set_bit(rests[row][i])
+        ranks[row][i] += choose(rests[row][i].trailing_zeros(), lit)
+      }
+    }
+  }
+
+  for row in 0..4 {
+    for i in 0..8 { batch[8 * row + i] = ranks[row][i] }
+  }
+}
+
+inline fn rank_by_bytes(edit batch: [u64]) {
+  require batch.size == batch_size
+
+  for row in 0..4 {
+    for i in 0..8 {
+      pattern = batch[8 * row + i]
+      var rank = u64(0)
+      for place in 0..8 {
+        lit_below = (pattern & ((u64(1) << (8 * place)) - 1)).count_ones()
+
+        // If all 32 lit slots are below it, the byte is 0, which adds nothing in any row.
+        rank += byte_terms[place][256 * (lit_below % 32) + Int((pattern >> (8 * place)) & 255)]
+      }
+
+      batch[8 * row + i] = rank
+    }
+  }
+}
+
+// What a byte's lit slots add to a rank, by its place in the pattern, and then by how many slots
+// are lit below it and its value.
+const byte_terms = make_byte_terms()
+
+type Term = u64 where it < 1 << 61
+
+fn make_byte_terms() -> [[Term; 32 * 256]; 8] {
+  var terms: [[Term; 32 * 256]; 8] = [[0; 32 * 256]; 8]
+  for place in 0..block_slots / 8 {
+    for lit_below in 0..32 {
+      edit row = terms[place][256 * lit_below..][..256]
+      for byte in 1..256 {
+        top = byte.bit_width() - 1
+        row[byte] = row[byte - (1 << top)] + choose(8 * place + top, lit_below + byte.count_ones())
+      }
+    }
+  }
+
+  terms
+}

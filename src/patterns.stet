@@ -8,6 +8,7 @@
 // slots instead, since inverting every pattern just reverses their order.
 import ./binomials { SparseCount, block_slots, choose }
 import ./dimmer { Dimmer }
+import ./few_lit { Few }
 import ./ranking
 
 const half = block_slots / 2
@@ -59,7 +60,7 @@ fn rank_sparse(edit words: [u64], lit_count: SparseCount) {
   rank_singly(edit words[batched..], lit_count)
 }
 
-// This and unrank_sparse are `simd` to get the processor's instructions for counting bits.
+// This and unrank_singly are `simd` to get the processor's instructions for counting bits.
 simd fn rank_singly(edit words: [u64], lit_count: SparseCount) {
   for edit word in words {
     var rank = u64(0), rest = word
@@ -72,7 +73,14 @@ simd fn rank_singly(edit words: [u64], lit_count: SparseCount) {
   }
 }
 
-simd fn unrank_sparse(edit words: [u64], lit_count: SparseCount) {
+fn unrank_sparse(edit words: [u64], lit_count: SparseCount) {
+  few = Few.of(lit_count) else return unrank_singly(edit words, lit_count)
+  batched = words.size.round_down(few_lit.batch_size)
+  few_lit.unrank_batches(edit words[..batched], few)
+  unrank_singly(edit words[batched..], lit_count)
+}
+
+simd fn unrank_singly(edit words: [u64], lit_count: SparseCount) {
   var rests = [u64(0); batch_size]
   for start in 0..words.size by batch_size {
     edit batch = words[start..min(start + batch_size, words.size)]

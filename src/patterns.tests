@@ -36,6 +36,12 @@ fn expect_same_as_plain(ranks: [u64], dimmer: Dimmer) {
   expect words == ranks
 }
 
+// Only whole batches go through the vector code.
+fn expect_same_in_batches(take ranks: List<u64>, dimmer: Dimmer) {
+  ranks.grow_to(ranks.size.round_up(batch_size), 0)
+  expect_same_as_plain(ranks, dimmer)
+}
+
 test "the first patterns with two lit slots" {
   var words: List<u64> = [0, 1, 2, 3, 4, 5]
   unrank_all(edit words, 2)
@@ -78,7 +84,20 @@ test "both directions match the plain version, wherever the highest slot changes
     }
 
     expect_same_as_plain(ranks, dimmer)
+    expect_same_in_batches(ranks + [choose(block_slots, dimmer) - 1], dimmer)
   }
+}
+
+test "both directions match the plain version, on ranks of every length" (
+  seed: u32,
+  dimmer: Dimmer,
+) {
+  var rng = random.new(seed)
+  ranks = List.filled_by(
+    2 * batch_size,
+    i => (rng.next() % choose(block_slots, dimmer)) >> max(i - 68, 0),
+  )
+  expect_same_as_plain(ranks, dimmer)
 }
 
 test "both directions match the plain version, at the edges of a batch" {

@@ -1,0 +1,127 @@
+// Unranks patterns that have only a few lit slots, with vector instructions, one in each lane.
+//
+// It searches the table of binomials for each lit slot in turn, from the highest, and looks up the
+// last three at once.
+import cpu/simd
+import ./binomials { block_slots, choose }
+
+pub const batch_size = 64
+
+// With no more than this, every coefficient that's searched fits in a lane of 32 bits.
+pub type Few = Int where 1 <= it <= 8
+
+// A number for each block of a batch.
+type Lanes = [[u32; 16]; 4]
+
+// Replaces each rank with the pattern that has that rank. The caller has checked that there is one,
+// so the masks below drop no bits.
+pub simd fn unrank_batches(edit words: [u64], lit_count: Few) {
+  require words.size % batch_size == 0
+
+  simd.enable_gathers()
+  for start in 0..words.size / batch_size {
+    edit batch = words[start * batch_size..][..batch_size]
+    match lit_count {
+      1 => for i in 0..batch_size { batch[i] = u64(1) << Int(batch[i] & 63) }
+      2 => for i in 0..batch_size { batch[i] = pairs[Int(batch[i] & 0x7ff)] }
+      3 => for i in 0..batch_size { batch[i] = triples[Int(batch[i] & 0xffff)] }
+      else => search(edit batch, lit_count)
+    }
+  }
+}
+
+inline fn search(edit batch: [u64], lit_count: Few) {
+  require batch.size == batch_size, lit_count >= 4
+
+  // With eight lit slots a rank can be a little over 32 bits. Its highest slot is then the block's
+  // last, as for the largest u32, so the excess is set aside until that slot has been placed.
+  var rests: Lanes = [[0; 16]; 4], excess: Lanes = [[0; 16]; 4]
+  for row in 0..4 {
+    for i in 0..16 {
+      rank = batch[16 * row + i]
+      fitting = min(rank, 0xffff_ffff)
+      rests[row][i] = u32(fitting)
+      excess[row][i] = u32((rank - fitting) & 0xffff_ffff)
+    }
+  }
+
+  var patterns = [u64(0); batch_size]
+  place_highest(lit_count, edit rests, edit patterns)
+  for row in 0..4 {
+    for i in 0..16 { rests[row][i] += excess[row][i] }
+  }
+
+  for lit in reverse 4..lit_count { place_highest(lit, edit rests, edit patterns) }
+
+  for row in 0..4 {
+    for i in 0..16 { batch[16 * row + i] = u64(rests[row][i] & 0xffff) }
+  }
+
+  for i in 0..batch_size { batch[i] = patterns[i] | triples[Int(batch[i] & 0xffff)] }
+}
+
+// Lights the last slot for which C(slot, lit) <= rest, and subtracts that from the rest.
+inline fn place_highest(lit: Few, edit rests: Lanes, edit patterns: [u64; batch_size]) {
+  require lit >= 4
+
+  // A binary search moves up by 32 slots or stays, then by 16, and so on. The low byte of a state
+  // has a bit for each level at which it moved, and the next byte has the slot that it has reached.
+  var states: Lanes = [[0; 16]; 4]
+  for level in 0..6 {
+    gaps = search_gaps[lit - 4][level]
+    move = u32((1 << level) | ((32 >> level) << 8))
+    for row in 0..4 {
+      for i in 0..16 {
+        gap = gaps[Int(states[row][i] & 31)]
+        moves = rests[row][i] >= gap
+        rests[row][i] = if moves { rests[row][i] - gap } else { rests[row][i] }
+        states[row][i] = if moves { states[row][i] | move } else { states[row][i] }
+      }
+    }
+  }
+
+  for row in 0..4 {
+    for i in 0..16 {
+      patterns[16 * row + i] |= u64(1) << Int((states[row][i] >> 8) & 63)
+    }
+  }
+}
+
+// How much the coefficient grows with a search's next move, for 4 to 8 lit slots, by the level and
+// then by the moves so far.
+const search_gaps = make_search_gaps()
+
+fn make_search_gaps() -> [[[u32; 32]; 6]; 5] {
+  var gaps = [[[u32(0); 32]; 6]; 5]
+  for lit in 4..=8 {
+    for level in 0..6 {
+      for moves in 0..1 << level {
+        slot = Int(u8(moves).reverse_bits() >> 2)
+        gaps[lit - 4][level][moves] = u32(choose(slot + (32 >> level), lit) - choose(slot, lit))
+      }
+    }
+  }
+
+  gaps
+}
+
+const pairs = patterns_by_rank<0x800>(2)
+const triples = patterns_by_rank<0x1_0000>(3)
+
+// Lists all the patterns with this many lit slots, and then zeros.
+fn patterns_by_rank<n>(lit_count: Few) -> [u64; n] {
+  var patterns = [u64(0); n]
+  patterns[0] = (u64(1) << lit_count) - 1
+  for rank in 1..Int(choose(block_slots, lit_count)) {
+    patterns[rank] = next_pattern(patterns[rank - 1])
+  }
+
+  patterns
+}
+
+// Moves the top of the lowest run of lit slots up by one, and the rest of that run to the bottom.
+fn next_pattern(pattern: u64) -> u64 {
+  start = pattern.trailing_zeros()
+  carried = pattern + (u64(1) << start)
+  carried | ((pattern & ~carried) >> (start + 1))
+}

@@ -1,4 +1,5 @@
 // The command line. Every command writes to standard output, and none changes a file.
+import chip { Chip }
 import cli
 import io
 import system
@@ -80,7 +81,7 @@ fn invent(options: Invent) {
 
 fn send(options: Send) {
   if Terminal.is_terminal(:output) { fail Failure.binary_to_terminal }
-  blocks = lamp.send(read_story(options.story), options.dimmer)
+  blocks = lamp.send(read_story(options.story), options.dimmer, Chip.vector_width())
   print_with(add => recording.write(blocks, add))
 }
 
@@ -101,7 +102,7 @@ fn show(options: Show) {
 
 fn report(options: Report) {
   story = read_story(options.story)
-  made = trips.at_every_setting(story)
+  made = trips.at_every_setting(story, Chip.vector_width())
   print_with(add => add(trips.report(story.size, made)))
   if not made.all(trip => trip.has_arrived()) { fail Failure.story_lost }
 }

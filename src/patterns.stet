@@ -4,11 +4,14 @@
 // ranked from 0 in numerical order. So if the lit slots are s1 < s2 < … < sk, the rank is
 // C(s1, 1) + C(s2, 2) + … + C(sk, k). This is the combinatorial number system.
 //
-// Both directions take one step for each lit slot. Above half brightness they work on the dark
-// slots instead, since inverting every pattern just reverses their order.
+// Above half brightness, both directions work on the dark slots instead, since inverting every
+// pattern just reverses their order. Whole batches go to the vector code in few_lit, many_lit and
+// ranking. The code here does the rest, with one step for each lit slot.
+import chip { VectorWidth }
 import ./binomials { SparseCount, block_slots, choose }
 import ./dimmer { Dimmer }
 import ./few_lit { Few }
+import ./many_lit
 import ./ranking
 
 const half = block_slots / 2
@@ -18,16 +21,16 @@ const batch_size = 64
 
 type Slot = u8 where it < block_slots
 
-// Replaces each rank with the pattern that has that rank.
-pub fn unrank_all(edit words: [u64], dimmer: Dimmer) {
+// Replaces each rank with the pattern that has that rank. `vectors` only changes how fast it is.
+pub fn unrank_all(edit words: [u64], dimmer: Dimmer, vectors: VectorWidth = :bytes64) {
   require every rank in words { rank < choose(block_slots, dimmer) }
   tested claim every pattern in words { pattern.count_ones() == dimmer }
 
   if dimmer <= half {
-    unrank_sparse(edit words, dimmer)
+    unrank_sparse(edit words, dimmer, vectors)
   } else {
     reverse_ranks(edit words, dimmer)
-    unrank_sparse(edit words, block_slots - dimmer)
+    unrank_sparse(edit words, block_slots - dimmer, vectors)
     invert(edit words)
   }
 }
@@ -73,10 +76,19 @@ simd fn rank_singly(edit words: [u64], lit_count: SparseCount) {
   }
 }
 
-fn unrank_sparse(edit words: [u64], lit_count: SparseCount) {
-  few = Few.of(lit_count) else return unrank_singly(edit words, lit_count)
-  batched = words.size.round_down(few_lit.batch_size)
-  few_lit.unrank_batches(edit words[..batched], few)
+fn unrank_sparse(edit words: [u64], lit_count: SparseCount, vectors: VectorWidth) {
+  var batched = 0
+  if Few.of(lit_count) is some(few) {
+    batched = words.size.round_down(few_lit.batch_size)
+    few_lit.unrank_batches(edit words[..batched], few)
+  } else if vectors is :bytes64 {  // With narrower vectors, many_lit is no faster.
+    batched = words.size.round_down(many_lit.batch_size)
+    missed = many_lit.unrank_batches(edit words[..batched], lit_count)
+    var mended = missed.map(at => words[at])
+    unrank_singly(edit mended, lit_count)
+    for i, at in missed { words[at] = mended[i] }
+  }
+
   unrank_singly(edit words[batched..], lit_count)
 }
 

@@ -28,9 +28,9 @@ fn plain_unrank(rank: u64, dimmer: Dimmer) -> u64 {
   pattern
 }
 
-fn expect_same_as_plain(ranks: [u64], dimmer: Dimmer) {
+fn expect_same_as_plain(ranks: [u64], dimmer: Dimmer, vectors: VectorWidth = :bytes64) {
   var words = copy ranks
-  unrank_all(edit words, dimmer)
+  unrank_all(edit words, dimmer, vectors)
   expect words == ranks.map(rank => plain_unrank(rank, dimmer))
   rank_all(edit words, dimmer)
   expect words == ranks
@@ -91,13 +91,32 @@ test "both directions match the plain version, wherever the highest slot changes
 test "both directions match the plain version, on ranks of every length" (
   seed: u32,
   dimmer: Dimmer,
+  vectors: VectorWidth,
 ) {
   var rng = random.new(seed)
   ranks = List.filled_by(
     2 * batch_size,
     i => (rng.next() % choose(block_slots, dimmer)) >> max(i - 68, 0),
   )
-  expect_same_as_plain(ranks, dimmer)
+  expect_same_as_plain(ranks, dimmer, vectors)
+}
+
+// These ranks are the ones that many_lit's rounding is most likely to get wrong.
+test "both directions match the plain version, just around where the upper half changes" {
+  var rng = random.new(1)
+  for dimmer in 9..=55 {
+    var ranks = List<u64>()
+    count = choose(block_slots, dimmer)
+    for _ in 0..4 {
+      upper = plain_unrank(rng.next() % count, dimmer) >> 32
+      edge = rank_of((upper << 32) | ((u64(1) << (dimmer - upper.count_ones())) - 1))
+      for distance in [u64(1), 2, 100, 1 << 10, 1 << 13, 1 << 15, 1 << 17, 1 << 18] {
+        ranks.extend([(edge + distance - 1) % count, (edge + count - distance) % count])
+      }
+    }
+
+    expect_same_in_batches(ranks, dimmer)
+  }
 }
 
 test "both directions match the plain version, at the edges of a batch" {

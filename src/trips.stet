@@ -1,4 +1,5 @@
 // Sends a story from the lamp to the bear at every setting, and reports what each one carries.
+import chip { VectorWidth }
 import unicode
 import ./bear
 import ./binomials { block_slots }
@@ -11,12 +12,12 @@ const slots_per_second = 1_000_000
 pub type Outcome = arrived | changed | refused(bear.Refusal)
 pub data Trip { dimmer: Dimmer, blocks: Size, outcome: Outcome }
 
-pub fn at_every_setting(story: [u8]) -> List<Trip> {
-  List.filled_by(block_slots - 1, i => trip(story, i + 1))
+pub fn at_every_setting(story: [u8], vectors: VectorWidth = :bytes64) -> List<Trip> {
+  List.filled_by(block_slots - 1, i => trip(story, i + 1, vectors))
 }
 
-fn trip(story: [u8], dimmer: Dimmer) -> Trip {
-  blocks = lamp.send(story, dimmer)
+fn trip(story: [u8], dimmer: Dimmer, vectors: VectorWidth) -> Trip {
+  blocks = lamp.send(story, dimmer, vectors)
   Trip { dimmer, blocks: blocks.size, outcome: outcome(story, dimmer, blocks) }
 }
 

@@ -11,7 +11,7 @@ pub const batch_size = 64
 pub type Few = Int where 1 <= it <= 8
 
 // A number for each block of a batch.
-type Lanes = [[u32; 16]; 4]
+type Lanes = [u32; batch_size]
 
 // Replaces each rank with the pattern that has that rank. The caller has checked that there is one,
 // so the masks below drop no bits.
@@ -35,28 +35,21 @@ inline fn search(edit batch: [u64], lit_count: Few) {
 
   // With eight lit slots a rank can be a little over 32 bits. Its highest slot is then the block's
   // last, as for the largest u32, so the excess is set aside until that slot has been placed.
-  var rests: Lanes = [[0; 16]; 4], excess: Lanes = [[0; 16]; 4]
-  for row in 0..4 {
-    for i in 0..16 {
-      rank = batch[16 * row + i]
-      fitting = min(rank, 0xffff_ffff)
-      rests[row][i] = u32(fitting)
-      excess[row][i] = u32((rank - fitting) & 0xffff_ffff)
-    }
+  var rests: Lanes = [0; batch_size], excess: Lanes = [0; batch_size]
+  for i in 0..batch_size {
+    rank = batch[i]
+    fitting = min(rank, 0xffff_ffff)
+    rests[i] = u32(fitting)
+    excess[i] = u32((rank - fitting) & 0xffff_ffff)
   }
 
   var patterns = [u64(0); batch_size]
   place_highest(lit_count, edit rests, edit patterns)
-  for row in 0..4 {
-    for i in 0..16 { rests[row][i] += excess[row][i] }
-  }
+  for i in 0..batch_size { rests[i] += excess[i] }
 
   for lit in reverse 4..lit_count { place_highest(lit, edit rests, edit patterns) }
 
-  for row in 0..4 {
-    for i in 0..16 { batch[16 * row + i] = u64(rests[row][i] & 0xffff) }
-  }
-
+  for i in 0..batch_size { batch[i] = u64(rests[i]) }
   for i in 0..batch_size { batch[i] = patterns[i] | triples[Int(batch[i] & 0xffff)] }
 }
 
@@ -66,25 +59,19 @@ inline fn place_highest(lit: Few, edit rests: Lanes, edit patterns: [u64; batch_
 
   // A binary search moves up by 32 slots or stays, then by 16, and so on. The low byte of a state
   // has a bit for each level at which it moved, and the next byte has the slot that it has reached.
-  var states: Lanes = [[0; 16]; 4]
+  var states: Lanes = [0; batch_size]
   for level in 0..6 {
     gaps = search_gaps[lit - 4][level]
     move = u32((1 << level) | ((32 >> level) << 8))
-    for row in 0..4 {
-      for i in 0..16 {
-        gap = gaps[Int(states[row][i] & 31)]
-        moves = rests[row][i] >= gap
-        rests[row][i] = if moves { rests[row][i] - gap } else { rests[row][i] }
-        states[row][i] = if moves { states[row][i] | move } else { states[row][i] }
-      }
+    for i in 0..batch_size {
+      gap = gaps[Int(states[i] & 31)]
+      moves = rests[i] >= gap
+      rests[i] = if moves { rests[i] - gap } else { rests[i] }
+      states[i] = if moves { states[i] | move } else { states[i] }
     }
   }
 
-  for row in 0..4 {
-    for i in 0..16 {
-      patterns[16 * row + i] |= u64(1) << Int((states[row][i] >> 8) & 63)
-    }
-  }
+  for i in 0..batch_size { patterns[i] |= u64(1) << Int((states[i] >> 8) & 63) }
 }
 
 // How much the coefficient grows with a search's next move, for 4 to 8 lit slots, by the level and

@@ -26,42 +26,33 @@ pub simd fn rank_batches(edit words: [u64], lit_count: SparseCount) {
 inline fn rank_by_lit_slots(edit batch: [u64], lit_count: SparseCount) {
   require batch.size == batch_size
 
-  var rests = [[u64(0); 8]; 4], ranks = [[u64(0); 8]; 4]
-  for row in 0..4 {
-    for i in 0..8 { rests[row][i] = batch[8 * row + i] }
-    for i in 0..8 { ranks[row][i] = u64(rests[row][i].trailing_zeros()) }
-  }
-
+  var rests = [u64(0); batch_size], ranks = [u64(0); batch_size]
+  for i in 0..batch_size { rests[i] = batch[i] }
+  for i in 0..batch_size { ranks[i] = u64(rests[i].trailing_zeros()) }
   for lit in 2..=lit_count {
-    for row in 0..4 {
-      for i in 0..8 {
-        rests[row][i] = masks.clear_first_set_bit(rests[row][i])
-        ranks[row][i] += choose(rests[row][i].trailing_zeros(), lit)
-      }
+    for i in 0..batch_size {
+      rests[i] = masks.clear_first_set_bit(rests[i])
+      ranks[i] += choose(rests[i].trailing_zeros(), lit)
     }
   }
 
-  for row in 0..4 {
-    for i in 0..8 { batch[8 * row + i] = ranks[row][i] }
-  }
+  for i in 0..batch_size { batch[i] = ranks[i] }
 }
 
 inline fn rank_by_bytes(edit batch: [u64]) {
   require batch.size == batch_size
 
-  for row in 0..4 {
-    for i in 0..8 {
-      pattern = batch[8 * row + i]
-      var rank = u64(0)
-      for place in 0..8 {
-        lit_below = (pattern & ((u64(1) << (8 * place)) - 1)).count_ones()
+  for i in 0..batch_size {
+    pattern = batch[i]
+    var rank = u64(0)
+    for place in 0..8 {
+      lit_below = (pattern & ((u64(1) << (8 * place)) - 1)).count_ones()
 
-        // If all 32 lit slots are below it, the byte is 0, which adds nothing in any row.
-        rank += byte_terms[place][256 * (lit_below % 32) + Int((pattern >> (8 * place)) & 255)]
-      }
-
-      batch[8 * row + i] = rank
+      // If all 32 lit slots are below it, the byte is 0, which adds nothing in any row.
+      rank += byte_terms[place][256 * (lit_below % 32) + Int((pattern >> (8 * place)) & 255)]
     }
+
+    batch[i] = rank
   }
 }
 

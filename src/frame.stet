@@ -72,3 +72,43 @@ pub fn unwrap(frame: [u8], width: Width) -> [u8] fails Damage {
   if frame[story_end..checksum_at].any(byte => byte != 0) { fail :bad_padding }
   frame[length_bytes..story_end]
 }
+
+// Makes a frame as its story goes by, and gives it out in whole groups.
+pub type Wrapper { width: Width, story_size: Size, missing: Size, checksum: u64, held: List<u8> }
+
+pub fn Wrapper.new(story_size: Size, width: Width) -> Wrapper {
+  length = u64(story_size).le_bytes()
+  Wrapper {
+    width,
+    story_size,
+    missing: story_size,
+    checksum: crc.crc64(0, length),
+    held: copy length[..],
+  }
+}
+
+// How many bytes of the frame it has yet to give out.
+pub fn Wrapper.held_bytes(self) -> Size { @held.size }
+
+// Takes the next part of the story, and returns the groups that are now complete.
+pub fn Wrapper.add(edit self, part: [u8]) -> List<u8> {
+  require part.size <= @missing
+
+  @missing -= part.size
+  @checksum = crc.crc64(@checksum, part)
+  var groups = concat([@held, part])
+  @held = groups.split_off(groups.size.round_down(@width))
+  groups
+}
+
+// Returns the rest of the frame, once it has had the whole story.
+pub fn Wrapper.finish(take self) -> List<u8> {
+  require @missing == 0
+
+  padding = List.filled(padding_size(@story_size, @width), u8(0))
+  concat([@held, padding, crc.crc64(@checksum, padding).le_bytes()])
+}
+
+fn padding_size(story_size: Size, width: Width) -> Int {
+  frame_size(story_size, width) - length_bytes - story_size - checksum_bytes
+}

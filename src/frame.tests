@@ -51,3 +51,23 @@ test "padding that isn't blank is refused, even with a good checksum" {
   reseal(edit frame)
   expect unwrap(frame, 10) fails :bad_padding
 }
+
+fn wrap_in_parts(story: [u8], width: Width, sizes: [u8]) -> List<u8> {
+  var wrapper = Wrapper.new(story.size, width), frame = List<u8>(), at = 0
+  for size in sizes {
+    part = story[at..].first_items(size % 70)
+    frame.append(wrapper.add(part))
+    expect frame.size % width == 0
+    at += part.size
+  }
+
+  frame + wrapper.add(story[at..]) + wrapper.finish()
+}
+
+test "a story that comes in parts gets the same frame" (
+  story: List<u8>,
+  width: Width,
+  sizes: List<u8>,
+) {
+  expect wrap_in_parts(story, width, sizes) == wrap(story, width)
+}

@@ -5,10 +5,11 @@ import io
 import system
 import ./bear
 import ./dimmer { Dimmer }
-import ./lamp
 import ./picture
 import ./recording
+import ./sending
 import ./stories
+import ./storybook
 import ./trips
 
 // A simulated nightlight that blinks stories to a teddy bear, while its glow holds steady.
@@ -55,6 +56,7 @@ type Failure =
   | refused(Text)
   | story_lost
   | binary_to_terminal
+  | reader_gone
   | read_failed(Text)
   | write_failed(Text)
 
@@ -81,8 +83,20 @@ fn invent(options: Invent) {
 
 fn send(options: Send) {
   if Terminal.is_terminal(:output) { fail Failure.binary_to_terminal }
-  blocks = lamp.send(read_story(options.story), options.dimmer, Chip.vector_width())
-  print_with(add => recording.write(blocks, add))
+  sending.print_light(
+    storybook.open(options.story?.path()),
+    options.dimmer,
+    Chip.vector_width(),
+  ) catch e {
+    match e {
+      io.Error(error) => fail Failure.read_failed("{error}")
+      sending.WriteFailed(failed) => if failed.error.reason is :closed {
+        fail Failure.reader_gone
+      } else {
+        fail Failure.write_failed("the output is incomplete: {failed.error}")
+      }
+    }
+  }
 }
 
 fn receive(options: Receive) {
@@ -128,6 +142,7 @@ fn main() -> u8 {
       :refused(reason) => report_error(1, "refused: {reason}")
       :story_lost => report_error(1, "the story didn't arrive at every setting")
       :binary_to_terminal => report_error(2, "a recording isn't text: save it, or pipe it to show")
+      :reader_gone => 141
       :read_failed(message) => report_error(2, message)
       :write_failed(message) => report_error(3, message)
     }

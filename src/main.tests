@@ -1,6 +1,7 @@
 // These tests run the real main on a simulated machine. A command's output is read as text here, so
 // test/run.sh checks the recordings that `send` writes.
 import server/scenarios { CommandResult, run_command, start_command, write_file }
+import ./lamp
 
 const bedtime = "Good night, moon.\n"
 

@@ -8,6 +8,9 @@ pub const group_size = 8
 // its fastest cache.
 pub const groups_per_piece = 256
 
+// The lamp and the bear work on this many groups at a time, whose numbers fit in the fastest cache.
+pub const groups_per_step = 128
+
 // A group is one vector. It holds either a number or eight bytes in each lane.
 type Row = [u64; group_size]
 

@@ -1,22 +1,16 @@
 // A recording of the light, as it's kept in a file or passed through a pipe. It has a bit for each
 // slot and nothing else: eight bytes to a block, lowest bit first.
 import io
+import ./packing { group_size }
 
-const block_bytes = 8
-
-// A recording can be ten times the size of its story, so it's converted a piece at a time.
-const piece_blocks = 8192
+pub const block_bytes = 8
+pub const group_bytes = group_size * block_bytes
 
 pub type PartialBlock {}
 
-pub fn write(blocks: [u64], add: fn([u8]) fails io.Error) {
-  var bytes = List<u8>()
-  for piece in blocks.chunks(piece_blocks) {
-    bytes.clear()
-    for block in piece { bytes.put_le64(block) }
-    add(bytes)
-  }
-}
+// With one slot lit or dark, blocks take less time to work out than to move from one core's cache
+// to another's. So the core that writes or reads them does all the work.
+pub fn is_quick(lit: Int) -> Bool { lit == 1 or lit == 63 }
 
 pub fn read_blocks(take input: io.Reader) -> List<u64> {
   var blocks = List<u64>()

@@ -1,6 +1,7 @@
 import random
-import ./binomials { block_slots }
+import ./binomials { block_slots, choose }
 import ./lamp
+import ./packing { groups_per_piece }
 
 const bedtime: [u8] = "Good night, moon."
 
@@ -96,4 +97,103 @@ test "lost, repeated and swapped blocks are refused" {
   var swapped = copy clean
   swapped.swap(2, 3)
   expect receive(swapped) fails :damaged(:bad_checksum)
+}
+
+// The plain version has the whole recording, and makes each check on all of it in turn.
+fn plain_receive(light: [u8]) -> Heard fails Refusal {
+  if light.size % 8 != 0 { fail :partial_block }
+  blocks = light.load_le64s(block => block)
+  first = blocks.first() else fail :no_light
+  dimmer = Dimmer.of(first.count_ones()) else fail :not_dimmed
+  for at, block in blocks {
+    if block.count_ones() != dimmer { fail :wrongly_lit(at, block.count_ones(), dimmer) }
+  }
+
+  width = bits_per_block(dimmer)
+  var bytes = List.filled(blocks.size / 8 * width, u8(0))
+  for at, block in blocks[..blocks.size.round_down(8)] {
+    rank = plain_rank(block)
+    if rank >> width != 0 { fail :unused_pattern(at) }
+    for bit in 0..width {
+      bytes[(at * width + bit) / 8] |= u8((rank >> bit) & 1) << ((at * width + bit) % 8)
+    }
+  }
+
+  story = frame.unwrap(bytes, width) catch damage { fail :damaged(damage) }
+  if blocks.size % 8 != 0 { fail :damaged(:runs_on) }
+  Heard { story, dimmer }
+}
+
+fn plain_rank(block: u64) -> u64 {
+  var rank = u64(0), lit = 0
+  for slot in 0..block_slots {
+    if (block >> slot) & 1 == 1 {
+      lit += 1
+      rank += choose(slot, lit)
+    }
+  }
+
+  rank
+}
+
+// Each reading has two stretches of `groups` groups.
+fn receive_in_stretches(light: [u8], groups: Int) -> Heard fails Refusal {
+  var bear = Bear.new(setting_of(light)), story = List<u8>()
+  for part in light.chunks(2 * groups * group_bytes) {
+    var reading = Reading.new(bear.dimmer, bear.seen, 0)
+    for stretch in part.chunks(groups * group_bytes) { reading.add(stretch) }
+    story.append(bear.hear(reading))
+  }
+
+  Heard { story, dimmer: bear.finish() }
+}
+
+type Mishap = flip(u16) | rotate(u16) | last_pattern(u16) | cut(u16) | cut_blocks(u8) | repeat(u8)
+
+fn damage(edit light: List<u8>, mishap: Mishap) {
+  blocks = light.size / 8
+  if blocks == 0 { return }
+  match mishap {
+    :flip(bit) => light[Int(bit) / 8 % light.size] ^= u8(1) << (bit % 8)
+    :rotate(block) => {
+      at = Int(block) % blocks * 8
+      light.store_le64(at, light.load_le64(at).rotate_left(1))
+    }
+    :last_pattern(block) => {
+      at = Int(block) % blocks * 8
+      light.store_le64(
+        at,
+        ~((u64.max_value() >> 1) >> max(light.load_le64(at).count_ones() - 1, 0)),
+      )
+    }
+    :cut(size) => light.truncate(size)
+    :cut_blocks(count) => light.truncate(8 * (blocks - Int(count) % blocks))
+    :repeat(count) => light.append(copy light.first_items(8 * Int(count)))
+  }
+}
+
+fn verdict(hear: fn() -> Heard fails Refusal) -> (Heard?, Refusal?) {
+  (hear() catch refusal { return (none, refusal) }, none)
+}
+
+test "however the light is cut up or damaged, the verdict is the plain version's" (
+  story: List<u8>,
+  dimmer: Dimmer,
+  mishaps: [Mishap?; 3],
+  groups: u8,
+) {
+  var light = List<u8>()
+  light.put_le64s(lamp.send(story, dimmer), block => block)
+  for mishap in mishaps {
+    if mishap is some(happened) { damage(edit light, happened) }
+    expect verdict(() => receive_in_stretches(light, 1 + Int(groups) % 9))
+      == verdict(() => plain_receive(light))
+  }
+}
+
+test "a wrongly lit block is named before an earlier unused pattern, in any stretch" {
+  var blocks = lamp.send(List.filled(1500, u8(1)), 2), light = List<u8>()
+  (blocks[9], blocks[1100], blocks[1200]) = (u64(0b11) << 62, 0b111, 0b1)
+  light.put_le64s(blocks, block => block)
+  expect receive_in_stretches(light, each(1, 100, 200)) fails :wrongly_lit(1100, 3, 2)
 }

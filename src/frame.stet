@@ -112,3 +112,38 @@ pub fn Wrapper.finish(take self) -> List<u8> {
 fn padding_size(story_size: Size, width: Width) -> Int {
   frame_size(story_size, width) - length_bytes - story_size - checksum_bytes
 }
+
+// Takes a frame apart as it goes by. It keeps what comes before the story, and what comes after.
+pub type Unwrapper { length: List<u8>, told: Size, checksum: u64, ending: List<u8> }
+
+// This is more than any frame has after its story.
+const max_ending = 60 + checksum_bytes
+
+pub fn Unwrapper.new() -> Unwrapper { Unwrapper { length: [], told: 0, checksum: 0, ending: [] } }
+
+// Takes the next piece of the frame, and returns the part of the story that's in it.
+pub fn Unwrapper.add(edit self, take piece: List<u8>) -> List<u8> {
+  start = min(length_bytes - @length.size, piece.size)
+  @length.extend(piece[..start])
+  untold = (@length.le64(0) else 0) - u64(@told)
+  end = start + Int(min(untold, u64(piece.size - start)))
+  @told += end - start
+  @checksum = crc.crc64(@checksum, piece[..end])
+  @ending.extend(piece[end..].first_items(max_ending - @ending.size))
+
+  piece.truncate(end)
+  piece.remove_range(0, start)
+  piece
+}
+
+// Fails unless the pieces were exactly the frame of the story that was returned.
+pub fn Unwrapper.finish(self, width: Width) fails Damage {
+  if @length.le64(0) != u64(@told) { fail :cut_short }
+  checksum_at = padding_size(@told, width)
+  if @ending.size < checksum_at + checksum_bytes { fail :cut_short }
+  if @ending.size > checksum_at + checksum_bytes { fail :runs_on }
+
+  padding = @ending[..checksum_at]
+  if crc.crc64(@checksum, padding) != @ending.load_le64(checksum_at) { fail :bad_checksum }
+  if padding.any(byte => byte != 0) { fail :bad_padding }
+}

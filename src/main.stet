@@ -6,6 +6,7 @@ import system
 import ./bear
 import ./dimmer { Dimmer }
 import ./picture
+import ./receiving
 import ./recording
 import ./sending
 import ./stories
@@ -67,7 +68,7 @@ fn read_story(file: cli.File?) -> List<u8> {
 fn read_light(file: cli.File?) -> List<u64> {
   recording.read_blocks(io.reader_or_stdin(file?.path())) catch e {
     match e {
-      recording.PartialBlock(_) => fail Failure.refused("the light stops partway through a block")
+      recording.PartialBlock(_) => fail Failure.refused("{bear.Refusal.partial_block}")
       io.Error(reason) => fail Failure.read_failed("{reason}")
     }
   }
@@ -101,12 +102,12 @@ fn send(options: Send) {
 
 fn receive(options: Receive) {
   // No part of a refused story is told.
-  claim before print_with(_) { bear.receive returned _ }
+  claim before print_with(_) { bear.Bear.finish returned _ }
   claim never uses Stdout except [print_with]
 
-  blocks = read_light(options.light)
-  heard = bear.receive(blocks) catch refusal { fail Failure.refused("{refusal}") }
-  print_with(add => add(heard.story))
+  listener = receiving.listen(options.light?.path()) catch e { fail Failure.read_failed("{e}") }
+  _ = listener.bear.finish() catch refusal { fail Failure.refused("{refusal}") }
+  print_with(add => for part in listener.parts { add(part) })
 }
 
 fn show(options: Show) {

@@ -8,6 +8,7 @@
 // pattern just reverses their order. Whole batches go to the vector code in few_lit, many_lit and
 // ranking. The code here does the rest, with one step for each lit slot.
 import chip { VectorWidth }
+import cpu/simd512
 import ./binomials { SparseCount, block_slots, choose }
 import ./dimmer { Dimmer }
 import ./few_lit { Few }
@@ -48,12 +49,17 @@ pub fn rank_all(edit words: [u64], dimmer: Dimmer) {
   }
 }
 
-fn invert(edit patterns: [u64]) {
+simd fn invert(edit patterns: [u64]) {
+  simd512.enable()
   for edit pattern in patterns { pattern = ~pattern }
 }
 
-fn reverse_ranks(edit ranks: [u64], dimmer: Dimmer) {
+simd fn reverse_ranks(edit ranks: [u64], dimmer: Dimmer) {
+  simd512.enable()
   last = choose(block_slots, dimmer) - 1
+
+  // One check beforehand is several times quicker than a guard on each subtraction.
+  if ranks.any(rank => rank > last) { panic("a rank has no pattern") }
   for edit rank in ranks { rank = last - rank }
 }
 

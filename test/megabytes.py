@@ -60,3 +60,39 @@ for dimmer in [1, 8, 32, 63]:
         light = run("send", "-d", dimmer, "story")
         assert light == run("send", "-d", dimmer, data=stories[:size])
         assert run("receive", data=light) == stories[:size]
+
+
+def receive_every_way(light):
+    """Returns the exit code, output and message, which a file, a pipe and a named pipe agree on."""
+    with open("light", "wb") as file:
+        file.write(light)
+    ways = ["{} light", "{} < light", "cat light | {}", "cat light > fifo & {} fifo"]
+    commands = [way.format('"$PROGRAM" receive') for way in ways]
+    runs = [subprocess.run(command, shell=True, capture_output=True) for command in commands]
+    [outcome] = {(done.returncode, done.stdout, done.stderr.decode()) for done in runs}
+    return outcome
+
+
+def expect_refusal(light, reason):
+    assert receive_every_way(light) == (1, b"", f"nightlight: refused: {reason}\n")
+
+
+def with_block(light, at, block):
+    return light[: 8 * at] + block.to_bytes(8, "little") + light[8 * at + 8 :]
+
+
+# Damage far into a recording is found by another core, and is still reported in order.
+os.mkfifo("fifo")
+for dimmer, size in [(1, 600_000), (9, 4_000_000)]:
+    light = run("send", "-d", dimmer, data=stories[:size])
+    assert receive_every_way(light) == (0, stories[:size], "")
+    expect_refusal(light[:-3], "the light stops partway through a block")
+    expect_refusal(light[: 2**22], "the light stops before the story ends")
+    expect_refusal(light + light, "the light goes on after the story ends")
+    expect_refusal(with_block(light, 0, 0), "block 0 is fully on or fully off")
+    expect_refusal(with_block(light, 700_000, 2**dimmer - 1), "the checksum doesn't match")
+    light = with_block(light, 300_000, (2**dimmer - 1) << (64 - dimmer))
+    if dimmer > 1:
+        expect_refusal(light, "block 300000 has a pattern that the lamp never uses")
+    light = with_block(with_block(light, 600_000, 0b11), 790_000, 0b111)
+    expect_refusal(light, f"block 600000 has 2 lit slots, but block 0 has {dimmer}")

@@ -9,8 +9,6 @@ import ./packing { group_size, groups_per_step }
 import ./patterns
 import ./recording { block_bytes, group_bytes }
 
-pub data Heard { story: List<u8>, dimmer: Dimmer }
-
 // Blocks are counted from 0.
 pub type Refusal =
   | partial_block
@@ -160,26 +158,4 @@ pub fn Bear.finish(self) -> Dimmer fails Refusal {
   @unwrapper.finish(bits_per_block(dimmer)) catch damage { fail :damaged(damage) }
   if @seen % group_bytes != 0 { fail :damaged(:runs_on) }
   dimmer
-}
-
-// Hears a whole recording at once.
-pub fn receive(blocks: [u64]) -> Heard fails Refusal {
-  // A story with a wrongly lit block is refused, wherever the block is.
-  tested claim if succeeds {
-    every block in blocks { block.count_ones() == result.dimmer }
-  }
-
-  // Light that's dark, fully on or flickering never tells a story.
-  tested claim if blocks.is_empty() or blocks.has(0) or blocks.has(u64.max_value()) { fails }
-  tested claim if (any a in blocks {
-    any b in blocks { a.count_ones() != b.count_ones() }
-  }) {
-    fails
-  }
-
-  var light = List<u8>()
-  light.put_le64s(blocks, block => block)
-  var bear = Bear.new(setting_of(light))
-  story = bear.watch(light)
-  Heard { story, dimmer: bear.finish() }
 }

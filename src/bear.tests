@@ -1,12 +1,12 @@
 import random
 import ./binomials { block_slots, choose }
-import ./lamp
-import ./packing { groups_per_piece }
+import ./plain_frame
+import ./whole { Heard, receive, send }
 
 const bedtime: [u8] = "Good night, moon."
 
 test "the bear gets every byte back" (story: List<u8>, dimmer: Dimmer) {
-  expect receive(lamp.send(story, dimmer)) == Heard { story, dimmer }
+  expect receive(send(story, dimmer)) == Heard { story, dimmer }
 }
 
 // Generated stories seldom fill their last group exactly.
@@ -16,26 +16,26 @@ test "at every setting, with the least and the most padding" {
     no_padding = 3 * bits_per_block(dimmer) - 16
     for size in [0, 1, no_padding - 1, no_padding, no_padding + 1] {
       story = rng.bytes(size)
-      expect receive(lamp.send(story, dimmer)) == Heard { story, dimmer }
+      expect receive(send(story, dimmer)) == Heard { story, dimmer }
     }
   }
 }
 
-test "stories that end near the edge of a core's piece" {
+test "stories that end near the edge of a step" {
   dimmer = each(1, 26, 62)
-  story = random.new(1).bytes(2 * groups_per_piece * bits_per_block(dimmer) - 16 + each(0, 1))
-  expect receive(lamp.send(story, dimmer)) == Heard { story, dimmer }
+  story = random.new(1).bytes(2 * groups_per_step * bits_per_block(dimmer) - 16 + each(0, 1))
+  expect receive(send(story, dimmer)) == Heard { story, dimmer }
 }
 
-test "the first unused pattern is the one named, whichever core finds it" {
-  var blocks = lamp.send(List.filled(8000, u8(1)), 2)
+test "the first unused pattern is the one named, whichever step finds it" {
+  var blocks = send(List.filled(8000, u8(1)), 2)
   for at in [3000, 5000] { blocks[at] = u64(0b11) << 62 }
   expect receive(blocks) fails :unused_pattern(3000)
 }
 
 test "a flipped slot is refused as wrong lighting, in any block" {
   dimmer = each(1, 20, 63)
-  clean = lamp.send(bedtime, dimmer)
+  clean = send(bedtime, dimmer)
   for at in 1..clean.size {
     for slot in 0..block_slots {
       var blocks = copy clean
@@ -48,7 +48,7 @@ test "a flipped slot is refused as wrong lighting, in any block" {
 }
 
 test "a wrongly lit first block disagrees with the next" {
-  var blocks = lamp.send(bedtime, 20)
+  var blocks = send(bedtime, 20)
   blocks[0] &= blocks[0] - 1
   expect receive(blocks) fails :wrongly_lit(1, 20, 19)
 }
@@ -59,13 +59,13 @@ test "a lamp that's dark, off or fully on tells no story" {
 }
 
 test "a lit slot that moves fails the checksum" {
-  var blocks = lamp.send(bedtime, 1)
+  var blocks = send(bedtime, 1)
   blocks[12] = blocks[12].rotate_left(1)
   expect receive(blocks) fails :damaged(:bad_checksum)
 }
 
 test "a pattern whose rank is too large is refused" {
-  var blocks = lamp.send(bedtime, 2)
+  var blocks = send(bedtime, 2)
   blocks[9] = u64(0b11) << 62
   expect receive(blocks) fails :unused_pattern(9)
 }
@@ -76,7 +76,7 @@ test "one block is never mistaken for another that's just as bright" (
   position: u16,
   seed: u32,
 ) {
-  var blocks = lamp.send(story, dimmer), rng = random.new(seed)
+  var blocks = send(story, dimmer), rng = random.new(seed)
   var other = u64(0)
   for slot in rng.sample(List.filled_by(block_slots, i => i), dimmer) { other |= u64(1) << slot }
 
@@ -88,7 +88,7 @@ test "one block is never mistaken for another that's just as bright" (
 }
 
 test "lost, repeated and swapped blocks are refused" {
-  clean = lamp.send(bedtime, 12)
+  clean = send(bedtime, 12)
   for size in 1..clean.size { expect receive(clean[..size]) fails :damaged(:cut_short) }
   for size in 1..=clean.size {
     expect receive(clean + clean[..size]) fails :damaged(:runs_on)
@@ -119,7 +119,7 @@ fn plain_receive(light: [u8]) -> Heard fails Refusal {
     }
   }
 
-  story = frame.unwrap(bytes, width) catch damage { fail :damaged(damage) }
+  story = plain_frame.unwrap(bytes, width) catch damage { fail :damaged(damage) }
   if blocks.size % 8 != 0 { fail :damaged(:runs_on) }
   Heard { story, dimmer }
 }
@@ -182,8 +182,7 @@ test "however the light is cut up or damaged, the verdict is the plain version's
   mishaps: [Mishap?; 3],
   groups: u8,
 ) {
-  var light = List<u8>()
-  light.put_le64s(lamp.send(story, dimmer), block => block)
+  var light = whole.record(story, dimmer)
   for mishap in mishaps {
     if mishap is some(happened) { damage(edit light, happened) }
     expect verdict(() => receive_in_stretches(light, 1 + Int(groups) % 9))
@@ -192,7 +191,7 @@ test "however the light is cut up or damaged, the verdict is the plain version's
 }
 
 test "a wrongly lit block is named before an earlier unused pattern, in any stretch" {
-  var blocks = lamp.send(List.filled(1500, u8(1)), 2), light = List<u8>()
+  var blocks = send(List.filled(1500, u8(1)), 2), light = List<u8>()
   (blocks[9], blocks[1100], blocks[1200]) = (u64(0b11) << 62, 0b111, 0b1)
   light.put_le64s(blocks, block => block)
   expect receive_in_stretches(light, each(1, 100, 200)) fails :wrongly_lit(1100, 3, 2)

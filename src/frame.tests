@@ -1,3 +1,5 @@
+import ./plain_frame { unwrap, wrap }
+
 // Gives a changed frame the checksum that it should now have.
 fn reseal(edit frame: List<u8>) {
   checksum = crc.crc64(0, frame[..frame.size - 8])

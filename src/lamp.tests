@@ -1,6 +1,7 @@
 import crc
 import random
 import ./binomials { block_slots }
+import ./whole { send }
 
 // This model follows README.md's account of the format, a bit and a slot at a time. It calls none
 // of the program's own functions.
@@ -62,11 +63,8 @@ test "every block has the chosen brightness, even for blank or solid stories" {
   }
 }
 
-test "blinking a frame records its blocks, across the edge of a step" {
+test "the lamp matches the model across the edge of a step" {
   dimmer = each(1, 5, 12, 32, 56, 63)
   story = random.new(1).bytes((groups_per_step + 3) * bits_per_block(dimmer))
-  blocks = send(story, dimmer)
-  var light = List.filled(blocks.size * block_bytes, u8(0))
-  blink(frame.wrap(story, bits_per_block(dimmer)), dimmer, :bytes64, edit light)
-  expect light.load_le64s(block => block) == blocks
+  expect send(story, dimmer) == plain_send(story, dimmer)
 }

@@ -61,10 +61,6 @@ type Failure =
   | read_failed(Text)
   | write_failed(Text)
 
-fn read_story(file: cli.File?) -> List<u8> {
-  io.reader_or_stdin(file?.path()).read_all() catch e { fail Failure.read_failed("{e}") }
-}
-
 fn read_light(file: cli.File?) -> List<u64> {
   recording.read_blocks(io.reader_or_stdin(file?.path())) catch e {
     match e {
@@ -115,10 +111,19 @@ fn show(options: Show) {
   print_with(add => picture.draw(blocks, options.from, options.blocks, add))
 }
 
+fn make_trips(file: cli.File?) -> (Size, List<trips.Trip>) {
+  var story = storybook.open(file?.path())
+  var under_way = trips.Trips.new(story.size, Chip.vector_width())
+  while story.unread > 0 {
+    story.with_next(trips.part_bytes, part => under_way.carry(part))
+  }
+
+  (story.size, under_way.finish())
+}
+
 fn report(options: Report) {
-  story = read_story(options.story)
-  made = trips.at_every_setting(story, Chip.vector_width())
-  print_with(add => add(trips.report(story.size, made)))
+  (story_size, made) = make_trips(options.story) catch e { fail Failure.read_failed("{e}") }
+  print_with(add => add(trips.report(story_size, made)))
   if not made.all(trip => trip.has_arrived()) { fail Failure.story_lost }
 }
 

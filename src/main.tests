@@ -1,16 +1,12 @@
 // These tests run the real main on a simulated machine. A command's output is read as text here, so
 // test/run.sh checks the recordings that `send` writes.
 import server/scenarios { CommandResult, run_command, start_command, write_file }
-import ./lamp
+import ./whole { record }
 
 const bedtime = "Good night, moon.\n"
 
 fn with_tool(scene: fn()) {
   scenarios.run(main, autostart: false, files: [("story", bedtime)], scene)
-}
-
-fn recorded(story: [u8], dimmer: Dimmer) -> List<u8> {
-  lamp.send(story, dimmer).flat_map(block => copy block.le_bytes()[..])
 }
 
 fn refusal(reason: Str) -> CommandResult {
@@ -29,16 +25,16 @@ test "invent makes up one story, or as many as are asked for" with scenarios {
 
 test "the bear tells a story from a file or from standard input" with scenarios {
   with_tool(() => {
-    write_file("light", recorded(bedtime, 5))
+    write_file("light", record(bedtime, 5))
     expect run_command("receive light") == CommandResult { stdout: bedtime }
-    expect run_command("receive", input: recorded(bedtime, 60)) == CommandResult { stdout: bedtime }
-    expect run_command("receive", input: recorded("", 32)) == CommandResult {}
+    expect run_command("receive", input: record(bedtime, 60)) == CommandResult { stdout: bedtime }
+    expect run_command("receive", input: record("", 32)) == CommandResult {}
   })
 }
 
 test "a refused story prints nothing but the reason" with scenarios {
   with_tool(() => {
-    clean = recorded(bedtime, 1)
+    clean = record(bedtime, 1)
     expect run_command("receive") == refusal("there's no light")
     expect run_command("receive", input: clean[..clean.size - 1])
       == refusal("the light stops partway through a block")
@@ -58,7 +54,7 @@ test "a refused story prints nothing but the reason" with scenarios {
 
 test "show draws the blocks that are asked for" with scenarios {
   with_tool(() => {
-    write_file("light", recorded(bedtime, 1))
+    write_file("light", record(bedtime, 1))
     expect run_command("show light").stdout.count("1 lit\n") == 16
     expect run_command("show light --from 1 -n 1")
       == CommandResult { stdout: " 1  ●{"·".repeat(63)}  1 lit\nThe recording has 48 blocks.\n" }

@@ -4,10 +4,6 @@ import ./dimmer { Width }
 // Eight numbers fill a whole number of bytes, whatever their width.
 pub const group_size = 8
 
-// Whole groups can be worked on apart, so each core takes this many at a time. Their numbers fit in
-// its fastest cache.
-pub const groups_per_piece = 256
-
 // The lamp and the bear work on this many groups at a time, whose numbers fit in the fastest cache.
 pub const groups_per_step = 128
 

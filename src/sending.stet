@@ -5,7 +5,7 @@ import io
 import ./dimmer { Dimmer, bits_per_block }
 import ./frame { Wrapper }
 import ./lamp
-import ./recording { group_bytes }
+import ./recording
 import ./storybook { Storybook }
 
 // This makes 256 KB of light, which stays in a core's cache until it's written.
@@ -31,8 +31,6 @@ pub fn print_light(take story: Storybook, dimmer: Dimmer, vectors: VectorWidth) 
   if is_short or recording.is_quick(dimmer) {
     var light = List<u8>()
     while pieces.next() is some(piece) {
-      light.grow_to(piece.size / width * group_bytes, 0)
-      light.truncate(piece.size / width * group_bytes)
       lamp.blink(piece, dimmer, vectors, edit light)
       print(light)
     }
@@ -43,7 +41,7 @@ pub fn print_light(take story: Storybook, dimmer: Dimmer, vectors: VectorWidth) 
       :in_order,
       (),
       piece => {
-        var light = List.filled(piece.size / width * group_bytes, u8(0))
+        var light = List<u8>()
         lamp.blink(piece, dimmer, vectors, edit light)
         light
       },

@@ -1,10 +1,12 @@
 // Sends a story from the lamp to the bear at every setting, and reports what each one carries.
 import chip { VectorWidth }
 import unicode
-import ./bear
+import ./bear { Bear }
 import ./binomials { block_slots }
 import ./dimmer { Dimmer, bits_per_block }
+import ./frame { Wrapper }
 import ./lamp
+import ./recording { block_bytes }
 
 // The simulation has no clock. This only turns a count of slots into a time for the report.
 const slots_per_second = 1_000_000
@@ -12,25 +14,85 @@ const slots_per_second = 1_000_000
 pub type Outcome = arrived | changed | refused(bear.Refusal)
 pub data Trip { dimmer: Dimmer, blocks: Size, outcome: Outcome }
 
-pub fn at_every_setting(story: [u8], vectors: VectorWidth = :bytes64) -> List<Trip> {
-  List.filled_by(block_slots - 1, i => trip(story, i + 1, vectors))
+// A part of this size stays in each core's cache, and is long enough to keep the cores busy.
+pub const part_bytes = 1024 * 1024
+
+// The trips go side by side, so a story is read once, and only a part of it is held at a time.
+pub type Trips { links: List<Link> }
+
+pub fn Trips.new(story_size: Size, vectors: VectorWidth) -> Trips {
+  Trips { links: List.filled_by(block_slots - 1, i => Link.new(story_size, i + 1, vectors)) }
 }
 
-fn trip(story: [u8], dimmer: Dimmer, vectors: VectorWidth) -> Trip {
-  blocks = lamp.send(story, dimmer, vectors)
-  Trip { dimmer, blocks: blocks.size, outcome: outcome(story, dimmer, blocks) }
+// Sends the next part of the story at every setting, on all cores.
+pub fn Trips.carry(edit self, part: [u8]) {
+  @links.parallel_each((_, edit link) => link.carry(part))
+}
+
+pub fn Trips.finish(take self) -> List<Trip> {
+  var trips = List<Trip>()
+  for link in take @links { trips.push(link.finish()) }
+  trips
+}
+
+// The lamp and the bear at one setting.
+type Link { dimmer: Dimmer, vectors: VectorWidth, wrapper: Wrapper, judge: Judge }
+
+// The lamp gets this many groups ahead of the bear.
+const groups_per_piece = 256
+
+fn Link.new(story_size: Size, dimmer: Dimmer, vectors: VectorWidth) -> Link {
+  Link {
+    dimmer,
+    vectors,
+    wrapper: Wrapper.new(story_size, bits_per_block(dimmer)),
+    judge: Judge {},
+  }
+}
+
+fn Link.carry(edit self, part: [u8]) {
+  piece_size = groups_per_piece * bits_per_block(@dimmer)
+  var light = List<u8>(), rest = part
+  while not rest.is_empty() {
+    piece = rest.first_items(piece_size - @wrapper.held_bytes())
+    rest = rest[piece.size..]
+    @judge.await_story(piece)
+    lamp.blink(@wrapper.add(piece), @dimmer, @vectors, edit light)
+    @judge.watch(light)
+  }
+}
+
+fn Link.finish(take self) -> Trip {
+  var judge = take @judge, light = List<u8>()
+  lamp.blink(@wrapper.finish(), @dimmer, @vectors, edit light)
+  judge.watch(light)
+  blocks = (judge.bear?.seen else 0) / block_bytes
+  Trip { dimmer: @dimmer, blocks, outcome: judge.outcome(@dimmer) }
+}
+
+// Compares what the bear hears with what the lamp was given. The bear comes with the first light.
+type Judge { bear: Bear? = none, awaited: List<u8> = [], has_changed: Bool = false }
+
+fn Judge.await_story(edit self, part: [u8]) { @awaited.extend(part) }
+
+fn Judge.watch(edit self, light: [u8]) {
+  if light.is_empty() { return }
+  if @bear is none { @bear = Bear.new(bear.setting_of(light)) }
+  edit listener = @bear else return
+  heard = listener.watch(light)
+  if @awaited.starts_with(heard) {
+    @awaited.remove_range(0, heard.size)
+  } else {
+    @has_changed = true
+  }
 }
 
 // The bear checks that all of the blocks are equally bright, and this checks how bright.
-fn outcome(story: [u8], dimmer: Dimmer, blocks: [u64]) -> Outcome {
-  // A trip counts only if the bear heard this very story, and the glow was as chosen throughout.
-  claim if result is :arrived { bear.receive(blocks).story == story }
-  claim if result is :arrived {
-    every block in blocks { block.count_ones() == dimmer }
-  }
-
-  heard = bear.receive(blocks) catch refusal { return :refused(refusal) }
-  if heard.story == story and heard.dimmer == dimmer { :arrived } else { :changed }
+fn Judge.outcome(self, dimmer: Dimmer) -> Outcome {
+  listener = @bear else return :refused(:no_light)
+  heard_dimmer = listener.finish() catch refusal { return :refused(refusal) }
+  is_same = not @has_changed and @awaited.is_empty()
+  if is_same and heard_dimmer == dimmer { :arrived } else { :changed }
 }
 
 pub fn Trip.has_arrived(self) -> Bool { @outcome is :arrived }

@@ -1,5 +1,4 @@
 // The nightlight's end of the link.
-import chip { VectorWidth }
 import cpu/simd512
 import ./dimmer { Dimmer, bits_per_block }
 import ./packing { group_size, groups_per_step }
@@ -8,7 +7,7 @@ import ./recording { block_bytes, group_bytes }
 
 // Replaces `light` with the recording of some whole groups of a frame. It's quickest if that's
 // about the right size already.
-pub simd fn blink(bytes: [u8], dimmer: Dimmer, vectors: VectorWidth, edit light: List<u8>) {
+pub simd fn blink(bytes: [u8], dimmer: Dimmer, edit light: List<u8>) {
   require bytes.size % bits_per_block(dimmer) == 0
 
   // The glow holds steady, whatever a block carries.
@@ -25,7 +24,7 @@ pub simd fn blink(bytes: [u8], dimmer: Dimmer, vectors: VectorWidth, edit light:
     part = bytes.chunk_up_to(step, groups_per_step * width)
     edit blocks = scratch[..part.size / width * group_size]
     packing.split(part, width, edit blocks)
-    patterns.unrank_all(edit blocks, dimmer, vectors)
+    patterns.unrank_all(edit blocks, dimmer)
 
     edit to = light[step * groups_per_step * group_bytes..][..blocks.size * block_bytes]
     for i, block in blocks { to.store_le64(i * block_bytes, block) }

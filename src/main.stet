@@ -1,5 +1,4 @@
 // The command line. Every command writes to standard output, and none changes a file.
-import chip { Chip }
 import cli
 import io
 import system
@@ -80,11 +79,7 @@ fn invent(options: Invent) {
 
 fn send(options: Send) {
   if Terminal.is_terminal(:output) { fail Failure.binary_to_terminal }
-  sending.print_light(
-    storybook.open(options.story?.path()),
-    options.dimmer,
-    Chip.vector_width(),
-  ) catch e {
+  sending.print_light(storybook.open(options.story?.path()), options.dimmer) catch e {
     match e {
       io.Error(error) => fail Failure.read_failed("{error}")
       sending.WriteFailed(failed) => if failed.error.reason is :closed {
@@ -113,7 +108,7 @@ fn show(options: Show) {
 
 fn make_trips(file: cli.File?) -> (Size, List<trips.Trip>) {
   var story = storybook.open(file?.path())
-  var under_way = trips.Trips.new(story.size, Chip.vector_width())
+  var under_way = trips.Trips.new(story.size)
   while story.unread > 0 {
     story.with_next(trips.part_bytes, part => under_way.carry(part))
   }

@@ -7,7 +7,6 @@
 // Above half brightness, both directions work on the dark slots instead, since inverting every
 // pattern just reverses their order. Whole batches go to the vector code in few_lit, many_lit and
 // ranking. The code here does the rest, with one step for each lit slot.
-import chip { VectorWidth }
 import cpu/simd512
 import ./binomials { SparseCount, block_slots, choose }
 import ./dimmer { Dimmer }
@@ -22,16 +21,16 @@ const batch_size = 64
 
 type Slot = u8 where it < block_slots
 
-// Replaces each rank with the pattern that has that rank. `vectors` only changes how fast it is.
-pub fn unrank_all(edit words: [u64], dimmer: Dimmer, vectors: VectorWidth = :bytes64) {
+// Replaces each rank with the pattern that has that rank.
+pub fn unrank_all(edit words: [u64], dimmer: Dimmer) {
   require every rank in words { rank < choose(block_slots, dimmer) }
   tested claim every pattern in words { pattern.count_ones() == dimmer }
 
   if dimmer <= half {
-    unrank_sparse(edit words, dimmer, vectors)
+    unrank_sparse(edit words, dimmer)
   } else {
     reverse_ranks(edit words, dimmer)
-    unrank_sparse(edit words, block_slots - dimmer, vectors)
+    unrank_sparse(edit words, block_slots - dimmer)
     invert(edit words)
   }
 }
@@ -82,12 +81,12 @@ simd fn rank_singly(edit words: [u64], lit_count: SparseCount) {
   }
 }
 
-fn unrank_sparse(edit words: [u64], lit_count: SparseCount, vectors: VectorWidth) {
+fn unrank_sparse(edit words: [u64], lit_count: SparseCount) {
   var batched = 0
   if Few.of(lit_count) is some(few) {
     batched = words.size.round_down(few_lit.batch_size)
     few_lit.unrank_batches(edit words[..batched], few)
-  } else if vectors is :bytes64 {  // With narrower vectors, many_lit is no faster.
+  } else {
     batched = words.size.round_down(many_lit.batch_size)
     missed = many_lit.unrank_batches(edit words[..batched], lit_count)
     var mended = missed.map(at => words[at])

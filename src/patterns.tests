@@ -28,9 +28,9 @@ fn plain_unrank(rank: u64, dimmer: Dimmer) -> u64 {
   pattern
 }
 
-fn expect_same_as_plain(ranks: [u64], dimmer: Dimmer, vectors: VectorWidth = :bytes64) {
+fn expect_same_as_plain(ranks: [u64], dimmer: Dimmer) {
   var words = copy ranks
-  unrank_all(edit words, dimmer, vectors)
+  unrank_all(edit words, dimmer)
   expect words == ranks.map(rank => plain_unrank(rank, dimmer))
   rank_all(edit words, dimmer)
   expect words == ranks
@@ -91,14 +91,13 @@ test "both directions match the plain version, wherever the highest slot changes
 test "both directions match the plain version, on ranks of every length" (
   seed: u32,
   dimmer: Dimmer,
-  vectors: VectorWidth,
 ) {
   var rng = random.new(seed)
   ranks = List.filled_by(
     2 * batch_size,
     i => (rng.next() % choose(block_slots, dimmer)) >> max(i - 68, 0),
   )
-  expect_same_as_plain(ranks, dimmer, vectors)
+  expect_same_as_plain(ranks, dimmer)
 }
 
 // These ranks are the ones that many_lit's rounding is most likely to get wrong.

@@ -1,5 +1,4 @@
 // Turns a story into a recording as it's read, so that neither has to be held in memory.
-import chip { VectorWidth }
 import cores
 import io
 import ./dimmer { Dimmer, bits_per_block }
@@ -22,7 +21,7 @@ fn Pieces.next(edit self) -> List<u8>? {
   @story.with_next(@piece_size - wrapper.held_bytes(), part => wrapper.add(part))
 }
 
-pub fn print_light(take story: Storybook, dimmer: Dimmer, vectors: VectorWidth) {
+pub fn print_light(take story: Storybook, dimmer: Dimmer) {
   width = bits_per_block(dimmer)
   wrapper = Wrapper.new(story.size, width)
   piece_size = groups_per_piece * width
@@ -31,7 +30,7 @@ pub fn print_light(take story: Storybook, dimmer: Dimmer, vectors: VectorWidth) 
   if is_short or recording.is_quick(dimmer) {
     var light = List<u8>()
     while pieces.next() is some(piece) {
-      lamp.blink(piece, dimmer, vectors, edit light)
+      lamp.blink(piece, dimmer, edit light)
       print(light)
     }
   } else {
@@ -42,7 +41,7 @@ pub fn print_light(take story: Storybook, dimmer: Dimmer, vectors: VectorWidth) 
       (),
       piece => {
         var light = List<u8>()
-        lamp.blink(piece, dimmer, vectors, edit light)
+        lamp.blink(piece, dimmer, edit light)
         light
       },
       (edit _, take light) => print(light),

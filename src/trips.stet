@@ -1,5 +1,4 @@
 // Sends a story from the lamp to the bear at every setting, and reports what each one carries.
-import chip { VectorWidth }
 import unicode
 import ./bear { Bear }
 import ./binomials { block_slots }
@@ -20,8 +19,8 @@ pub const part_bytes = 1024 * 1024
 // The trips go side by side, so a story is read once, and only a part of it is held at a time.
 pub type Trips { links: List<Link> }
 
-pub fn Trips.new(story_size: Size, vectors: VectorWidth) -> Trips {
-  Trips { links: List.filled_by(block_slots - 1, i => Link.new(story_size, i + 1, vectors)) }
+pub fn Trips.new(story_size: Size) -> Trips {
+  Trips { links: List.filled_by(block_slots - 1, i => Link.new(story_size, i + 1)) }
 }
 
 // Sends the next part of the story at every setting, on all cores.
@@ -36,18 +35,13 @@ pub fn Trips.finish(take self) -> List<Trip> {
 }
 
 // The lamp and the bear at one setting.
-type Link { dimmer: Dimmer, vectors: VectorWidth, wrapper: Wrapper, judge: Judge }
+type Link { dimmer: Dimmer, wrapper: Wrapper, judge: Judge }
 
 // The lamp gets this many groups ahead of the bear.
 const groups_per_piece = 256
 
-fn Link.new(story_size: Size, dimmer: Dimmer, vectors: VectorWidth) -> Link {
-  Link {
-    dimmer,
-    vectors,
-    wrapper: Wrapper.new(story_size, bits_per_block(dimmer)),
-    judge: Judge {},
-  }
+fn Link.new(story_size: Size, dimmer: Dimmer) -> Link {
+  Link { dimmer, wrapper: Wrapper.new(story_size, bits_per_block(dimmer)), judge: Judge {} }
 }
 
 fn Link.carry(edit self, part: [u8]) {
@@ -57,14 +51,14 @@ fn Link.carry(edit self, part: [u8]) {
     piece = rest.first_items(piece_size - @wrapper.held_bytes())
     rest = rest[piece.size..]
     @judge.await_story(piece)
-    lamp.blink(@wrapper.add(piece), @dimmer, @vectors, edit light)
+    lamp.blink(@wrapper.add(piece), @dimmer, edit light)
     @judge.watch(light)
   }
 }
 
 fn Link.finish(take self) -> Trip {
   var judge = take @judge, light = List<u8>()
-  lamp.blink(@wrapper.finish(), @dimmer, @vectors, edit light)
+  lamp.blink(@wrapper.finish(), @dimmer, edit light)
   judge.watch(light)
   blocks = (judge.bear?.seen else 0) / block_bytes
   Trip { dimmer: @dimmer, blocks, outcome: judge.outcome(@dimmer) }

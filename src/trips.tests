@@ -2,7 +2,7 @@ import random
 import ./whole { send }
 
 fn at_every_setting(story: [u8], part_size: Int = part_bytes) -> List<Trip> {
-  var trips = Trips.new(story.size, :bytes64)
+  var trips = Trips.new(story.size)
   for part in story.chunks(part_size) { trips.carry(part) }
   trips.finish()
 }
@@ -39,7 +39,7 @@ test "the trips are the same, whatever parts the story comes in" {
 
 test "a part can be longer than the lamp's piece" {
   story = random.new(1).bytes(2 * groups_per_piece * 6 + 1)
-  var link = Link.new(story.size, 1, :bytes64)
+  var link = Link.new(story.size, 1)
   link.carry(story)
   expect link.finish() == Trip { dimmer: 1, blocks: send(story, 1).size, outcome: :arrived }
 }

@@ -12,7 +12,7 @@ pub fn record(story: [u8], dimmer: Dimmer) -> List<u8> {
   groups = wrapper.add(story)
   framed = groups + wrapper.finish()
   var light = List<u8>()
-  lamp.blink(framed, dimmer, :bytes64, edit light)
+  lamp.blink(framed, dimmer, edit light)
   light
 }
 

@@ -3,6 +3,7 @@ import cores
 import io
 import system
 import ./bear { Bear, Reading }
+import ./crews
 import ./recording
 
 // This much light stays in a core's cache while it's decoded.
@@ -99,7 +100,8 @@ fn listen_to_stream(take stream: Stream) -> Listener {
   dimmer = bear.setting_of(light)
   var listener = Listener { bear: Bear.new(dimmer) }
   listener.parts.push(listener.bear.watch(light))
-  if stream.has_ended or dimmer is some(lit) and recording.is_quick(lit) {
+  crew = if dimmer is some(lit) { crews.for_pipe(lit, cores.count()) } else { 1 }
+  if stream.has_ended or crew == 1 {
     while not stream.has_ended {
       stream.read(edit light)
       listener.parts.push(listener.bear.watch(light))
@@ -108,6 +110,7 @@ fn listen_to_stream(take stream: Stream) -> Listener {
     return listener
   }
 
+  cores.at_most(crew)
   cores.fold_stream(stream, Stream.next, :in_order, listener, piece => {
     var reading = Reading.new(dimmer, piece.start, piece.light.size)
     reading.add(piece.light)

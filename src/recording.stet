@@ -9,10 +9,6 @@ pub const group_bytes = group_size * block_bytes
 
 pub type PartialBlock {}
 
-// With one slot lit or dark, blocks take less time to work out than to move from one core's cache
-// to another's. So the core that writes or reads them does all the work.
-pub fn is_quick(lit: Int) -> Bool { lit == 1 or lit == 63 }
-
 pub fn read_blocks(take input: io.Reader) -> List<u64> {
   var blocks = List<u64>()
   while input.fill(block_bytes) >= block_bytes {

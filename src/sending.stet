@@ -1,14 +1,14 @@
 // Turns a story into a recording as it's read, so that neither has to be held in memory.
 import cores
 import io
+import ./crews
 import ./dimmer { Dimmer, bits_per_block }
 import ./frame { Wrapper }
 import ./lamp
-import ./recording
 import ./storybook { Storybook }
 
-// This makes 256 KB of light, which stays in a core's cache until it's written.
-const groups_per_piece = 4096
+// This makes 512 KB of light, which stays in a core's cache until it's written.
+const groups_per_piece = 8192
 
 pub data WriteFailed { error: io.Error }
 
@@ -25,15 +25,16 @@ pub fn print_light(take story: Storybook, dimmer: Dimmer) {
   width = bits_per_block(dimmer)
   wrapper = Wrapper.new(story.size, width)
   piece_size = groups_per_piece * width
-  is_short = story.size <= piece_size
+  crew = if story.size <= piece_size { 1 } else { crew_size(dimmer) }
   var pieces = Pieces { story, wrapper, piece_size }
-  if is_short or recording.is_quick(dimmer) {
+  if crew == 1 {
     var light = List<u8>()
     while pieces.next() is some(piece) {
       lamp.blink(piece, dimmer, edit light)
       print(light)
     }
   } else {
+    cores.at_most(crew)
     _ = cores.fold_stream(
       pieces,
       Pieces.next,
@@ -46,6 +47,16 @@ pub fn print_light(take story: Storybook, dimmer: Dimmer) {
       },
       (edit _, take light) => print(light),
     )
+  }
+}
+
+fn crew_size(dimmer: Dimmer) -> Int {
+  // This only decides the speed, so an output that can't be looked at counts as a file.
+  output = io.stat("/dev/stdout") catch _ { none }
+  if output?.kind is some(:pipe | :socket) {
+    crews.for_pipe(dimmer, cores.count())
+  } else {
+    crews.for_writing_file(dimmer, cores.count())
   }
 }
 

@@ -4,6 +4,7 @@ import io
 import system
 import ./bear
 import ./dimmer { Dimmer }
+import ./output
 import ./picture
 import ./receiving
 import ./recording
@@ -77,29 +78,35 @@ fn invent(options: Invent) {
   print_with(add => stories.tell(options.bytes, options.seed, add))
 }
 
-fn send(options: Send) {
-  if Terminal.is_terminal(:output) { fail Failure.binary_to_terminal }
-  sending.print_light(storybook.open(options.story?.path()), options.dimmer) catch e {
+// Runs something that both reads and writes, and says which of those failed.
+fn streaming(run: fn() fails io.Error | output.WriteFailed) {
+  run() catch e {
     match e {
       io.Error(error) => fail Failure.read_failed("{error}")
-      sending.WriteFailed(failed) => if failed.error.reason is :closed {
-        fail Failure.reader_gone
-      } else {
+      output.WriteFailed(failed) => {
+        if failed.error.reason is :closed { fail Failure.reader_gone }
         fail Failure.write_failed("the output is incomplete: {failed.error}")
       }
     }
   }
 }
 
+fn send(options: Send) {
+  if Terminal.is_terminal(:output) { fail Failure.binary_to_terminal }
+  streaming(() => sending.print_light(storybook.open(options.story?.path()), options.dimmer))
+}
+
 fn receive(options: Receive) {
   // No part of a refused story is told.
-  claim before print_with(_) { bear.Bear.finish returned _ }
-  claim never uses Stdout except [print_with]
+  claim before tell(_) { bear.Bear.finish returned _ }
+  claim never uses Stdout except [tell]
 
-  listener = receiving.listen(options.light?.path()) catch e { fail Failure.read_failed("{e}") }
-  _ = listener.bear.finish() catch refusal { fail Failure.refused("{refusal}") }
-  print_with(add => for part in listener.parts { add(part) })
+  hearing = receiving.listen(options.light?.path()) catch e { fail Failure.read_failed("{e}") }
+  _ = hearing.bear.finish() catch refusal { fail Failure.refused("{refusal}") }
+  tell(hearing)
 }
+
+fn tell(hearing: receiving.Hearing) { streaming(() => hearing.retell(output.print)) }
 
 fn show(options: Show) {
   blocks = read_light(options.light)

@@ -5,12 +5,11 @@ import ./crews
 import ./dimmer { Dimmer, bits_per_block }
 import ./frame { Wrapper }
 import ./lamp
+import ./output { print }
 import ./storybook { Storybook }
 
 // This makes 512 KB of light, which stays in a core's cache until it's written.
 const groups_per_piece = 8192
-
-pub data WriteFailed { error: io.Error }
 
 // Gives out a story's frame in pieces of one size, apart from the last.
 unique type Pieces { story: Storybook, wrapper: Wrapper?, piece_size: Size }
@@ -58,8 +57,4 @@ fn crew_size(dimmer: Dimmer) -> Int {
   } else {
     crews.for_writing_file(dimmer, cores.count())
   }
-}
-
-fn print(bytes: [u8]) {
-  io.write_stdout(bytes) catch error { fail WriteFailed { error } }
 }

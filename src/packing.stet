@@ -39,11 +39,17 @@ simd fn split_groups(bytes: [u8], width: Width, edit numbers: [u64]) {
   for group in 0..numbers.size / group_size {
     window = bytes[group * width..][..row_bytes]
     var words = [u64(0); 8], row = [u64(0); 8]
-    for i in 0..8 { words[i] = window.load_le64(8 * i) }
-    for i in 0..8 {
-      low = words[Int(first_words[i] & 7)] >> Int(skipped[i] & 63)
-      high = (words[Int(last_words[i] & 7)] <<% 1) <<% Int(~skipped[i] & 63)
-      row[i] = (low | high) & mask
+    if width <= 8 {
+      word = window.load_le64(0)
+      for i in 0..8 { row[i] = (word >> Int(skipped[i] & 63)) & mask }
+    } else {
+      // If a number's first word is also its last, `high` adds nothing inside the mask.
+      for i in 0..8 { words[i] = window.load_le64(8 * i) }
+      for i in 0..8 {
+        low = words[Int(first_words[i] & 7)] >> Int(skipped[i] & 63)
+        high = words[Int(last_words[i] & 7)] <<% Int((64 - (skipped[i] & 63)) & 63)
+        row[i] = (low | high) & mask
+      }
     }
 
     edit to = numbers[group * group_size..][..group_size]

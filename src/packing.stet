@@ -15,7 +15,7 @@ const row_bytes = 64
 // Fills `numbers` with the bits of `bytes`, `width` bits to each.
 pub fn split(bytes: [u8], width: Width, edit numbers: [u64]) {
   require bytes.size % width == 0, numbers.size == bytes.size / width * group_size
-  tested claim every number in numbers { number >> width == 0 }
+  claim every number in numbers { number >> width == 0 }
 
   // A whole row is loaded for each group, so the last few are read from a copy with room after it.
   groups = max(bytes.size - row_bytes + width, 0) / width
@@ -28,6 +28,9 @@ pub fn split(bytes: [u8], width: Width, edit numbers: [u64]) {
 }
 
 simd fn split_groups(bytes: [u8], width: Width, edit numbers: [u64]) {
+  require numbers.size % group_size == 0
+  claim every number in numbers { number >> width == 0 }
+
   mask = (u64(1) << width) - 1
   var first_words = [u64(0); 8], last_words = [u64(0); 8], skipped = [u64(0); 8]
   for i in 0..8 {
@@ -37,6 +40,8 @@ simd fn split_groups(bytes: [u8], width: Width, edit numbers: [u64]) {
   }
 
   for group in 0..numbers.size / group_size {
+    invariant every i in 0..group * group_size { numbers[i] >> width == 0 }
+
     window = bytes[group * width..][..row_bytes]
     var words = [u64(0); 8], row = [u64(0); 8]
     if width <= 8 {

@@ -13,7 +13,7 @@ pub type Few = Int where 1 <= it <= 8
 // A number for each block of a batch.
 type Lanes = [u32; batch_size]
 
-// Replaces each rank with the pattern that has that rank. The caller has checked that there is one,
+// Replaces each rank with the pattern that has that rank. unrank_all requires that there is one,
 // so the masks below drop no bits.
 pub simd fn unrank_batches(edit words: [u64], lit_count: Few) {
   require words.size % batch_size == 0

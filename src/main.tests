@@ -100,8 +100,11 @@ test "a missing file, and help" with scenarios {
 
 test "a reader that goes away ends the tool with 141" with scenarios {
   with_tool(() => {
-    process = start_command("send story")
-    process.close_output()
-    expect process.wait_for_exit(1m) == 141
+    write_file("light", record(bedtime, 5))
+    for command in ["send story", "receive light"] {
+      process = start_command(command)
+      process.close_output()
+      expect process.wait_for_exit(1m) == 141
+    }
   })
 }

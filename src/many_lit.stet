@@ -27,7 +27,7 @@ type QuarterSlot = Int where 0 <= it < 16
 inline fn lighting(slot: QuarterSlot) -> u32 { (u32(0x100) << slot) - 1 }
 inline fn pattern_in(state: u32) -> u32 { (state >> 8) & 0xffff }
 
-// Replaces each rank with the pattern that has that rank. The caller has checked that there is one.
+// Replaces each rank with the pattern that has that rank. unrank_all requires that there is one.
 // It leaves the ranks that it misses as they are, and returns their positions. That's at most a few
 // in a thousand random ones.
 pub simd fn unrank_batches(edit words: [u64], lit_count: SparseCount) -> List<Int> {

@@ -67,6 +67,7 @@ def receive_every_way(light):
     with open("light", "wb") as file:
         file.write(light)
     ways = ["{} light", "{} < light", "cat light | {}", "cat light > fifo & {} fifo"]
+    ways += ["STET_CORES=1 {} light", "STET_CORES=4 {} light", "cat light | STET_CORES=4 {}"]
     commands = [way.format('"$PROGRAM" receive') for way in ways]
     runs = [subprocess.run(command, shell=True, capture_output=True) for command in commands]
     [outcome] = {(done.returncode, done.stdout, done.stderr.decode()) for done in runs}

@@ -40,6 +40,7 @@ simd fn split_groups(bytes: [u8], width: Width, edit numbers: [u64]) {
   }
 
   for group in 0..numbers.size / group_size {
+    // The groups so far have been masked.
     invariant every i in 0..group * group_size { numbers[i] >> width == 0 }
 
     window = bytes[group * width..][..row_bytes]

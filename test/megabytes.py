@@ -50,8 +50,8 @@ for dimmer in [1, 26, 63]:
     assert all(bin(block).count("1") == dimmer for block in set(blocks_of(light)))
     assert run("receive", data=light) == stories
 
-# A story in a file is sent as it's read, and one from a pipe is held first. The sizes put the end of
-# the story, and of its frame, at the edge of a piece.
+# A story in a file is sent as it's read, and one from a pipe is held first. The sizes put the end
+# of the story, and of its frame, at the edge of a piece.
 for dimmer in [1, 8, 32, 63]:
     piece = 8192 * (math.comb(64, dimmer).bit_length() - 1)
     for size in [3 * piece - 17, 3 * piece - 16, 3 * piece - 8, 3 * piece - 7, 3 * piece]:

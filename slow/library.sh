@@ -1,6 +1,11 @@
 #!/bin/sh
-# Puts a library of stories through the built program, $PROGRAM. It runs in an empty folder.
+# Puts a library of stories through the built program, whose whole path is in $PROGRAM. That takes
+# seconds with what `stet build` makes, but minutes with the build that the gate's scripts get.
 set -eu
+
+folder=$(mktemp -d)
+trap 'rm -r "$folder"' EXIT
+cd "$folder"
 
 "$PROGRAM" invent --bytes 200000000 > library
 

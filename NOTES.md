@@ -20,3 +20,7 @@
 - An empty story is a story: it's sent in a frame like any other. An empty recording is refused.
 - A recording holds one story. Any block after the story's end has it refused.
 - `show` draws damaged recordings too, unless they stop partway through a block.
+- `send` writes a long story's light as it reads the file. If a read fails partway, it exits with 2,
+  and the light that it has written is cut short, so the bear refuses it.
+- If a recording's file changes after the bear has accepted it, `receive` may exit with 2 having
+  told only the start of the story. What it has told is as it was accepted.

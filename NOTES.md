@@ -22,5 +22,9 @@
 - `show` draws damaged recordings too, unless they stop partway through a block.
 - `send` writes a long story's light as it reads the file. If a read fails partway, it exits with 2,
   and the light that it has written is cut short, so the bear refuses it.
+- It does the same if the file changes before it has all been read, and `report` also exits with 2.
+  A change is noticed by the file's size and times, so adding to it, renaming it or changing its
+  permissions counts too. Removing it, or moving another file to its name, doesn't. A change
+  that keeps the size is missed if the disk's clock hasn't ticked since the one before.
 - If a recording's file changes after the bear has accepted it, `receive` may exit with 2 having
   told only the start of the story. What it has told is as it was accepted.

@@ -1,37 +1,65 @@
 // Reads a story a part at a time. Its size has to be known first, since a frame begins with that.
+import file_details
 import io
+import unix
 
 // A file in /proc or /sys can give the wrong size, so a small one is read whole.
 pub const max_small_file = 64 * 1024
 
 pub unique type Storybook { pub readonly size: Size, pub readonly unread: Size, source: Source }
 
-unique type Source = file(io.Reader) | memory(List<u8>)
+unique type Source = file(StoryFile) | memory(List<u8>)
 
 // A story that comes through a pipe is held in memory, since that's the only way to learn its size.
 pub fn open(path: Path?) -> Storybook {
-  input = io.reader_or_stdin(path)
-  if input.size() is some(file_size) and file_size - input.position() > max_small_file {
-    size = file_size - input.position()
-    return Storybook { size, unread: size, source: :file(input) }
+  opened = if path is some(named) { some(io.open(named)) } else { io.open_stdin() }
+  file = take opened else return in_memory(io.read_stdin())
+  at_first = file_details.metadata_of(file)
+  if at_first.kind is not :file or at_first.size <= max_small_file {
+    return in_memory(file.read_all())
   }
 
-  story = input.read_all()
+  input = file.reader()
+  size = at_first.size
+  Storybook { size, unread: size, source: :file(StoryFile { input, file, at_first }) }
+}
+
+fn in_memory(take story: List<u8>) -> Storybook {
   Storybook { size: story.size, unread: story.size, source: :memory(story) }
 }
 
-// Calls `use` on the next `max_bytes` bytes of the story, or on all that are left.
+// Calls `use` on the next `max_bytes` bytes of the story, or on all that are left. It fails instead
+// if the story's file has changed since it was opened, so two stories are never spliced together.
 pub fn Storybook.with_next<R: Owned>(edit self, max_bytes: Size, use: fn([u8]) -> R) -> R {
   start = @size - @unread
   count = min(max_bytes, @unread)
   @unread -= count
   match edit @source {
     :memory(story) => use(story[start..][..count])
-    :file(input) => {
-      if input.fill(count) < count { fail io.Error { path: input.name, reason: :changed } }
-      used = use(input.buffered()[..count])
-      input.skip(count)
+    :file(story) => {
+      story.fill(count)
+      used = use(story.input.buffered()[..count])
+      story.input.skip(count)
       used
     }
   }
+}
+
+unique type StoryFile { input: io.Reader, file: io.File, at_first: unix.Metadata }
+
+// The file is looked at after the read, since it could change between a look and a read.
+fn StoryFile.fill(edit self, count: Size) {
+  // The reader fails with `busy` if the file has shrunk.
+  filled = @input.fill(count) catch io.Error { reason: :busy, .. } { 0 }
+  if filled < count or has_changed(@at_first, file_details.metadata_of(@file)) {
+    fail @file.error(:changed)
+  }
+}
+
+// `cp -p` puts `modified` back, but nothing can do that to `changed`. That also moves when the file
+// is removed, or another takes its name, and neither of those touches the story that's being read.
+fn has_changed(before: unix.Metadata, now: unix.Metadata) -> Bool {
+  now.size != before.size
+    or now.modified != before.modified
+    or (now.changed != before.changed and now.links == before.links)
 }

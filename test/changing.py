@@ -1,0 +1,63 @@
+#!/usr/bin/env python3
+"""Changes a file while the built program, which a slow reader holds up, is partway through it."""
+import os
+import random
+import subprocess
+import time
+
+SIZE = 12_000_000
+old, new = (random.Random(seed).randbytes(SIZE + 1_000_000) for seed in [1, 2])
+old = old[:SIZE]
+
+
+def write(name, data, mode="wb"):
+    with open(name, mode) as file:
+        file.write(data)
+
+
+def interrupted(arguments, cores, change):
+    """Calls `change` once the first output has come. Returns the exit code, output and message."""
+    time.sleep(0.02)  # The disk's clock moves on.
+    command = f'STET_CORES={cores} "$PROGRAM" {arguments}'
+    pipes = {"stdout": subprocess.PIPE, "stderr": subprocess.PIPE}
+    with subprocess.Popen(command, shell=True, bufsize=0, **pipes) as process:
+        start = process.stdout.read(1)
+        change()
+        rest, message = process.communicate()
+    return process.returncode, start + rest, message.decode()
+
+
+def receive(light):
+    done = subprocess.run([os.environ["PROGRAM"], "receive"], input=light, capture_output=True)
+    return done.returncode, done.stdout
+
+
+def write_longer_story():
+    write("story", new)
+
+
+def write_in_place():
+    write("story", new[:SIZE], "r+b")
+
+
+def write_and_put_the_time_back():
+    before = os.stat("story")
+    write_in_place()
+    os.utime("story", ns=(before.st_atime_ns, before.st_mtime_ns))
+
+
+def give_the_name_to_another_file():
+    write("other", new)
+    os.rename("other", "story")
+
+
+for arguments, cores in [("send story", 1), ("send story", 4), ("send < story", 4)]:
+    for change in [write_longer_story, write_in_place, write_and_put_the_time_back]:
+        write("story", old)
+        code, light, message = interrupted(arguments, cores, change)
+        assert code == 2 and "changed" in message, (arguments, change, code, message)
+        assert receive(light) == (1, b"")
+
+write("story", old)
+code, light, message = interrupted("send story", 4, give_the_name_to_another_file)
+assert (code, message) == (0, "") and receive(light) == (0, old)

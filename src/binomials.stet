@@ -1,4 +1,5 @@
 // The table of binomial coefficients that the lamp and the bear share.
+part proofs/binomials
 
 // A block is one machine word, with a bit for each slot.
 pub const block_slots = 64
@@ -24,5 +25,20 @@ fn pascals_triangle() -> [[u64; block_slots + 1]; block_slots + 1] {
   rows
 }
 
+// How many ways there are to light `lit` of `slots` slots. The last slot is either dark or lit.
+pub spec fn binomial(slots: Int, lit: Int) -> Int {
+  opaque
+
+  decreases slots
+  claim result >= 0
+
+  if slots <= 0 { Int(lit == 0) } else { binomial(slots - 1, lit) + binomial(slots - 1, lit - 1) }
+}
+
 // Returns how many ways there are to light `lit` of `slots` slots, which is 0 if there are too few.
-pub inline fn choose(slots: Count, lit: Count) -> u64 { coefficients[lit][slots] }
+pub inline fn choose(slots: Count, lit: Count) -> u64 {
+  claim result == binomial(slots, lit)
+
+  proof table_is_right(slots, lit)
+  coefficients[lit][slots]
+}

@@ -1,5 +1,5 @@
 // The dimmer's settings, and how much a block carries at each.
-import ./binomials { block_slots, choose }
+import ./binomials { binomial, block_slots, choose }
 
 // The number of lit slots in each block. It stops short of fully off and fully on.
 pub type Dimmer = Int where 1 <= it <= block_slots - 1
@@ -8,4 +8,8 @@ pub type Dimmer = Int where 1 <= it <= block_slots - 1
 pub type Width = Int where 6 <= it <= 60
 
 // Returns the most bits for which every number has a pattern of its own.
-pub fn bits_per_block(dimmer: Dimmer) -> Width { choose(block_slots, dimmer).bit_width() - 1 }
+pub fn bits_per_block(dimmer: Dimmer) -> Width {
+  claim 1 << result <= binomial(block_slots, dimmer) < 2 << result
+
+  choose(block_slots, dimmer).bit_width() - 1
+}

@@ -7,11 +7,13 @@
 // Above half brightness, both directions work on the dark slots instead, since inverting every
 // pattern just reverses their order. Whole batches go to the vector code in few_lit, many_lit and
 // ranking. The code here does the rest, with one step for each lit slot.
+import masks
 import cpu/simd512
-import ./binomials { SparseCount, block_slots, choose }
+import ./binomials { SparseCount, binomial, block_slots, choose }
 import ./dimmer { Dimmer }
 import ./few_lit { Few }
 import ./many_lit
+import ./numbering { pattern_rank }
 import ./ranking
 
 const half = block_slots / 2
@@ -38,10 +40,18 @@ pub fn unrank_all(edit words: [u64], dimmer: Dimmer) {
 // Replaces each pattern with its rank, which is how many smaller patterns are just as bright.
 pub fn rank_all(edit words: [u64], dimmer: Dimmer) {
   proved require every pattern in words { pattern.count_ones() == dimmer }
+  claim every i in 0..words.size { words[i] == pattern_rank((old words)[i]) }
 
   if dimmer <= half {
     rank_sparse(edit words, dimmer)
   } else {
+    prove every i in 0..words.size {
+      (~words[i]).count_ones() == block_slots - dimmer
+        and pattern_rank(words[i]) + pattern_rank(~words[i]) == binomial(block_slots, dimmer) - 1
+    } by {
+      numbering.inverse_has_opposite_rank(words[i])
+    }
+
     invert(edit words)
     rank_sparse(edit words, block_slots - dimmer)
     reverse_ranks(edit words, dimmer)
@@ -49,11 +59,17 @@ pub fn rank_all(edit words: [u64], dimmer: Dimmer) {
 }
 
 simd fn invert(edit patterns: [u64]) {
+  claim every i in 0..patterns.size { patterns[i] == ~(old patterns)[i] }
+
   simd512.enable()
   for edit pattern in patterns { pattern = ~pattern }
 }
 
 simd fn reverse_ranks(edit ranks: [u64], dimmer: Dimmer) {
+  claim every i in 0..ranks.size {
+    ranks[i] == binomial(block_slots, dimmer) - 1 - (old ranks)[i]
+  }
+
   simd512.enable()
   last = choose(block_slots, dimmer) - 1
 
@@ -63,6 +79,9 @@ simd fn reverse_ranks(edit ranks: [u64], dimmer: Dimmer) {
 }
 
 fn rank_sparse(edit words: [u64], lit_count: SparseCount) {
+  proved require every pattern in words { pattern.count_ones() == lit_count }
+  claim every i in 0..words.size { words[i] == pattern_rank((old words)[i]) }
+
   batched = words.size.round_down(ranking.batch_size)
   ranking.rank_batches(edit words[..batched], lit_count)
   rank_singly(edit words[batched..], lit_count)
@@ -70,15 +89,33 @@ fn rank_sparse(edit words: [u64], lit_count: SparseCount) {
 
 // This and unrank_singly are `simd` to get the processor's instructions for counting bits.
 simd fn rank_singly(edit words: [u64], lit_count: SparseCount) {
-  for edit word in words {
-    var rank = u64(0), rest = word
-    for lit in 1..=lit_count {
-      rank += choose(rest.trailing_zeros(), lit)
-      rest &= rest - 1
-    }
+  proved require every pattern in words { pattern.count_ones() == lit_count }
+  claim every i in 0..words.size { words[i] == pattern_rank((old words)[i]) }
 
-    word = rank
+  for i in 0..words.size {
+    invariant every j in 0..i { words[j] == pattern_rank((old words)[j]) }
+    invariant every j in i..words.size { words[j] == (old words)[j] }
+
+    words[i] = rank_one(words[i], lit_count)
   }
+}
+
+inline fn rank_one(pattern: u64, lit_count: SparseCount) -> u64 {
+  proved require pattern.count_ones() == lit_count
+  claim result == pattern_rank(pattern)
+
+  var rank = u64(pattern.trailing_zeros()), rest = pattern
+  proof ranking.first_lit_slot(pattern)
+  for lit in 2..lit_count + 1 {
+    invariant ranking.has_ranked(pattern, lit - 1, rest, rank)
+
+    proof ranking.next_lit_slot(pattern, lit, rest, rank)
+    rest = masks.clear_first_set_bit(rest)
+    rank += choose(rest.trailing_zeros(), lit)
+  }
+
+  proof ranking.last_lit_slot(pattern, rest, rank)
+  rank
 }
 
 fn unrank_sparse(edit words: [u64], lit_count: SparseCount) {

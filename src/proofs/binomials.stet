@@ -76,3 +76,15 @@ proof fn table_is_right(slots: Int, lit: Int) {
 
   rule_gives_binomials(coefficients, slots, lit)
 }
+
+pub proof fn one_lit_slot(slots: Int) {
+  require slots >= 0
+  claim binomial(slots, 1) == slots
+
+  edges_of_triangle(0, 1)
+  if slots > 0 {
+    one_lit_slot(slots - 1)
+    pascals_rule(slots - 1, 1)
+    edges_of_triangle(slots - 1, 0)
+  }
+}

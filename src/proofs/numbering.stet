@@ -194,3 +194,17 @@ pub fn slow_rank(pattern: u64) -> u64 {
 
   rank
 }
+
+// The first slots have no more lit than the whole block, and as many only if the rest are dark.
+pub proof fn lit_slots_split(pattern: u64, slots: Int) {
+  require 0 <= slots <= 64
+  decreases 64 - slots
+
+  spec low = low_slots(pattern, slots)
+  claim low == pattern or low.count_ones() < pattern.count_ones()
+
+  if slots < 64 {
+    lit_slots_split(pattern, slots + 1)
+    one_more_slot(pattern, slots)
+  }
+}

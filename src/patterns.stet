@@ -7,13 +7,15 @@
 // Above half brightness, both directions work on the dark slots instead, since inverting every
 // pattern just reverses their order. Whole batches go to the vector code in few_lit, many_lit and
 // ranking. The code here does the rest, with one step for each lit slot.
+part proofs/patterns
+
 import masks
 import cpu/simd512
 import ./binomials { SparseCount, binomial, block_slots, choose }
 import ./dimmer { Dimmer }
 import ./few_lit { Few }
 import ./many_lit
-import ./numbering { pattern_rank }
+import ./numbering { is_rank, leads_to, nth_pattern, pattern_rank }
 import ./ranking
 
 const half = block_slots / 2
@@ -31,6 +33,7 @@ pub fn unrank_all(edit words: [u64], dimmer: Dimmer) {
   if dimmer <= half {
     unrank_sparse(edit words, dimmer)
   } else {
+    proof binomials.is_symmetric(block_slots, dimmer)
     reverse_ranks(edit words, dimmer)
     unrank_sparse(edit words, block_slots - dimmer)
     invert(edit words)
@@ -119,6 +122,8 @@ inline fn rank_one(pattern: u64, lit_count: SparseCount) -> u64 {
 }
 
 fn unrank_sparse(edit words: [u64], lit_count: SparseCount) {
+  proved require every rank in words { is_rank(rank, lit_count) }
+
   var batched = 0
   if Few.of(lit_count) is some(few) {
     batched = words.size.round_down(few_lit.batch_size)
@@ -135,24 +140,61 @@ fn unrank_sparse(edit words: [u64], lit_count: SparseCount) {
 }
 
 simd fn unrank_singly(edit words: [u64], lit_count: SparseCount) {
+  proved require every rank in words { is_rank(rank, lit_count) }
+  claim every i in 0..words.size { words[i] == nth_pattern((old words)[i], lit_count) }
+
+  var start: Size = 0
+  while start < words.size {
+    invariant start <= words.size
+    invariant every i in 0..start { words[i] == nth_pattern((old words)[i], lit_count) }
+    invariant every i in start..words.size { words[i] == (old words)[i] }
+
+    end = min(start + batch_size, words.size)
+    unrank_side_by_side(edit words[start..end], lit_count)
+    start = end
+  }
+}
+
+inline fn unrank_side_by_side(edit batch: [u64], lit_count: SparseCount) {
+  require batch.size <= batch_size
+  proved require every rank in batch { is_rank(rank, lit_count) }
+  claim every i in 0..batch.size { batch[i] == nth_pattern((old batch)[i], lit_count) }
+
   var rests = [u64(0); batch_size]
-  for start in 0..words.size by batch_size {
-    edit batch = words[start..min(start + batch_size, words.size)]
-    rests[..batch.size].copy_from(batch)
-    batch.fill(0)
-    for lit in reverse 1..=lit_count {
-      for i, edit pattern in batch {
-        slot = highest_slot(rests[i], lit)
-        rests[i] -= choose(slot, lit)
-        pattern |= u64(1) << slot
+  rests[..batch.size].copy_from(batch)
+  batch.fill(0)
+  for lit in reverse 1..lit_count + 1 {
+    invariant every i in 0..batch.size {
+      leads_to(batch[i], rests[i], lit - 1, nth_pattern((old batch)[i], lit_count))
+    }
+
+    for i in 0..batch.size {
+      invariant every j in 0..i {
+        leads_to(batch[j], rests[j], lit - 1, nth_pattern((old batch)[j], lit_count))
       }
+
+      invariant every j in i..batch.size {
+        leads_to(batch[j], rests[j], lit, nth_pattern((old batch)[j], lit_count))
+      }
+
+      slot = highest_slot(rests[i], lit)
+      proof lighting_keeps_goal(batch[i], rests[i], lit, slot)
+      rests[i] -= choose(slot, lit)
+      batch[i] |= u64(1) << slot
     }
   }
+
+  proof numbering.darkness_has_rank_zero()
+  prove every i in 0..batch.size { rests[i] == 0 }
 }
 
 // Returns the highest lit slot of the pattern with this rank, which is the last slot for which
 // C(slot, lit) <= rank. In place of a search, it looks up a guess that's right or one too low.
 inline fn highest_slot(rank: u64, lit: SparseCount) -> Int {
+  proved require is_rank(rank, lit)
+  claim 0 <= result < block_slots and binomial(result, lit) <= rank < binomial(result + 1, lit)
+
+  proof guess_is_close(guesses, rank, lit)
   guess = Int(guesses[lit - 1][bucket_of(rank)])
   guess + Int(choose(guess + 1, lit) <= rank)
 }
@@ -173,7 +215,9 @@ fn lowest_rank_in(bucket: Int) -> u64 {
 }
 
 // For each count of lit slots, the highest slot of the lowest rank in each bucket.
-const guesses = make_guesses()
+const guesses: Guesses = make_guesses()
+
+type Guesses = [[Slot; bucket_count]; half] where are_all_close(it)
 
 fn make_guesses() -> [[Slot; bucket_count]; half] {
   var rows: [[Slot; bucket_count]; half] = [[0; bucket_count]; half]

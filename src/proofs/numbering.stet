@@ -84,6 +84,11 @@ pub proof fn pattern_fits(rank: Int, lit: Int, slots: Int) {
   binomials.edges_of_triangle(slots, lit)
 }
 
+// The slots that have been lit, and those that the rest has yet to light, make up the goal.
+pub spec fn leads_to(pattern: u64, rest: Int, unplaced: Int, goal: u64) -> Bool {
+  is_rank(rest, unplaced) and pattern | nth_pattern(rest, unplaced) == goal
+}
+
 // The step that every way of unranking takes.
 pub proof fn highest_slot_is_lit(rank: Int, lit: Int, slot: Int) {
   require 0 <= slot < 64, binomial(slot, lit) <= rank < binomial(slot + 1, lit)
@@ -175,7 +180,14 @@ pub proof fn inverse_has_opposite_rank(pattern: u64) {
 }
 
 // The build checks the tables of patterns with this.
-pub fn slow_rank(pattern: u64) -> u64 {
+pub fn has_rank(pattern: u64, rank: u64, lit: Int) -> Bool {
+  claim if result { pattern == nth_pattern(rank, lit) }
+
+  proof rank_has_pattern(pattern)
+  pattern.count_ones() == lit and slow_rank(pattern) == rank
+}
+
+fn slow_rank(pattern: u64) -> u64 {
   claim result == pattern_rank(pattern)
 
   var rank = u64(0), lit = 0

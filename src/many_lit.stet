@@ -10,9 +10,12 @@
 //   slots 32 to 47   in lanes of 32 bits, by the rank's leading bits, which can miss
 //   slots 16 to 31   in lanes of 32 bits
 //   slots 0 to 15    by one lookup
+part proofs/many_lit
+
 import masks
 import cpu/simd
-import ./binomials { SparseCount, choose }
+import ./binomials { SparseCount, binomial, choose }
+import ./numbering { is_rank, low_slots, nth_pattern }
 
 pub const batch_size = 64
 
@@ -27,49 +30,163 @@ type QuarterSlot = Int where 0 <= it < 16
 inline fn lighting(slot: QuarterSlot) -> u32 { (u32(0x100) << slot) - 1 }
 inline fn pattern_in(state: u32) -> u32 { (state >> 8) & 0xffff }
 
-// Replaces each rank with the pattern that has that rank. unrank_all requires that there is one.
-// It leaves the ranks that it misses as they are, and returns their positions. That's at most a few
-// in a thousand random ones.
+// Replaces each rank with the pattern that has that rank. It leaves the ranks that it misses as
+// they are, and returns their positions. That's at most a few in a thousand random ones.
 pub simd fn unrank_batches(edit words: [u64], lit_count: SparseCount) -> List<Int> {
   require words.size % batch_size == 0
+  proved require every rank in words { is_rank(rank, lit_count) }
+  claim every at in result { 0 <= at < words.size and words[at] == (old words)[at] }
+  claim every i in 0..words.size {
+    result.has(i) or words[i] == nth_pattern((old words)[i], lit_count)
+  }
 
   simd.enable_gathers()
   plan = plans[lit_count - 1]
+  proof plan_suits(plans, lit_count)
   var missed = List<Int>()
   for start in 0..words.size / batch_size {
-    edit batch = words[start * batch_size..][..batch_size]
-    var ranks: WideLanes = [0; batch_size]
-    for i in 0..batch_size { ranks[i] = batch[i] }
-
-    fourth = place_fourth_quarter(lit_count, plan, edit ranks)
-    var rests = low_halves(ranks, 0)
-    third = place_third_quarter(fourth, plan, low_halves(ranks, plan.dropped_bits), edit rests)
-    var misses = find_misses(third, rests)
-    second = place_second_quarter(third, edit rests)
-    first = look_up_first_quarter(second, rests)
-
-    var patterns = [u64(0); batch_size]
-    for i in 0..batch_size {
-      high = (pattern_in(fourth[i]) << 16) | pattern_in(third[i])
-      low = (pattern_in(second[i]) << 16) | first[i]
-      patterns[i] = (u64(high) << 32) | u64(low)
+    invariant every at in missed {
+      0 <= at < start * batch_size and words[at] == (old words)[at]
     }
 
-    for i in 0..batch_size {
-      batch[i] = if (misses >> i) & 1 == 1 { batch[i] } else { patterns[i] }
+    invariant every i in 0..start * batch_size {
+      missed.has(i) or words[i] == nth_pattern((old words)[i], lit_count)
     }
 
-    while misses != 0 {
-      missed.push(start * batch_size + masks.first_set_bit(misses))
-      misses = masks.clear_first_set_bit(misses)
+    invariant every i in start * batch_size..words.size { words[i] == (old words)[i] }
+
+    first = start * batch_size
+    spec before = words[first..][..batch_size]
+    misses = unrank_batch(edit words[first..][..batch_size], lit_count, plan)
+    prove every i in first..first + batch_size {
+      words[i]
+        == if has_bit(misses, i - first) {
+          (old words)[i]
+        } else {
+          nth_pattern((old words)[i], lit_count)
+        }
+    } by {
+      prove before[i - first] == (old words)[i]
     }
+
+    list_misses(misses, first, edit missed)
   }
 
+  prove words.size / batch_size * batch_size == words.size
   missed
+}
+
+inline fn list_misses(misses: u64, first: Size, edit missed: List<Int>) {
+  claim every at in missed { (old missed).has(at) or has_bit(misses, at - first) }
+  claim every at in old missed { missed.has(at) }
+  claim every at in first..first + batch_size { missed.has(at) or not has_bit(misses, at - first) }
+
+  var rest = misses
+  while rest != 0 {
+    invariant every k in 0..64 { has_bit(misses, k) or not has_bit(rest, k) }
+    invariant every at in missed { (old missed).has(at) or has_bit(misses, at - first) }
+    invariant every at in old missed { missed.has(at) }
+    invariant every at in first..first + batch_size {
+      missed.has(at) or has_bit(rest, at - first) or not has_bit(misses, at - first)
+    }
+
+    missed.push(first + masks.first_set_bit(rest))
+    rest = masks.clear_first_set_bit(rest)
+  }
+}
+
+// Returns a bit for each rank that it missed.
+inline fn unrank_batch(edit batch: [u64], lit_count: SparseCount, plan: Plan) -> u64 {
+  require batch.size == batch_size
+  proved require suits(plan, lit_count), every rank in batch { is_rank(rank, lit_count) }
+  claim every i in 0..batch_size {
+    batch[i]
+      == if has_bit(result, i) { (old batch)[i] } else { nth_pattern((old batch)[i], lit_count) }
+  }
+
+  var ranks: WideLanes = [0; batch_size]
+  for i in 0..batch_size { ranks[i] = batch[i] }
+
+  fourth = place_fourth_quarter(lit_count, plan, edit ranks)
+  var rests = low_halves(ranks, 0)
+  coarse = low_halves(ranks, plan.dropped_bits)
+  prove every i in 0..batch_size {
+    is_coarse(
+      ranks[i],
+      fourth[i] & 0xff,
+      lit_count,
+      plan.dropped_bits,
+      16,
+      fourth[i] & 0xff,
+      coarse[i],
+      rests[i],
+    )
+  } by {
+    coarse_starts(plan, lit_count, batch[i], fourth[i], ranks[i])
+  }
+
+  third =
+    place_third_quarter(fourth, plan, coarse, edit rests, proof_only(ranks), proof_only(lit_count))
+  misses = find_misses(third, rests)
+  spec third_rests = rests
+  prove every i in 0..batch_size {
+    has_bit(misses, i) or has_descended(ranks[i], fourth[i] & 0xff, 32, 0, third[i], rests[i])
+  } by {
+    misses_are_found(half_block_counts, ranks[i], fourth[i] & 0xff, third[i], rests[i])
+  }
+
+  second = place_second_quarter(third, edit rests)
+  first = look_up_first_quarter(second, rests)
+
+  var patterns = [u64(0); batch_size]
+  for i in 0..batch_size {
+    invariant every j in 0..i {
+      has_bit(misses, j) or patterns[j] == nth_pattern(batch[j], lit_count)
+    }
+
+    proof if not has_bit(misses, i) {
+      descent_is_in_range(ranks[i], fourth[i] & 0xff, 32, 0, third[i], third_rests[i])
+      unfold is_in_second(third_rests[i], third[i] & 0xff, 0, second[i], rests[i])
+      descent_is_in_range(third_rests[i], third[i] & 0xff, 16, 0, second[i], rests[i])
+      quarters_join(
+        batch[i],
+        lit_count,
+        fourth[i],
+        ranks[i],
+        third[i],
+        third_rests[i],
+        second[i],
+        rests[i],
+        first[i],
+      )
+    }
+
+    patterns[i] = join_quarters(fourth[i], third[i], second[i], first[i])
+  }
+
+  for i in 0..batch_size {
+    invariant every j in 0..i {
+      batch[j] == if has_bit(misses, j) { (old batch)[j] } else { patterns[j] }
+    }
+
+    invariant every j in i..batch_size { batch[j] == (old batch)[j] }
+
+    batch[i] = if (misses >> i) & 1 == 1 { batch[i] } else { patterns[i] }
+  }
+
+  misses
+}
+
+inline fn join_quarters(fourth: u32, third: u32, second: u32, first_pattern: u32) -> u64 {
+  high = (pattern_in(fourth) << 16) | pattern_in(third)
+  low = (pattern_in(second) << 16) | first_pattern
+  (u64(high) << 32) | u64(low)
 }
 
 // Returns the low 32 bits of each number, after a shift.
 inline fn low_halves(numbers: WideLanes, shift: DroppedBits) -> Lanes {
+  claim every i in 0..batch_size { result[i] == u32.wrap(numbers[i] >> shift) }
+
   var halves: Lanes = [0; batch_size]
   for i in 0..batch_size { halves[i] = u32.wrap(numbers[i] >> shift) }
 
@@ -77,16 +194,44 @@ inline fn low_halves(numbers: WideLanes, shift: DroppedBits) -> Lanes {
 }
 
 inline fn place_fourth_quarter(lit_count: SparseCount, plan: Plan, edit ranks: WideLanes) -> Lanes {
+  proved require suits(plan, lit_count), every rank in ranks { is_rank(rank, lit_count) }
+  claim every i in 0..batch_size {
+    has_descended((old ranks)[i], lit_count, 48, 0, result[i], ranks[i])
+  }
+
   var states: WideLanes = [u64(lit_count); batch_size]
+  prove every i in 0..batch_size {
+    has_descended(ranks[i], lit_count, 48, 16, states[i], ranks[i])
+  } by {
+    descent_starts(ranks[i], lit_count, 48)
+  }
+
   for slot in reverse 0..16 {
+    invariant every i in 0..batch_size {
+      has_descended((old ranks)[i], lit_count, 48, slot, states[i], ranks[i])
+    }
+
     terms = plan.fourth_terms[slot]
     step = u64(lighting(slot))
     for i in 0..batch_size {
+      invariant every j in 0..i {
+        has_descended((old ranks)[j], lit_count, 48, slot, states[j], ranks[j])
+      }
+
+      invariant every j in i..batch_size {
+        has_descended((old ranks)[j], lit_count, 48, slot + 1, states[j], ranks[j])
+      }
+
+      proof fourth_steps(plan, lit_count, (old ranks)[i], slot, states[i], ranks[i])
       term = terms[Int(states[i] % 16)]
       is_lit = ranks[i] >= term
       ranks[i] = if is_lit { ranks[i] - term } else { ranks[i] }
       states[i] = if is_lit { states[i] + step } else { states[i] }
     }
+  }
+
+  prove every i in 0..batch_size { u32.wrap(states[i] >> 0) == states[i] } by {
+    descent_is_in_range((old ranks)[i], lit_count, 48, 0, states[i], ranks[i])
   }
 
   low_halves(states, 0)
@@ -102,15 +247,85 @@ inline fn place_third_quarter(
   plan: Plan,
   take coarse: Lanes,
   edit rests: Lanes,
+  ranks: ProofOnly<WideLanes>,
+  lit_count: ProofOnly<SparseCount>,
 ) -> Lanes {
+  spec dropped = plan.dropped_bits
+  proved require suits(plan, lit_count),
+    every i in 0..batch_size {
+      is_coarse(
+        ranks[i],
+        before[i] & 0xff,
+        lit_count,
+        dropped,
+        16,
+        before[i] & 0xff,
+        coarse[i],
+        rests[i],
+      )
+    }
+
+  claim every i in 0..batch_size {
+    is_exact_unless_missed(ranks[i], before[i] & 0xff, 0, result[i], rests[i])
+  }
+
   var states: Lanes = [0; batch_size]
   for i in 0..batch_size { states[i] = before[i] & 0xff }
 
   for slot in reverse 0..16 {
+    invariant every i in 0..batch_size {
+      is_coarse(
+        ranks[i],
+        before[i] & 0xff,
+        lit_count,
+        dropped,
+        slot,
+        states[i],
+        coarse[i],
+        rests[i],
+      )
+    }
+
     coarse_terms = plan.coarse_terms[slot]
     terms = plan.third_terms[slot]
     step = lighting(slot)
     for i in 0..batch_size {
+      invariant every j in 0..i {
+        is_coarse(
+          ranks[j],
+          before[j] & 0xff,
+          lit_count,
+          dropped,
+          slot,
+          states[j],
+          coarse[j],
+          rests[j],
+        )
+      }
+
+      invariant every j in i..batch_size {
+        is_coarse(
+          ranks[j],
+          before[j] & 0xff,
+          lit_count,
+          dropped,
+          slot + 1,
+          states[j],
+          coarse[j],
+          rests[j],
+        )
+      }
+
+      proof third_steps(
+        plan,
+        lit_count,
+        ranks[i],
+        before[i] & 0xff,
+        slot,
+        states[i],
+        coarse[i],
+        rests[i],
+      )
       coarse_term = coarse_terms[Int(states[i] % 32)]
       term = terms[Int(states[i] % 32)]
       is_lit = coarse[i] >= coarse_term
@@ -120,6 +335,21 @@ inline fn place_third_quarter(
     }
   }
 
+  prove every i in 0..batch_size {
+    is_exact_unless_missed(ranks[i], before[i] & 0xff, 0, states[i], rests[i])
+  } by {
+    rest_is_whole(
+      half_block_counts,
+      ranks[i],
+      before[i] & 0xff,
+      lit_count,
+      dropped,
+      states[i],
+      coarse[i],
+      rests[i],
+    )
+  }
+
   states
 }
 
@@ -127,22 +357,48 @@ inline fn place_third_quarter(
 // the 17 roundings come to, so it still fits in its lane. A count of 32 is looked up as 0, and both
 // have one pattern.
 inline fn find_misses(states: Lanes, rests: Lanes) -> u64 {
+  claim every i in 0..batch_size {
+    has_bit(result, i) == (rests[i] >= half_block_counts[Int(states[i] % 32)])
+  }
+
   counts = half_block_counts
   masks.bitmask_x64(i => rests[i] >= counts[Int(states[i] % 32)])
 }
 
 inline fn place_second_quarter(before: Lanes, edit rests: Lanes) -> Lanes {
+  claim every i in 0..batch_size {
+    is_in_second((old rests)[i], before[i] & 0xff, 0, result[i], rests[i])
+  }
+
   // The terms stop at a count of 31. If all 32 slots are to be lit, this lights the first of them.
   var states: Lanes = [0; batch_size]
   for i in 0..batch_size {
+    invariant every j in 0..i {
+      is_in_second(rests[j], before[j] & 0xff, 16, states[j], rests[j])
+    }
+
     unplaced = before[i] & 0xff
+    proof second_starts(rests[i], unplaced)
     states[i] = if unplaced == 32 { 32 + lighting(15) } else { unplaced }
   }
 
   for slot in reverse 0..16 {
+    invariant every i in 0..batch_size {
+      is_in_second((old rests)[i], before[i] & 0xff, slot, states[i], rests[i])
+    }
+
     terms = second_terms[slot]
     step = lighting(slot)
     for i in 0..batch_size {
+      invariant every j in 0..i {
+        is_in_second((old rests)[j], before[j] & 0xff, slot, states[j], rests[j])
+      }
+
+      invariant every j in i..batch_size {
+        is_in_second((old rests)[j], before[j] & 0xff, slot + 1, states[j], rests[j])
+      }
+
+      proof second_steps(second_terms, (old rests)[i], before[i] & 0xff, slot, states[i], rests[i])
       term = terms[Int(states[i] % 32)]
       is_lit = rests[i] >= term
       rests[i] = if is_lit { rests[i] - term } else { rests[i] }
@@ -155,9 +411,14 @@ inline fn place_second_quarter(before: Lanes, edit rests: Lanes) -> Lanes {
 
 // The masks only drop bits in lanes that have missed, whose patterns aren't used.
 inline fn look_up_first_quarter(before: Lanes, rests: Lanes) -> Lanes {
+  claim every i in 0..batch_size { is_first_quarter(result[i], rests[i], before[i] & 0xff) }
+
   starts = quarter_starts
   var patterns: Lanes = [0; batch_size]
   for i in 0..batch_size {
+    invariant every j in 0..i { is_first_quarter(patterns[j], rests[j], before[j] & 0xff) }
+
+    proof lookup_is_right(quarter_patterns, before[i], rests[i])
     at = starts[Int(before[i] % 32)] + (rests[i] & 0xffff)
     patterns[i] = quarter_patterns[Int(at & 0xffff)]
   }
@@ -176,7 +437,9 @@ data Plan {
   dropped_bits: DroppedBits,
 }
 
-const plans = List.filled_by(32, i => make_plan(i + 1))
+const plans: Plans = List.filled_by(32, i => make_plan(i + 1))
+
+type Plans = List<Plan> where it.size == 32 and every i in 0..32 { is_plan_for(it[i], i + 1) }
 
 fn make_plan(lit_count: SparseCount) -> Plan {
   largest_rank = choose(48, min(lit_count, 24))
@@ -196,8 +459,13 @@ fn make_plan(lit_count: SparseCount) -> Plan {
   plan
 }
 
-const half_block_counts = terms_of(32)
-const second_terms = List.filled_by(16, slot => terms_of(16 + slot))
+const half_block_counts: HalfBlockCounts = terms_of(32)
+const second_terms: SecondTerms = List.filled_by(16, slot => terms_of(16 + slot))
+
+type HalfBlockCounts = [u32; 32] where are_terms_of(it, 32)
+
+type SecondTerms = List<[u32; 32]>
+  where it.size == 16 and every slot in 0..16 { are_terms_of(it[slot], 16 + slot) }
 
 fn terms_of(slot: Int) -> [u32; 32] {
   var terms = [u32(0); 32]
@@ -206,7 +474,9 @@ fn terms_of(slot: Int) -> [u32; 32] {
 }
 
 // Every pattern of 16 slots, by its count of lit slots and then by its rank.
-const quarter_patterns = make_quarter_patterns()
+const quarter_patterns: QuarterPatterns = make_quarter_patterns()
+
+type QuarterPatterns = [u32; 1 << 16] where lists_every_quarter(it)
 
 // Where each count's patterns start in that table.
 const quarter_starts = make_quarter_starts()

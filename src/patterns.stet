@@ -28,12 +28,24 @@ type Slot = u8 where it < block_slots
 // Replaces each rank with the pattern that has that rank.
 pub fn unrank_all(edit words: [u64], dimmer: Dimmer) {
   require every rank in words { rank < choose(block_slots, dimmer) }
-  tested claim every pattern in words { pattern.count_ones() == dimmer }
+  claim every i in 0..words.size { words[i] == nth_pattern((old words)[i], dimmer) }
+  claim every pattern in words { pattern.count_ones() == dimmer }
+
+  prove every i in 0..words.size { nth_pattern(words[i], dimmer).count_ones() == dimmer } by {
+    numbering.pattern_has_rank(words[i], dimmer)
+  }
 
   if dimmer <= half {
     unrank_sparse(edit words, dimmer)
   } else {
     proof binomials.is_symmetric(block_slots, dimmer)
+    prove every i in 0..words.size {
+      nth_pattern(words[i], dimmer)
+        == ~nth_pattern(binomial(block_slots, dimmer) - 1 - words[i], block_slots - dimmer)
+    } by {
+      opposite_rank_has_inverse(words[i], dimmer)
+    }
+
     reverse_ranks(edit words, dimmer)
     unrank_sparse(edit words, block_slots - dimmer)
     invert(edit words)
@@ -123,6 +135,7 @@ inline fn rank_one(pattern: u64, lit_count: SparseCount) -> u64 {
 
 fn unrank_sparse(edit words: [u64], lit_count: SparseCount) {
   proved require every rank in words { is_rank(rank, lit_count) }
+  claim every i in 0..words.size { words[i] == nth_pattern((old words)[i], lit_count) }
 
   var batched = 0
   if Few.of(lit_count) is some(few) {
@@ -130,13 +143,27 @@ fn unrank_sparse(edit words: [u64], lit_count: SparseCount) {
     few_lit.unrank_batches(edit words[..batched], few)
   } else {
     batched = words.size.round_down(many_lit.batch_size)
-    missed = many_lit.unrank_batches(edit words[..batched], lit_count)
-    var mended = missed.map(at => words[at])
-    unrank_singly(edit mended, lit_count)
-    for i, at in missed { words[at] = mended[i] }
+    unrank_and_mend(edit words[..batched], lit_count)
   }
 
   unrank_singly(edit words[batched..], lit_count)
+}
+
+fn unrank_and_mend(edit words: [u64], lit_count: SparseCount) {
+  require words.size % many_lit.batch_size == 0
+  proved require every rank in words { is_rank(rank, lit_count) }
+  claim every i in 0..words.size { words[i] == nth_pattern((old words)[i], lit_count) }
+
+  missed = many_lit.unrank_batches(edit words, lit_count)
+  var mended = missed.map(at => words[at])
+  unrank_singly(edit mended, lit_count)
+  for done, at in missed {
+    invariant every i in 0..words.size {
+      missed[done..].has(i) or words[i] == nth_pattern((old words)[i], lit_count)
+    }
+
+    words[at] = mended[done]
+  }
 }
 
 simd fn unrank_singly(edit words: [u64], lit_count: SparseCount) {

@@ -1,5 +1,15 @@
 part of patterns
 
+proof fn opposite_rank_has_inverse(rank: Int, lit: Int) {
+  require is_rank(rank, lit)
+  claim nth_pattern(rank, lit)
+    == ~nth_pattern(binomial(block_slots, lit) - 1 - rank, block_slots - lit)
+
+  numbering.pattern_has_rank(rank, lit)
+  numbering.inverse_has_opposite_rank(nth_pattern(rank, lit))
+  numbering.rank_has_pattern(~nth_pattern(rank, lit))
+}
+
 proof fn lighting_keeps_goal(pattern: u64, rank: Int, lit: Int, slot: Int) {
   require 0 <= slot < 64, binomial(slot, lit) <= rank < binomial(slot + 1, lit)
 

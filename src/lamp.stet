@@ -1,6 +1,8 @@
 // The nightlight's end of the link.
 import cpu/simd512
+import ./digits { digit }
 import ./dimmer { Dimmer, bits_per_block }
+import ./numbering { is_rank }
 import ./packing { group_size, groups_per_step }
 import ./patterns
 import ./recording { block_bytes, group_bytes }
@@ -24,6 +26,10 @@ pub simd fn blink(bytes: [u8], dimmer: Dimmer, edit light: List<u8>) {
     part = bytes.chunk_up_to(step, groups_per_step * width)
     edit blocks = scratch[..part.size / width * group_size]
     packing.split(part, width, edit blocks)
+    prove every i in 0..blocks.size { is_rank(blocks[i], dimmer) } by {
+      digits.digit_is_field(part, width, i)
+    }
+
     patterns.unrank_all(edit blocks, dimmer)
 
     edit to = light[step * groups_per_step * group_bytes..][..blocks.size * block_bytes]

@@ -1,4 +1,8 @@
 // Cuts bytes into numbers of a few bits each, lowest bit first, and joins them again.
+part proofs/splitting
+
+import cursor/low_bits { bit_at }
+import ./digits { digit, is_field }
 import ./dimmer { Width }
 
 // Eight numbers fill a whole number of bytes, whatever their width.
@@ -15,7 +19,7 @@ const row_bytes = 64
 // Fills `numbers` with the bits of `bytes`, `width` bits to each.
 pub fn split(bytes: [u8], width: Width, edit numbers: [u64]) {
   require bytes.size % width == 0, numbers.size == bytes.size / width * group_size
-  claim every number in numbers { number >> width == 0 }
+  claim every i in 0..numbers.size { numbers[i] == digit(bytes, width, i) }
 
   // A whole row is loaded for each group, so the last few are read from a copy with room after it.
   groups = max(bytes.size - row_bytes + width, 0) / width
@@ -24,43 +28,79 @@ pub fn split(bytes: [u8], width: Width, edit numbers: [u64]) {
   rest = bytes[groups * width..]
   var padded = [u8(0); 2 * row_bytes]
   padded[..rest.size].copy_from(rest)
+  proof copy_has_same_digits(bytes, width, groups, padded)
   split_groups(padded, width, edit numbers[groups * group_size..])
 }
 
 simd fn split_groups(bytes: [u8], width: Width, edit numbers: [u64]) {
   require numbers.size % group_size == 0
-  claim every number in numbers { number >> width == 0 }
+  claim every i in 0..numbers.size { numbers[i] == digit(bytes, width, i) }
 
-  mask = (u64(1) << width) - 1
-  var first_words = [u64(0); 8], last_words = [u64(0); 8], skipped = [u64(0); 8]
-  for i in 0..8 {
-    first_words[i] = u64(i * width / 64)
-    last_words[i] = u64((i * width + width - 1) / 64)
-    skipped[i] = u64(i * width % 64)
-  }
-
+  cuts = Cuts.of(width)
   for group in 0..numbers.size / group_size {
-    // The groups so far have been masked.
-    invariant every i in 0..group * group_size { numbers[i] >> width == 0 }
+    invariant every i in 0..group * group_size { numbers[i] == digit(bytes, width, i) }
 
     window = bytes[group * width..][..row_bytes]
-    var words = [u64(0); 8], row = [u64(0); 8]
-    if width <= 8 {
-      word = window.load_le64(0)
-      for i in 0..8 { row[i] = (word >> Int(skipped[i] & 63)) & mask }
-    } else {
-      // If a number's first word is also its last, `high` adds nothing inside the mask.
-      for i in 0..8 { words[i] = window.load_le64(8 * i) }
-      for i in 0..8 {
-        low = words[Int(first_words[i] & 7)] >> Int(skipped[i] & 63)
-        high = words[Int(last_words[i] & 7)] <<% Int((64 - (skipped[i] & 63)) & 63)
-        row[i] = (low | high) & mask
-      }
+    row = cuts.numbers_in(window, width)
+    prove every i in 0..8 { row[i] == digit(bytes, width, group * group_size + i) } by {
+      prove (i + 1) * width <= 8 * 60
+      digits.digit_of_slice(bytes, width, group, group * width + row_bytes, i)
     }
 
     edit to = numbers[group * group_size..][..group_size]
     for i in 0..8 { to[i] = row[i] }
   }
+}
+
+// Where each number of a group starts and ends, in a row of words.
+data Cuts { first_words: Row, last_words: Row, skipped: Row }
+
+inline fn Cuts.of(width: Width) -> Cuts {
+  claim result.suit(width)
+
+  var first_words = [u64(0); 8], last_words = [u64(0); 8], skipped = [u64(0); 8]
+  for i in 0..8 {
+    invariant every j in 0..i {
+      is_cut(j * width, width, first_words[j], last_words[j], skipped[j])
+    }
+
+    first_words[i] = u64(i * width / 64)
+    last_words[i] = u64((i * width + width - 1) / 64)
+    skipped[i] = u64(i * width % 64)
+  }
+
+  Cuts { first_words, last_words, skipped }
+}
+
+inline fn Cuts.numbers_in(self, window: [u8], width: Width) -> Row {
+  require window.size == row_bytes
+  proved require @suit(width)
+  claim every i in 0..8 { result[i] == digit(window, width, i) }
+
+  mask = (u64(1) << width) - 1
+  var words = [u64(0); 8], row = [u64(0); 8]
+  if width <= 8 {
+    word = window.load_le64(0)
+    for i in 0..8 {
+      invariant every j in 0..i { row[j] == digit(window, width, j) }
+
+      proof narrow_cut_is_digit(window, width, i, @skipped[i])
+      row[i] = (word >> Int(@skipped[i] & 63)) & mask
+    }
+  } else {
+    // If a number's first word is also its last, `high` adds nothing inside the mask.
+    for i in 0..8 { words[i] = window.load_le64(8 * i) }
+    for i in 0..8 {
+      invariant every j in 0..i { row[j] == digit(window, width, j) }
+
+      proof cut_is_digit(window, words, width, i, @first_words[i], @last_words[i], @skipped[i])
+      low = words[Int(@first_words[i] & 7)] >> Int(@skipped[i] & 63)
+      high = words[Int(@last_words[i] & 7)] <<% Int((64 - (@skipped[i] & 63)) & 63)
+      row[i] = (low | high) & mask
+    }
+  }
+
+  row
 }
 
 // Undoes `split`. Each number has to fit in `width` bits.

@@ -27,7 +27,7 @@ type Slot = u8 where it < block_slots
 
 // Replaces each rank with the pattern that has that rank.
 pub fn unrank_all(edit words: [u64], dimmer: Dimmer) {
-  require every rank in words { rank < choose(block_slots, dimmer) }
+  proved require every rank in words { is_rank(rank, dimmer) }
   claim every i in 0..words.size { words[i] == nth_pattern((old words)[i], dimmer) }
   claim every pattern in words { pattern.count_ones() == dimmer }
 

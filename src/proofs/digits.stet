@@ -1,0 +1,66 @@
+part of digits
+
+// Whether the word has the `width` bits from `pos` on, and no others.
+pub spec fn is_field(word: u64, bytes: [u8], pos: Int, width: Int) -> Bool {
+  every k in 0..64 {
+    has_bit(word, k) == (k < width and bit_at(bytes, pos + k) == 1)
+  }
+}
+
+pub proof fn field_is_digit(word: u64, bytes: [u8], width: Int, i: Int) {
+  require 0 < width < 64, is_field(word, bytes, i * width, width)
+  claim word == digit(bytes, width, i)
+
+  low_bits.field_is_number(word, bytes, i * width, 0, width)
+  high_bits_are_clear(word, width)
+  unfold digit(bytes, width, i)
+}
+
+proof fn high_bits_are_clear(word: u64, width: Int) {
+  require 0 < width < 64, every k in width..64 { not has_bit(word, k) }
+  claim word & low_bits.low_mask(width) == word
+
+  high = word & ~low_bits.low_mask(width)
+  if high != 0 {
+    prove width <= high.trailing_zeros() < 64 and has_bit(word, high.trailing_zeros())
+  }
+}
+
+pub proof fn digit_is_field(bytes: [u8], width: Int, i: Int) {
+  require 0 < width < 64
+  claim 0 <= digit(bytes, width, i) < 1 << width and digit(bytes, width, i) < 1 << 63
+  claim is_field(u64(digit(bytes, width, i)), bytes, i * width, width)
+
+  unfold digit(bytes, width, i)
+  low_bits.number_is_in_word(bytes, i * width, 0, width)
+  low_bits.word_at_matches(bytes, i * width)
+  word = low_bits.word_at(bytes, i * width)
+  field = word & low_bits.low_mask(width)
+  prove digit(bytes, width, i) == field and field < 1 << width
+  prove every k in 0..64 { has_bit(field, k) == (k < width and has_bit(word, k)) }
+  prove u64(digit(bytes, width, i)) == field
+}
+
+// Each `width` bytes hold eight digits, so bytes can be cut there.
+pub proof fn digit_of_slice(bytes: [u8], width: Int, groups: Int, end: Int, i: Int) {
+  require width > 0, groups >= 0, groups * width <= end <= bytes.size, i >= 0
+  require (i + 1) * width <= 8 * (end - groups * width) or end == bytes.size
+  claim digit(bytes[groups * width..end], width, i) == digit(bytes, width, 8 * groups + i)
+
+  low_bits.slice_has_same_number(bytes, groups * width, end, i * width, width)
+  prove (8 * groups + i) * width == 8 * (groups * width) + i * width
+  unfold digit(bytes[groups * width..end], width, i)
+  unfold digit(bytes, width, 8 * groups + i)
+}
+
+// The same, for a run of whole groups.
+pub proof fn digits_of_groups(bytes: [u8], width: Int, first: Int, count: Int) {
+  require width > 0, first >= 0, count >= 0, first * width + count * width <= bytes.size
+  claim every i in 0..8 * count {
+    digit(bytes[first * width..first * width + count * width], width, i)
+      == digit(bytes, width, 8 * first + i)
+  } by {
+    prove (i + 1) * width <= 8 * count * width
+    digit_of_slice(bytes, width, first, first * width + count * width, i)
+  }
+}

@@ -1,5 +1,5 @@
 // Cuts bytes into numbers of a few bits each, lowest bit first, and joins them again.
-part proofs/splitting
+part proofs/joining, proofs/splitting
 
 import cursor/low_bits { bit_at }
 import ./digits { digit, is_field }
@@ -103,70 +103,148 @@ inline fn Cuts.numbers_in(self, window: [u8], width: Width) -> Row {
   row
 }
 
-// Undoes `split`. Each number has to fit in `width` bits.
+// Undoes `split`.
 pub simd fn join(numbers: [u64], width: Width, edit bytes: [u8]) {
   require bytes.size % width == 0, numbers.size == bytes.size / width * group_size
-  require every number in numbers { number >> width == 0 }
+  proved require every number in numbers { number >> width == 0 }
+  claim every i in 0..numbers.size { numbers[i] == digit(bytes, width, i) }
+
+  // Some bytes have these digits, and the rest of the proof shows that those are what's stored.
+  spec goal = joined(numbers, width, bytes.size)
+  proof joined_has_digits(numbers, width, bytes.size)
 
   // Narrow numbers are paired up until they have at least 32 bits.
   if width >= 32 {
-    join_merged<1>(numbers, width, edit bytes)
+    join_merged<1>(numbers, width, edit bytes, proof_only(goal))
   } else if width >= 16 {
-    join_merged<2>(numbers, width, edit bytes)
+    join_merged<2>(numbers, width, edit bytes, proof_only(goal))
   } else if width >= 8 {
-    join_merged<4>(numbers, width, edit bytes)
+    join_merged<4>(numbers, width, edit bytes, proof_only(goal))
   } else {
-    join_merged<8>(numbers, width, edit bytes)
+    join_merged<8>(numbers, width, edit bytes, proof_only(goal))
   }
 }
 
 // Merges `n` groups at a time into one, whose numbers are `n` times as wide, and stores that.
-inline fn join_merged<n>(numbers: [u64], width: Width, edit bytes: [u8]) {
+inline fn join_merged<n>(
+  numbers: [u64],
+  width: Width,
+  edit bytes: [u8],
+  goal: ProofOnly<List<u8>>,
+) {
   require 32 <= n * width < 64
+  proved require goal.size == bytes.size,
+    numbers.size * width == 8 * goal.size,
+    are_digits(numbers, goal, width)
+  claim bytes == goal
 
   step = n * width
   layout = layouts[step - 32]
+  proof layout_suits(layouts, step)
 
   // A whole row is stored each time, and the next overwrites its end.
   rows = max(bytes.size - row_bytes + step, 0) / step
   for i in 0..rows {
-    words = layout.words_of(merge<n>(numbers[i * n * group_size..][..n * group_size], width))
+    invariant i * step <= bytes.size and bytes[..i * step] == goal[..i * step]
+
+    part = numbers[i * n * group_size..][..n * group_size]
     edit window = bytes[i * step..][..row_bytes]
-    for j in 0..8 { window.store_le64(8 * j, words[j]) }
+    proof part_has_digits(numbers, goal, width, i * n, part)
+    store_merged<n>(part, width, layout, edit window, proof_only(goal[i * step..]))
+    prove bytes[i * step..i * step + step] == goal[i * step..i * step + step]
   }
 
   // The last rows don't have room for that, and may be short of groups.
   for i in rows..bytes.size.ceil_div(step) {
+    invariant bytes[..min(i * step, bytes.size)] == goal[..min(i * step, bytes.size)]
+
     part = numbers.chunk_up_to(i, n * group_size)
     var padded = [u64(0); 8 * group_size], window = [u8(0); row_bytes]
     padded[..part.size].copy_from(part)
-    words = layout.words_of(merge<n>(padded[..n * group_size], width))
-    for j in 0..8 { window.store_le64(8 * j, words[j]) }
+    prove i * step < bytes.size
+    proof part_has_digits(numbers, goal, width, i * n, padded[..n * group_size])
+    store_merged<n>(
+      padded[..n * group_size],
+      width,
+      layout,
+      edit window,
+      proof_only(goal[i * step..]),
+    )
     edit to = bytes.chunk_up_to(i, step)
     to.copy_from(window[..to.size])
+    prove bytes[i * step..min(i * step + step, bytes.size)]
+      == goal[i * step..min(i * step + step, bytes.size)]
   }
 }
 
-inline fn merge<n>(numbers: [u64], width: Width) -> Row {
+inline fn store_merged<n>(
+  numbers: [u64],
+  width: Width,
+  layout: Layout,
+  edit window: [u8],
+  goal: ProofOnly<List<u8>>,
+) {
+  require numbers.size == n * group_size, 32 <= n * width < 64, window.size == row_bytes
+  proved require layout.suits(n * width), are_digits(numbers, goal, width)
+  claim window[..min(n * width, goal.size)] == goal[..min(n * width, goal.size)]
+
+  merged = merge<n>(numbers, width, goal)
+  words = layout.words_of(merged)
+  for j in 0..8 {
+    invariant every k in 0..j { window.load_le64(8 * k) == words[k] }
+
+    window.store_le64(8 * j, words[j])
+  }
+
+  proof row_has_bytes(layout, merged, words, n * width, window, goal)
+}
+
+inline fn merge<n>(numbers: [u64], width: Width, goal: ProofOnly<List<u8>>) -> Row {
   require numbers.size == n * group_size, n * width < 64
+  proved require are_digits(numbers, goal, width)
+  claim are_digits(result, goal, n * width)
 
   var rows = [[u64(0); 8]; 8]
   for j in 0..n {
+    invariant every k in 0..j { is_group(rows[k], goal, width, k) }
+
     for i in 0..8 { rows[j][i] = numbers[8 * j + i] }
   }
 
-  for level in 0..3 {
-    for j in 0..n >> (level + 1) {
-      var both = [u64(0); 16]
-      for i in 0..8 { both[i] = rows[2 * j][i] }
-      for i in 0..8 { both[8 + i] = rows[2 * j + 1][i] }
-      for i in 0..8 {
-        rows[j][i] = both[2 * i] | (both[2 * i + 1] <<% (width << level))
-      }
-    }
-  }
-
+  if n >= 2 { pair_up(edit rows, n / 2, width, goal) }
+  if n >= 4 { pair_up(edit rows, n / 4, 2 * width, goal) }
+  if n >= 8 { pair_up(edit rows, n / 8, 4 * width, goal) }
+  prove is_group(rows[0], goal, n * width, 0)
   rows[0]
+}
+
+// Makes `count` groups out of twice as many, whose numbers are half as wide.
+inline fn pair_up(edit rows: [Row; 8], count: Int, width: Int, goal: ProofOnly<List<u8>>) {
+  require 0 <= count <= 4, 0 < width < 32
+  proved require every j in 0..2 * count { is_group(rows[j], goal, width, j) }
+  claim every j in 0..count { is_group(rows[j], goal, 2 * width, j) }
+
+  for j in 0..count {
+    invariant every k in 0..j { is_group(rows[k], goal, 2 * width, k) }
+    invariant every k in 2 * j..2 * count { is_group(rows[k], goal, width, k) }
+
+    var both = [u64(0); 16]
+    for i in 0..8 { both[i] = rows[2 * j][i] }
+    for i in 0..8 { both[8 + i] = rows[2 * j + 1][i] }
+    prove is_group(rows[2 * j], goal, width, 2 * j)
+      and is_group(rows[2 * j + 1], goal, width, 2 * j + 1)
+    prove every i in 0..16 { both[i] == digit(goal, width, 16 * j + i) }
+    prove every i in 0..8 {
+      both[2 * i] | (both[2 * i + 1] <<% width) == digit(goal, 2 * width, 8 * j + i)
+    } by {
+      pair_is_digit(goal, width, 8 * j + i, both[2 * i], both[2 * i + 1])
+    }
+
+    var paired = [u64(0); 8]
+    for i in 0..8 { paired[i] = both[2 * i] | (both[2 * i + 1] <<% width) }
+    prove is_group(paired, goal, 2 * width, j)
+    rows[j] = paired
+  }
 }
 
 // Where each word of a row of bytes gets its bits. Numbers of at least 32 bits give it the end of
@@ -177,23 +255,31 @@ data Layout { first: Row, skipped: Row, later: [Source; 2] }
 data Source { number: Row, shift: Row, mask: Row }
 
 inline fn Layout.words_of(self, numbers: Row) -> Row {
+  claim every j in 0..8 { result[j] == @word_of(numbers, j) }
+
   var words = [u64(0); 8]
   for j in 0..8 {
     words[j] = numbers[Int(@first[j] & 7)] >> Int(@skipped[j] & 63)
   }
 
-  for source in @later {
-    for j in 0..8 {
-      bits = numbers[Int(source.number[j] & 7)] <<% Int(source.shift[j] & 63)
-      words[j] |= bits & source.mask[j]
-    }
-  }
-
+  @later[0].add_to(edit words, numbers)
+  @later[1].add_to(edit words, numbers)
   words
 }
 
+inline fn Source.add_to(self, edit words: Row, numbers: Row) {
+  claim every j in 0..8 { words[j] == (old words)[j] | @bits_of(numbers, j) }
+
+  for j in 0..8 {
+    bits = numbers[Int(@number[j] & 7)] <<% Int(@shift[j] & 63)
+    words[j] |= bits & @mask[j]
+  }
+}
+
 // There's one for each width from 32 to 63.
-const layouts = List.filled_by(32, i => make_layout(32 + i))
+const layouts: Layouts = List.filled_by(32, i => make_layout(32 + i))
+
+type Layouts = List<Layout> where it.size == 32 and every i in 0..32 { it[i].is_for(32 + i) }
 
 fn make_layout(width: Int) -> Layout {
   unused = Source { number: [0; 8], shift: [0; 8], mask: [0; 8] }

@@ -64,3 +64,15 @@ pub proof fn digits_of_groups(bytes: [u8], width: Int, first: Int, count: Int) {
     digit_of_slice(bytes, width, first, first * width + count * width, i)
   }
 }
+
+pub proof fn same_bits_are_same_bytes(a: [u8], b: [u8], size: Int) {
+  require 0 <= size <= a.size, size <= b.size
+  require every pos in 0..8 * size { bit_at(a, pos) == bit_at(b, pos) }
+  claim a[..size] == b[..size]
+
+  prove every at in 0..size { a[at] == b[at] } by {
+    low_bits.same_bits_give_same_number(a, 8 * at, b, 8 * at, 8)
+    low_bits.byte_is_number(a, at)
+    low_bits.byte_is_number(b, at)
+  }
+}

@@ -2,7 +2,7 @@
 // call them, to compare with those. They are here so that their claims are proved.
 import crc
 import ./dimmer { Width }
-import ./frame { Damage }
+import ./frame { Damage, frame_of }
 
 const length_bytes = 8
 const checksum_bytes = 8
@@ -15,6 +15,14 @@ pub spec fn holds_story(frame: [u8], story: [u8], width: Width) -> Bool {
     and frame[8..8 + story.size] == story
     and (every i in 8 + story.size..frame.size - 8 { frame[i] == 0 })
     and frame.load_le64(frame.size - 8) == crc.crc64_of(0, frame[..frame.size - 8])
+}
+
+// This account of a frame and the program's were written apart, and they agree.
+pub proof fn frames_agree(story: List<u8>, width: Width) {
+  require story.size <= 1 << 48
+  claim holds_story(frame_of(story, width), story, width)
+
+  frame.parts_of_frame(story, width)
 }
 
 fn frame_size(story_size: Size, width: Width) -> Int {

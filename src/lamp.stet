@@ -2,37 +2,66 @@
 import cpu/simd512
 import ./digits { digit }
 import ./dimmer { Dimmer, bits_per_block }
-import ./numbering { is_rank }
+import ./numbering { is_rank, nth_pattern }
 import ./packing { group_size, groups_per_step }
 import ./patterns
-import ./recording { block_bytes, group_bytes }
+import ./recording { block_at, block_bytes, carries, group_bytes, is_steady }
 
 // Replaces `light` with the recording of some whole groups of a frame. It's quickest if that's
 // about the right size already.
 pub simd fn blink(bytes: [u8], dimmer: Dimmer, edit light: List<u8>) {
   require bytes.size % bits_per_block(dimmer) == 0
 
+  claim carries(light, dimmer, bytes)
+
   // The glow holds steady, whatever a block carries.
-  tested claim every i in 0..light.size / block_bytes {
-    light.load_le64(i * block_bytes).count_ones() == dimmer
-  }
+  claim is_steady(light, dimmer)
 
   simd512.enable()
   width = bits_per_block(dimmer)
-  light.grow_to(bytes.size / width * group_bytes, 0)
-  light.truncate(bytes.size / width * group_bytes)
-  var scratch = [u64(0); groups_per_step * group_size]
-  for step in 0..bytes.size.ceil_div(groups_per_step * width) {
-    part = bytes.chunk_up_to(step, groups_per_step * width)
-    edit blocks = scratch[..part.size / width * group_size]
-    packing.split(part, width, edit blocks)
-    prove every i in 0..blocks.size { is_rank(blocks[i], dimmer) } by {
-      digits.digit_is_field(part, width, i)
-    }
+  groups = bytes.size / width
+  light.grow_to(groups * group_bytes, 0)
+  light.truncate(groups * group_bytes)
+  var scratch = [u64(0); groups_per_step * group_size], done: Size = 0
+  proof recording.nothing_carries_nothing(dimmer)
+  while done < groups {
+    invariant done <= groups and done * width <= bytes.size and light.size == groups * group_bytes
+    invariant carries(light[..done * group_bytes], dimmer, bytes[..done * width])
 
-    patterns.unrank_all(edit blocks, dimmer)
-
-    edit to = light[step * groups_per_step * group_bytes..][..blocks.size * block_bytes]
-    for i, block in blocks { to.store_le64(i * block_bytes, block) }
+    count = min(groups_per_step, groups - done)
+    part = bytes[done * width..][..count * width]
+    spec before = light[..done * group_bytes]
+    edit to = light[done * group_bytes..][..count * group_bytes]
+    blink_step(part, dimmer, edit scratch[..count * group_size], edit to)
+    proof recording.light_joins(before, bytes[..done * width], to, part, dimmer)
+    prove before + to == light[..(done + count) * group_bytes]
+    prove bytes[..done * width] + part == bytes[..(done + count) * width]
+    done += count
   }
+
+  prove light[..done * group_bytes] == light and bytes[..done * width] == bytes
+  proof recording.carrying_light_is_steady(light, dimmer, bytes)
+}
+
+// `blocks` is scratch space.
+inline fn blink_step(bytes: [u8], dimmer: Dimmer, edit blocks: [u64], edit light: [u8]) {
+  require light.size == blocks.size * block_bytes
+  proved require blocks.size % group_size == 0,
+    bytes.size == blocks.size / group_size * bits_per_block(dimmer)
+  claim carries(light, dimmer, bytes)
+
+  width = bits_per_block(dimmer)
+  packing.split(bytes, width, edit blocks)
+  prove every i in 0..blocks.size { is_rank(blocks[i], dimmer) } by {
+    digits.digit_is_field(bytes, width, i)
+  }
+
+  patterns.unrank_all(edit blocks, dimmer)
+  for i, block in blocks {
+    invariant every j in 0..i { block_at(light, j) == blocks[j] }
+
+    light.store_le64(i * block_bytes, block)
+  }
+
+  proof unfold carries(light, dimmer, bytes)
 }

@@ -56,6 +56,7 @@ pub fn read_blocks(take input: io.Reader) -> List<u64> {
 
 pub simd fn load_blocks(light: [u8], edit blocks: [u64]) {
   require blocks.size == light.size / block_bytes
+  claim every i in 0..blocks.size { blocks[i] == block_at(light, i) }
 
   simd512.enable()
   for i, edit block in blocks { block = light.load_le64(i * block_bytes) }

@@ -76,3 +76,22 @@ pub proof fn same_bits_are_same_bytes(a: [u8], b: [u8], size: Int) {
     low_bits.byte_is_number(b, at)
   }
 }
+
+pub proof fn same_digits_are_same_bytes(a: [u8], b: [u8], width: Int, count: Int) {
+  require 0 < width < 64, a.size == b.size, count * width == 8 * a.size
+  require every i in 0..count { digit(a, width, i) == digit(b, width, i) }
+  claim a == b
+
+  prove every pos in 0..8 * a.size { bit_at(a, pos) == bit_at(b, pos) } by {
+    i = pos / width
+    k = pos % width
+    prove 0 <= i < count and pos == i * width + k and 0 <= k < width
+    digit_is_field(a, width, i)
+    digit_is_field(b, width, i)
+    word = u64(digit(a, width, i))
+    prove is_field(word, b, i * width, width)
+    prove has_bit(word, k) == (bit_at(a, pos) == 1) and has_bit(word, k) == (bit_at(b, pos) == 1)
+  }
+
+  same_bits_are_same_bytes(a, b, a.size)
+}

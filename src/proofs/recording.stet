@@ -85,3 +85,21 @@ pub proof fn carrying_light_is_steady(light: [u8], dimmer: Dimmer, bytes: [u8]) 
     block_has_digit(light, dimmer, bytes, i)
   }
 }
+
+// No light carries two frames.
+pub proof fn light_has_one_meaning(light: [u8], dimmer: Dimmer, a: [u8], b: [u8]) {
+  require carries(light, dimmer, a), carries(light, dimmer, b)
+  claim a == b
+
+  width = bits_per_block(dimmer)
+  carrying_light_is_steady(light, dimmer, a)
+  carrying_light_is_steady(light, dimmer, b)
+  count = light.size / block_bytes
+  prove count * width == 8 * a.size
+  prove every i in 0..count { digit(a, width, i) == digit(b, width, i) } by {
+    block_has_digit(light, dimmer, a, i)
+    block_has_digit(light, dimmer, b, i)
+  }
+
+  digits.same_digits_are_same_bytes(a, b, width, count)
+}

@@ -81,6 +81,17 @@ pub fn Wrapper.new(story_size: Size, width: Width) -> Wrapper {
 // How many bytes of the frame it has yet to give out.
 pub fn Wrapper.held_bytes(self) -> Size { @held.size }
 
+// What it has given out so far holds the start of the story, and nothing else.
+pub proof fn gives_out_story(wrapper: Wrapper) {
+  claim story_in(wrapper.given).is_prefix_of(wrapper.story)
+    and wrapper.story.size <= u64.max_value()
+
+  all = wrapper.given + wrapper.held
+  unfold story_in(wrapper.given)
+  load_reads_bytes(all, 0, u64(wrapper.story_size))
+  if wrapper.given.size >= 8 { loads_same(wrapper.given, 0, all, 0) }
+}
+
 // Takes the next part of the story, and returns the groups that are now complete.
 pub fn Wrapper.add(edit self, part: [u8]) -> List<u8> {
   require part.size <= @missing

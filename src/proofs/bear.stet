@@ -162,3 +162,11 @@ proof fn verdict_is_right(light: [u8], dimmer: Dimmer, is_flawless: Bool, bytes:
     frame.frame_has_story(story_in(bytes), bits_per_block(dimmer))
   }
 }
+
+// Partway through clean light, the bear has returned as much of the story as has been sent.
+pub proof fn keeps_up_with_lamp(bear: Bear, dimmer: Dimmer, sent: [u8]) {
+  require carries(bear.light, dimmer, sent), bear.dimmer == dimmer
+  claim bear.story == story_in(sent)
+
+  light_is_read_as_sent(bear.light, dimmer, bear.flaw is none, bear.unwrapper.frame, sent)
+}

@@ -97,16 +97,22 @@ fn send(options: Send) {
 }
 
 fn receive(options: Receive) {
-  // No part of a refused story is told.
-  claim before tell(_) { bear.Bear.finish returned _ }
-  claim never uses Stdout except [tell]
+  // No part of a refused story is told: the story to tell is the one that the verdict was about.
+  claim before receiving.Hearing.retell(told) {
+    any bear.Bear.finish(judged) returned _ {
+      judged.light == told.bear.light and judged.story == told.bear.story
+    }
+  }
+
+  claim never uses Stdout except [receiving.Hearing.retell]
+  claim if succeeds {
+    receiving.Hearing.retell returned _ and receiving.Hearing.retell.calls.size == 1
+  }
 
   hearing = receiving.listen(options.light?.path()) catch e { fail Failure.read_failed("{e}") }
   _ = hearing.bear.finish() catch refusal { fail Failure.refused("{refusal}") }
-  tell(hearing)
+  streaming(() => hearing.retell())
 }
-
-fn tell(hearing: receiving.Hearing) { streaming(() => hearing.retell(output.print)) }
 
 fn show(options: Show) {
   blocks = read_light(options.light)

@@ -5,5 +5,7 @@ import io
 pub data WriteFailed { error: io.Error }
 
 pub fn print(bytes: [u8]) {
+  claim if succeeds { io.printed() == bytes }
+
   io.write_stdout(bytes) catch error { fail WriteFailed { error } }
 }

@@ -9,8 +9,8 @@ import system
 import ./bear { Bear, Reading }
 import ./crews
 import ./dimmer { Dimmer, bits_per_block }
-import ./output { WriteFailed }
-import ./recording
+import ./output
+import ./recording { is_recording }
 
 // This much light stays in a core's cache while it's decoded.
 const piece_bytes = 256 * 1024
@@ -20,8 +20,12 @@ fn stretch_bytes(dimmer: Dimmer?) -> Size { piece_bytes * (128 / bits_per_block(
 
 // The bear has heard the whole recording, and has yet to give its verdict.
 pub unique type Hearing { pub readonly bear: Bear, story: Story }
+  claim @bear.story == match @story {
+    :held(parts) => parts.flat_map(part => part)
+    :in_file(_, marks) => marks.flat_map(mark => mark.part)
+  }
 
-unique type Story = held(parts: List<List<u8>>) | in_file(light: LightFile, checksums: List<u64>)
+unique type Story = held(parts: List<List<u8>>) | in_file(light: LightFile, marks: List<Mark>)
 
 pub fn listen(path: Path?) -> Hearing {
   opened = if path is some(named) { some(io.open(named)) } else { io.open_stdin() }
@@ -35,29 +39,125 @@ pub fn listen(path: Path?) -> Hearing {
   }
 
   cores.use_huge_pages()
-  (bear, parts) = light.hear(List<List<u8>>(), (edit parts, take part) => parts.push(part))
+  light.hear(Listener { bear: Bear.new(light.dimmer) }, Listener.hear).hearing()
+}
+
+// A bear, and the parts of the story that it has returned.
+type Listener { bear: Bear, parts: List<List<u8>> = [] }
+  claim @bear.story == @parts.flat_map(part => part)
+
+fn Listener.hear(edit self, take reading: Reading) { @parts.push(@bear.hear(reading)) }
+
+fn Listener.hearing(take self) -> Hearing {
+  Listener { bear, parts } = take self
   Hearing { bear, story: :held(parts) }
 }
 
-fn listen_without_holding(take light: LightFile) -> Hearing {
-  (bear, checksums) =
-    light.hear(List<u64>(), (edit checksums, take part) => checksums.push(crc.crc64(0, part)))
-  Hearing { bear, story: :in_file(light, checksums) }
+// What's kept of a part of the story that isn't held.
+type Mark { size: Size, checksum: u64, part: ProofOnly<List<u8>> }
+  claim @size == @part.size and @checksum == crc.crc64_of(0, @part)
+
+// A bear, and a mark for each part of the story that it has returned.
+type Marker { bear: Bear, marks: List<Mark> = [] }
+  claim @bear.story == @marks.flat_map(mark => mark.part)
+
+fn Marker.hear(edit self, take reading: Reading) {
+  part = @bear.hear(reading)
+  @marks.push(Mark { size: part.size, checksum: crc.crc64(0, part), part: proof_only(part) })
 }
 
-// Passes on the story that the bear heard. If its file has changed since, this fails before it
-// passes on any part that's different.
-pub fn Hearing.retell(self, tell: concurrent fn([u8]) fails WriteFailed) {
-  match @story {
-    :held(parts) => for part in parts { tell(part) }
-    :in_file(light, checksums) => {
-      _ = light.hear(0, (edit told, take part) => {
-        if crc.crc64(0, part) != checksums[told] { fail light.file.error(:changed) }
-        tell(part)
-        told += 1
-      })
-    }
+fn listen_without_holding(take light: LightFile) -> Hearing {
+  Marker { bear, marks } = light.hear(Marker { bear: Bear.new(light.dimmer) }, Marker.hear)
+  Hearing { bear, story: :in_file(light, marks) }
+}
+
+// Prints the story that the bear has accepted. If its file has changed since, this fails before it
+// prints any part that's different.
+pub fn Hearing.retell(self) {
+  proved require @bear.dimmer is some(dimmer) and is_recording(@bear.light, @bear.story, dimmer)
+  claim never uses Stdout except [print_parts, Reteller.hear]
+
+  // It prints the parts of that story, or else reads them again and compares them with its marks.
+  claim before print_parts(parts) { parts.flat_map(part => part) == @bear.story }
+  claim before read_again(_, first, marks) {
+    marks.flat_map(mark => mark.part) == @bear.story and first.light == @bear.light
   }
+
+  claim print_parts.calls.size + read_again.calls.size <= 1
+  claim if succeeds { print_parts returned _ or read_again returned _ }
+
+  match @story {
+    :held(parts) => print_parts(parts)
+    :in_file(light, marks) => _ = read_again(light, @bear, marks)
+  }
+}
+
+fn print_parts(parts: [List<u8>]) {
+  claim if succeeds { io.printed() == parts.flat_map(part => part) }
+
+  for part in parts { output.print(part) }
+}
+
+// Has a second bear tell the story that the first has accepted.
+fn read_again(light: LightFile, first: Bear, marks: [Mark]) -> Reteller {
+  proved require first.dimmer is some(dimmer) and is_recording(first.light, first.story, dimmer)
+
+  // It has told as many parts as were marked, and each looks like the one in the same place.
+  claim if succeeds {
+    result.parts.size == marks.size
+      and every i, part in result.parts { looks_like(part, marks[i].part) }
+  }
+
+  // If it has read the same light, it has told the very same story.
+  claim if succeeds and result.bear.light == first.light {
+    result.parts.flat_map(part => part) == first.story
+  }
+
+  again = light.hear(
+    Reteller { bear: Bear.new(first.dimmer), marks: copy marks },
+    (edit again, take reading) => { again.hear(reading, light.file) },
+  )
+
+  if again.told != marks.size { panic("the file is read in the same stretches both times") }
+  proof if again.bear.light == first.light and first.dimmer is some(dimmer) {
+    bear.story_fits(first)
+    bear.clean_light_is_heard(again.bear, first.story, dimmer)
+  }
+
+  again
+}
+
+// This is all that can be checked without holding the story.
+spec fn looks_like(part: [u8], accepted: [u8]) -> Bool {
+  part.size == accepted.size and crc.crc64_of(0, part) == crc.crc64_of(0, accepted)
+}
+
+type Reteller {
+  bear: Bear,
+  marks: List<Mark>,
+  heard: Size = 0,
+  told: Size = 0,
+  parts: ProofOnly<List<List<u8>>> = proof_only([]),  // those that it has heard
+}
+  claim @told <= @heard <= @marks.size and @parts.size == @heard
+  claim @bear.story == @parts.flat_map(part => part)
+  claim @told < @heard or every i, part in @parts { looks_like(part, @marks[i].part) }
+
+// Prints the next part of the story, unless it has changed.
+fn Reteller.hear(edit self, take reading: Reading, file: io.File) {
+  claim before output.print(part) {
+    old @heard < (old @marks).size and looks_like(part, (old @marks)[old @heard].part)
+  }
+
+  claim if succeeds { io.printed() is some(part) and @parts == old @parts + [part] }
+
+  mark = @marks[@heard]
+  part = @bear.hear(reading)
+  @heard += 1
+  @parts = proof_only(@parts + [part])
+  if part.size != mark.size or crc.crc64(0, part) != mark.checksum { fail file.error(:changed) }
+  output.print(part)
+  @told += 1
 }
 
 // A recording that all the cores can read at once.
@@ -73,21 +173,15 @@ fn read_exactly(file: io.File, at: Size, edit into: [u8]) {
   if file.read_at(at, edit into) < into.size { fail file.error(:busy) }
 }
 
-// Has a new bear hear the file, and calls `keep` with each part of the story in turn.
-fn LightFile.hear<S: Owned, E: Copy>(
+// Reads the file on all cores, and passes each stretch to `hear` in order.
+inline fn LightFile.hear<S: Owned, E: Copy>(
   self,
   take initial: S,
-  keep: concurrent fn(edit S, take List<u8>) fails E | io.Error,
-) -> (Bear, S) {
+  hear: concurrent fn(edit S, take Reading) fails E | io.Error,
+) -> S {
   stretch = stretch_bytes(@dimmer)
   starts = List.filled_by(@size.ceil_div(stretch), i => i * stretch)
-  cores.fold(
-    starts,
-    :in_order,
-    (Bear.new(@dimmer), initial),
-    start => @read(start, min(start + stretch, @size)),
-    (edit state, take reading) => keep(edit state.1, state.0.hear(reading)),
-  )
+  cores.fold(starts, :in_order, initial, start => @read(start, min(start + stretch, @size)), hear)
 }
 
 fn LightFile.read(self, start: Size, end: Size) -> Reading {
@@ -155,10 +249,6 @@ fn Stream.next(edit self) -> Piece? {
   if piece.light.is_empty() { none } else { piece }
 }
 
-data Listener { bear: Bear, parts: List<List<u8>> = [] }
-
-fn Listener.hear(edit self, take reading: Reading) { @parts.push(@bear.hear(reading)) }
-
 fn listen_to_stream(take stream: Stream) -> Hearing {
   var light = List.filled(piece_bytes, u8(0))
   stream.read(edit light)
@@ -179,5 +269,5 @@ fn listen_to_stream(take stream: Stream) -> Hearing {
     }, Listener.hear).0
   }
 
-  Hearing { bear: take listener.bear, story: :held(take listener.parts) }
+  listener.hearing()
 }

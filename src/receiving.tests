@@ -1,34 +1,39 @@
 import random
-import system { FakeDisk }
+import system { FakeDisk, FakeStdout }
 import ./whole
 
 with Fs, Disk = FakeDisk.new()
-
-locked port Ear = Heard { add, all }
-
-type Heard { bytes: List<u8> = [] }
-
-fn Heard.add(edit self, part: [u8]) { @bytes.extend(part) }
-fn Heard.all(self) -> List<u8> { @bytes }
+with Stdout = FakeStdout.new()
 
 fn listen_once(light: [u8]) -> Hearing {
   Fs.files["light"] = light
   listen_without_holding(LightFile.new(io.open("light"), light.size))
 }
 
-test "a story that isn't held is read again" with Ear = Heard {} {
+test "a story that isn't held is read again" {
   story = random.new(1).bytes(1000)
   hearing = listen_once(whole.record(story, 32))
   expect hearing.bear.finish() == 32
-  hearing.retell(part => Ear.add(part))
-  expect Ear.all() == story
+  hearing.retell()
+  expect Stdout.out == story
 }
 
-test "no changed part is told, even from a recording that's sound" with Ear = Heard {} {
+test "no changed part is told, even from a recording that's sound" {
   hearing = listen_once(whole.record("Good night, moon.", 32))
   var damaged = whole.record("Good night, moon.", 32)
   damaged[20] ^= 1
   Fs.files["light"] = each(damaged, whole.record("Good night, room.", 32))
-  expect hearing.retell(part => Ear.add(part)) fails io.Error { reason: :changed, .. }
-  expect Ear.all().is_empty()
+  expect hearing.retell() fails io.Error { reason: :changed, .. }
+  expect Stdout.out.is_empty()
+}
+
+// A flaw makes the second bear return nothing, and the checksum of nothing is 0.
+test "a part whose checksum is 0 isn't skipped when its light is damaged" {
+  story = concat(["Good night, moon.", u64(0x1d84100504cd2827).le_bytes()])
+  expect crc.crc64(0, story) == 0
+  var light = whole.record(story, 32)
+  hearing = listen_once(light)
+  light[20] ^= 1
+  Fs.files["light"] = light
+  expect hearing.retell() fails io.Error { reason: :changed, .. }
 }

@@ -61,3 +61,10 @@ for arguments, cores in [("send story", 1), ("send story", 4), ("send < story", 
 write("story", old)
 code, light, message = interrupted("send story", 4, give_the_name_to_another_file)
 assert (code, message) == (0, "") and receive(light) == (0, old)
+
+# With four cores, the bear reads this file twice. It tells only the story that it has accepted.
+other_light = subprocess.check_output([os.environ["PROGRAM"], "send"], input=new[:SIZE])
+write("light", light)
+code, told, message = interrupted("receive light", 4, lambda: write("light", other_light, "r+b"))
+assert code == 2 and "changed" in message, (code, message)
+assert old.startswith(told) and 0 < len(told) < SIZE

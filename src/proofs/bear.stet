@@ -170,3 +170,9 @@ pub proof fn keeps_up_with_lamp(bear: Bear, dimmer: Dimmer, sent: [u8]) {
 
   light_is_read_as_sent(bear.light, dimmer, bear.flaw is none, bear.unwrapper.frame, sent)
 }
+
+pub proof fn story_fits(bear: Bear) {
+  claim bear.story.size <= u64.max_value()
+
+  unfold story_in(bear.unwrapper.frame)
+}

@@ -15,7 +15,7 @@ pub simd fn blink(bytes: [u8], dimmer: Dimmer, edit light: List<u8>) {
   claim carries(light, dimmer, bytes)
 
   // The glow holds steady, whatever a block carries.
-  claim is_steady(light, dimmer)
+  claim is_steady(light, dimmer) and light.size % block_bytes == 0
 
   simd512.enable()
   width = bits_per_block(dimmer)

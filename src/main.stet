@@ -92,6 +92,9 @@ fn streaming(run: fn() fails io.Error | output.WriteFailed) {
 }
 
 fn send(options: Send) {
+  claim before sending.print_light(_, dimmer) { dimmer == options.dimmer }
+  claim never uses Stdout except [sending.print_light]
+
   if Terminal.is_terminal(:output) { fail Failure.binary_to_terminal }
   streaming(() => sending.print_light(storybook.open(options.story?.path()), options.dimmer))
 }
@@ -120,9 +123,16 @@ fn show(options: Show) {
 }
 
 fn make_trips(file: cli.File?) -> (Size, List<trips.Trip>) {
+  claim if succeeds {
+    result.1.size == 63 and every trip in result.1 { trip.outcome is :arrived }
+  }
+
   var story = storybook.open(file?.path())
   var under_way = trips.Trips.new(story.size)
   while story.unread > 0 {
+    // The story that makes the trips is the one that's read.
+    invariant under_way.story == story.used
+
     story.with_next(trips.part_bytes, part => under_way.carry(part))
   }
 

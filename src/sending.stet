@@ -2,51 +2,160 @@
 import cores
 import io
 import ./crews
-import ./dimmer { Dimmer, bits_per_block }
-import ./frame { Wrapper }
+import ./dimmer { Dimmer, Width, bits_per_block }
+import ./frame { Wrapper, frame_of }
 import ./lamp
 import ./output { print }
+import ./recording { block_bytes, carries, is_recording, is_steady }
 import ./storybook { Storybook }
 
 // This makes 512 KB of light, which stays in a core's cache until it's written.
 const groups_per_piece = 8192
 
 // Gives out a story's frame in pieces of one size, apart from the last.
-unique type Pieces { story: Storybook, wrapper: Wrapper?, piece_size: Size }
+unique type Pieces {
+  story: Storybook,
+  wrapper: Wrapper?,
+  width: Width,
+  given: ProofOnly<List<u8>> = proof_only([]),
+}
+  claim if @wrapper is some(wrapper) {
+    wrapper.width == @width and wrapper.story == @story.used and wrapper.given == @given
+  } else {
+    @story.unread == 0 and @given == frame_of(@story.used, @width)
+  }
 
 fn Pieces.next(edit self) -> List<u8>? {
-  if @story.unread == 0 { return (try @wrapper.take()).finish() }
-  edit wrapper = try @wrapper
-  @story.with_next(@piece_size - wrapper.held_bytes(), part => wrapper.add(part))
+  claim @width == old @width
+  claim if succeeds {
+    if result is some(piece) {
+      @given == old @given + piece
+    } else {
+      @given == old @given and @wrapper is none
+    }
+  }
+
+  if @story.unread == 0 {
+    last_piece = (try @wrapper.take()).finish()
+    @given = proof_only(@given + last_piece)
+    return last_piece
+  }
+
+  edit wrapper = @wrapper else panic("the wrapper is kept until the story has been read")
+  piece_size = groups_per_piece * @width
+  piece = @story.with_next(piece_size - wrapper.held_bytes(), part => wrapper.add(part))
+  @given = proof_only(@given + piece)
+  piece
 }
 
 pub fn print_light(take story: Storybook, dimmer: Dimmer) {
+  proved require story.used.is_empty()
+
+  // Every block that's sent has exactly the chosen number of lit slots, even if a read then fails.
+  claim before print(light) { light.size % block_bytes == 0 and is_steady(light, dimmer) }
+  claim never uses Stdout except [print]
+
+  // It sends one recording, by one of these.
+  claim never uses print except [print_alone, print_with_crew]
+  claim print_alone.calls.size + print_with_crew.calls.size <= 1
+  claim if succeeds {
+    print_alone(dimmer: dimmer) returned _ or print_with_crew(dimmer: dimmer) returned _
+  }
+
   width = bits_per_block(dimmer)
   wrapper = Wrapper.new(story.size, width)
-  piece_size = groups_per_piece * width
-  crew = if story.size <= piece_size { 1 } else { crew_size(dimmer) }
-  var pieces = Pieces { story, wrapper, piece_size }
+  crew = if story.size <= groups_per_piece * width { 1 } else { crew_size(dimmer) }
+  pieces = Pieces { story, wrapper, width }
   if crew == 1 {
-    var light = List<u8>()
-    while pieces.next() is some(piece) {
-      lamp.blink(piece, dimmer, edit light)
-      print(light)
-    }
+    _ = print_alone(pieces, dimmer)
   } else {
-    cores.at_most(crew)
-    _ = cores.fold_stream(
-      pieces,
-      Pieces.next,
-      :in_order,
-      (),
-      piece => {
-        var light = List<u8>()
-        lamp.blink(piece, dimmer, edit light)
-        light
-      },
-      (edit _, take light) => print(light),
-    )
+    _ = print_with_crew(pieces, dimmer, crew)
   }
+}
+
+fn print_alone(take pieces: Pieces, dimmer: Dimmer) -> Storybook {
+  proved require pieces.given.is_empty(), pieces.width == bits_per_block(dimmer)
+
+  // What it has printed is the recording of the whole story.
+  claim if succeeds {
+    io.printed() is some(light) and is_recording(light, result.used, dimmer) and result.unread == 0
+  }
+
+  var light = List<u8>()
+  spec var sent: [u8] = []
+  proof recording.nothing_carries_nothing(dimmer)
+  loop {
+    invariant pieces.width == bits_per_block(dimmer)
+    invariant io.printed() == sent and carries(sent, dimmer, pieces.given)
+
+    spec given = pieces.given
+    piece = pieces.next() else break
+    lamp.blink(piece, dimmer, edit light)
+    proof recording.light_joins(sent, given, light, piece, dimmer)
+    print(light)
+    spec sent = sent + light
+  }
+
+  take pieces.story
+}
+
+fn print_with_crew(take pieces: Pieces, dimmer: Dimmer, crew: Int) -> (Printer, Pieces) {
+  proved require pieces.given.is_empty(), pieces.width == bits_per_block(dimmer)
+
+  // A proof can't ask what several cores have printed, so the Printer keeps a record of that.
+  claim if succeeds {
+    result.0.dimmer == dimmer and result.1.width == bits_per_block(dimmer)
+  }
+
+  claim if succeeds { result.0.bytes == result.1.given }
+  claim if succeeds { result.1.wrapper is none }
+  claim if succeeds {
+    is_recording(result.0.light, result.1.story.used, dimmer) and result.1.story.unread == 0
+  }
+
+  claim never uses print except [Printer.add]
+
+  cores.at_most(crew)
+  proof recording.nothing_carries_nothing(dimmer)
+  cores.fold_stream(
+    pieces,
+    Pieces.next,
+    :in_order,
+    Printer { dimmer },
+    piece => Blinked.of(piece, dimmer),
+    (edit so_far, take blinked) => so_far.add(blinked, dimmer),
+  )
+}
+
+// The light of one piece of the frame.
+type Blinked { dimmer: Dimmer, light: List<u8>, bytes: ProofOnly<List<u8>> }
+  claim carries(@light, @dimmer, @bytes)
+  claim @light.size % block_bytes == 0 and is_steady(@light, @dimmer)
+
+fn Blinked.of(piece: [u8], dimmer: Dimmer) -> Blinked {
+  claim result.dimmer == dimmer and result.bytes == piece
+
+  var light = List<u8>()
+  lamp.blink(piece, dimmer, edit light)
+  Blinked { dimmer, light, bytes: proof_only(piece) }
+}
+
+type Printer {
+  dimmer: Dimmer,
+  light: ProofOnly<List<u8>> = proof_only([]),  // all that it has printed
+  bytes: ProofOnly<List<u8>> = proof_only([]),  // the start of the frame, which that carries
+}
+  claim carries(@light, @dimmer, @bytes)
+
+fn Printer.add(edit self, blinked: Blinked, dimmer: Dimmer) {
+  require @dimmer == dimmer, blinked.dimmer == dimmer
+  claim before print(light) { light.size % block_bytes == 0 and is_steady(light, dimmer) }
+  claim if succeeds { io.printed() is some(light) and @light == old @light + light }
+  claim if succeeds { @bytes == old @bytes + blinked.bytes }
+
+  print(blinked.light)
+  proof recording.light_joins(@light, @bytes, blinked.light, blinked.bytes, dimmer)
+  (@light, @bytes) = (proof_only(@light + blinked.light), proof_only(@bytes + blinked.bytes))
 }
 
 fn crew_size(dimmer: Dimmer) -> Int {

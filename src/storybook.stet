@@ -6,12 +6,19 @@ import unix
 // A file in /proc or /sys can give the wrong size, so a small one is read whole.
 pub const max_small_file = 64 * 1024
 
-pub unique type Storybook { pub readonly size: Size, pub readonly unread: Size, source: Source }
+pub unique type Storybook {
+  pub readonly size: Size,
+  pub readonly unread: Size,
+  source: Source,
+  pub readonly used: ProofOnly<List<u8>> = proof_only([]),  // the parts that it has passed on
+}
 
 unique type Source = file(StoryFile) | memory(List<u8>)
 
 // A story that comes through a pipe is held in memory, since that's the only way to learn its size.
 pub fn open(path: Path?) -> Storybook {
+  claim if succeeds { result.unread == result.size and result.used.is_empty() }
+
   opened = if path is some(named) { some(io.open(named)) } else { io.open_stdin() }
   file = take opened else return in_memory(io.read_stdin())
   at_first = file_details.metadata_of(file)
@@ -30,17 +37,23 @@ fn in_memory(take story: List<u8>) -> Storybook {
 
 // Calls `use` on the next `max_bytes` bytes of the story, or on all that are left. It fails instead
 // if the story's file has changed since it was opened, so two stories are never spliced together.
-pub fn Storybook.with_next<R: Owned>(edit self, max_bytes: Size, use: fn([u8]) -> R) -> R {
+pub inline fn Storybook.with_next<R: Owned>(edit self, max_bytes: Size, use: fn([u8]) -> R) -> R {
   start = @size - @unread
   count = min(max_bytes, @unread)
   @unread -= count
   match edit @source {
-    :memory(story) => use(story[start..][..count])
+    :memory(story) => {
+      part = story[start..][..count]
+      @used = proof_only(@used + part)
+      use(part)
+    }
     :file(story) => {
       story.fill(count)
-      used = use(story.input.buffered()[..count])
+      part = story.input.buffered()[..count]
+      @used = proof_only(@used + part)
+      answer = use(part)
       story.input.skip(count)
-      used
+      answer
     }
   }
 }

@@ -38,6 +38,12 @@ pub fn listen(path: Path?) -> Hearing {
     return listen_without_holding(light)
   }
 
+  listen_and_hold(light)
+}
+
+fn listen_and_hold(light: LightFile) -> Hearing {
+  claim if succeeds { result.bear.light.size == light.size }
+
   cores.use_huge_pages()
   light.hear(Listener { bear: Bear.new(light.dimmer) }, Listener.hear).hearing()
 }
@@ -46,7 +52,12 @@ pub fn listen(path: Path?) -> Hearing {
 type Listener { bear: Bear, parts: List<List<u8>> = [] }
   claim @bear.story == @parts.flat_map(part => part)
 
-fn Listener.hear(edit self, take reading: Reading) { @parts.push(@bear.hear(reading)) }
+fn Listener.hear(edit self, take reading: Reading) {
+  claim @bear.light == old @bear.light + (old reading).light and @bear.dimmer == old @bear.dimmer
+  claim @bear.seen == (old reading).end
+
+  @parts.push(@bear.hear(reading))
+}
 
 fn Listener.hearing(take self) -> Hearing {
   Listener { bear, parts } = take self
@@ -67,6 +78,8 @@ fn Marker.hear(edit self, take reading: Reading) {
 }
 
 fn listen_without_holding(take light: LightFile) -> Hearing {
+  claim if succeeds { result.bear.light.size == (old light).size }
+
   Marker { bear, marks } = light.hear(Marker { bear: Bear.new(light.dimmer) }, Marker.hear)
   Hearing { bear, story: :in_file(light, marks) }
 }
@@ -185,10 +198,26 @@ inline fn LightFile.hear<S: Owned, E: Copy>(
 }
 
 fn LightFile.read(self, start: Size, end: Size) -> Reading {
+  require start <= end
+  claim never uses files except [files.read]
+  claim if succeeds { result.start == start and result.end == end }
+  claim every contents: List<u8> {
+    if succeeds and io.holds(@file.name, contents) {
+      appears_at(contents, result.light, start) or start == end
+    }
+  }
+
   var reading = Reading.new(@dimmer, start, end - start), light = List.filled(piece_bytes, u8(0))
-  for at in start..end by piece_bytes {
-    light.truncate(end - at)
-    read_exactly(@file, at, edit light)
+  while reading.end < end {
+    invariant reading.start == start and reading.end <= end
+    invariant every contents: List<u8> {
+      if io.holds(@file.name, contents) {
+        appears_at(contents, reading.light, start) or reading.light.is_empty()
+      }
+    }
+
+    light.truncate(end - reading.end)
+    read_exactly(@file, reading.end, edit light)
     reading.add(light)
   }
 
@@ -196,14 +225,26 @@ fn LightFile.read(self, start: Size, end: Size) -> Reading {
 }
 
 // Input that has to be read in order. With no file, it's standard input.
-unique type Stream { file: io.File?, position: Size = 0, has_ended: Bool = false }
+// all that it has read
+unique type Stream {
+  file: io.File?,
+  position: Size = 0,
+  has_ended: Bool = false,
+  light: ProofOnly<List<u8>> = proof_only([]),
+}
 
 data Piece { start: Size, light: List<u8> }
 
 // Reads the next piece into `light`, and shortens that if the input ends first.
 fn Stream.read(edit self, edit light: List<u8>) {
+  claim if succeeds {
+    @light == old @light + light and (@has_ended or light.size == old light.size)
+  }
+
   var size = 0
   while size < light.size and not @has_ended {
+    invariant 0 <= size <= light.size and @light == old @light + light[..size]
+
     got = if @file is some(file) {
       file.read_at(@position, edit light[size..])
     } else {
@@ -211,6 +252,7 @@ fn Stream.read(edit self, edit light: List<u8>) {
     }
 
     @has_ended = got == 0
+    @light = proof_only(@light + light[size..size + got])
     @position += got
     size += got
   }
@@ -220,6 +262,8 @@ fn Stream.read(edit self, edit light: List<u8>) {
 
 // An io.Reader would cost a copy, and its smaller reads make a pipe much slower.
 fn read_stdin(edit into: [u8]) -> Int {
+  claim if succeeds { 0 <= result <= into.size }
+
   reason: system.FsError = match Stdin.read_into(edit into) {
     :ok(got) => return got
     :closed => return 0
@@ -233,9 +277,13 @@ fn read_stdin(edit into: [u8]) -> Int {
 }
 
 fn Stream.read_stretch(edit self, dimmer: Dimmer?, edit light: List<u8>) -> Reading {
+  claim if succeeds { @light == old @light + result.light }
+
   end = @position + stretch_bytes(dimmer)
   var reading = Reading.new(dimmer, @position, stretch_bytes(dimmer))
   while @position < end and not @has_ended {
+    invariant @light == old @light + reading.light
+
     @read(edit light)
     reading.add(light)
   }
@@ -244,12 +292,33 @@ fn Stream.read_stretch(edit self, dimmer: Dimmer?, edit light: List<u8>) -> Read
 }
 
 fn Stream.next(edit self) -> Piece? {
+  claim if succeeds {
+    if result is some(piece) {
+      @light == old @light + piece.light
+    } else {
+      @light == old @light and @has_ended
+    }
+  }
+
   var piece = Piece { start: @position, light: List.filled(piece_bytes, u8(0)) }
   @read(edit piece.light)
   if piece.light.is_empty() { none } else { piece }
 }
 
 fn listen_to_stream(take stream: Stream) -> Hearing {
+  proved require stream.light.is_empty()
+
+  (listener, _) = hear_stream(stream)
+  listener.hearing()
+}
+
+fn hear_stream(take stream: Stream) -> (Listener, Stream) {
+  proved require stream.light.is_empty()
+
+  // The bear sees all of the input, in order.
+  claim if succeeds { result.0.bear.light == result.1.light }
+  claim if succeeds { result.1.has_ended }
+
   var light = List.filled(piece_bytes, u8(0))
   stream.read(edit light)
   dimmer = bear.setting_of(light)
@@ -259,15 +328,19 @@ fn listen_to_stream(take stream: Stream) -> Hearing {
 
   crew = if dimmer is some(lit) { crews.for_pipe(lit, cores.count()) } else { 1 }
   if stream.has_ended or crew == 1 {
-    while not stream.has_ended { listener.hear(stream.read_stretch(dimmer, edit light)) }
-  } else {
-    cores.at_most(crew)
-    listener = cores.fold_stream(stream, Stream.next, :in_order, listener, piece => {
-      var reading = Reading.new(dimmer, piece.start, piece.light.size)
-      reading.add(piece.light)
-      reading
-    }, Listener.hear).0
+    while not stream.has_ended {
+      invariant listener.bear.light == stream.light
+
+      listener.hear(stream.read_stretch(dimmer, edit light))
+    }
+
+    return (listener, stream)
   }
 
-  listener.hearing()
+  cores.at_most(crew)
+  cores.fold_stream(stream, Stream.next, :in_order, listener, piece => {
+    var reading = Reading.new(dimmer, piece.start, piece.light.size)
+    reading.add(piece.light)
+    reading
+  }, Listener.hear)
 }

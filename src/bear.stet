@@ -113,7 +113,7 @@ pub fn Reading.add(edit self, light: [u8]) {
 // `blocks` is scratch space.
 fn read_step(
   light: [u8],
-  first_block: Int,
+  first_block: Size,
   dimmer: Dimmer,
   edit blocks: [u64],
   edit bytes: List<u8>,
@@ -121,6 +121,10 @@ fn read_step(
   require blocks.size == light.size / block_bytes
   claim (old bytes).is_prefix_of(bytes)
     and is_read(light, dimmer, result is none, bytes[old bytes.size..])
+
+  // No light, however damaged, makes it crash or hang.
+  claim never panics
+  claim terminates
 
   recording.load_blocks(light, edit blocks)
   if find_wrongly_lit(blocks, dimmer) is some(at) {

@@ -17,6 +17,9 @@ pub simd fn blink(bytes: [u8], dimmer: Dimmer, edit light: List<u8>) {
   // The glow holds steady, whatever a block carries.
   claim is_steady(light, dimmer) and light.size % block_bytes == 0
 
+  // The lamp is never fully off or fully on.
+  claim every i in 0..light.size / block_bytes { 0 < block_at(light, i) < u64.max_value() }
+
   simd512.enable()
   width = bits_per_block(dimmer)
   groups = bytes.size / width
@@ -49,6 +52,8 @@ inline fn blink_step(bytes: [u8], dimmer: Dimmer, edit blocks: [u64], edit light
   proved require blocks.size % group_size == 0,
     bytes.size == blocks.size / group_size * bits_per_block(dimmer)
   claim carries(light, dimmer, bytes)
+  claim never panics
+  claim terminates
 
   width = bits_per_block(dimmer)
   packing.split(bytes, width, edit blocks)

@@ -62,9 +62,11 @@ pub fn rank_all(edit words: [u64], dimmer: Dimmer) {
   } else {
     prove every i in 0..words.size {
       (~words[i]).count_ones() == block_slots - dimmer
+        and pattern_rank(words[i]) >= 0
         and pattern_rank(words[i]) + pattern_rank(~words[i]) == binomial(block_slots, dimmer) - 1
     } by {
       numbering.inverse_has_opposite_rank(words[i])
+      numbering.rank_has_pattern(words[i])
     }
 
     invert(edit words)
@@ -81,6 +83,7 @@ simd fn invert(edit patterns: [u64]) {
 }
 
 simd fn reverse_ranks(edit ranks: [u64], dimmer: Dimmer) {
+  proved require every rank in ranks { is_rank(rank, dimmer) }
   claim every i in 0..ranks.size {
     ranks[i] == binomial(block_slots, dimmer) - 1 - (old ranks)[i]
   }

@@ -64,7 +64,6 @@ pub fn Reading.new(dimmer: Dimmer?, start: Size, size: Size) -> Reading {
 
   var bytes = List<u8>()
   if dimmer is some(lit) {
-    proof nothing_is_read(lit)
     bytes.reserve_exact(size / group_bytes * bits_per_block(lit))
   }
 
@@ -82,11 +81,7 @@ pub fn Reading.add(edit self, light: [u8]) {
   @light = proof_only(before + light)
   dimmer = @dimmer else return
   var scratch = [u64(0); groups_per_step * group_size], done: Size = 0
-  prove before + light[..0] == before
   while done < light.size {
-    invariant done <= light.size and (done == light.size or done % group_bytes == 0)
-    invariant is_read(before + light[..done], dimmer, @flaw is none, @bytes)
-
     part = light[done..].first_items(groups_per_step * group_bytes)
     edit blocks = scratch[..part.size / block_bytes]
     spec (was_sound, earlier) = (@flaw is none, @bytes)
@@ -101,12 +96,8 @@ pub fn Reading.add(edit self, light: [u8]) {
       @bytes[earlier.size..],
       dimmer,
     )
-    prove before + light[..done] + part == before + light[..done + part.size]
-    prove earlier + @bytes[earlier.size..] == @bytes
     done += part.size
   }
-
-  prove light[..done] == light
 }
 
 // Adds what the whole groups in `light` carry to `bytes`, or else returns the light's flaw.
@@ -128,7 +119,6 @@ fn read_step(
 
   recording.load_blocks(light, edit blocks)
   if find_wrongly_lit(blocks, dimmer) is some(at) {
-    proof flaw_is_read(light, dimmer, at, bytes[bytes.size..])
     return :wrongly_lit(first_block + at, blocks[at].count_ones(), dimmer)
   }
 
@@ -140,7 +130,6 @@ fn read_step(
   prove every i in 0..ranks.size { ranks[i] == pattern_rank(block_at(light, i)) }
   if find_too_wide(ranks, width) is some(at) {
     prove ranks[at] >= 1 << width
-    proof flaw_is_read(light, dimmer, at, bytes[bytes.size..])
     return :unused_pattern(first_block + at)
   }
 
@@ -194,7 +183,6 @@ pub type Bear {
 pub fn Bear.new(dimmer: Dimmer?) -> Bear {
   claim result.dimmer == dimmer and result.light.is_empty() and result.story.is_empty()
 
-  proof if dimmer is some(lit) { nothing_is_read(lit) }
   Bear { dimmer, seen: 0, flaw: none, unwrapper: Unwrapper.new() }
 }
 
@@ -214,12 +202,6 @@ pub fn Bear.hear(edit self, take reading: Reading) -> List<u8> {
       reading.flaw is none,
       reading.bytes,
       lit,
-    )
-    flaw_hides_bytes(
-      @light + reading.light,
-      lit,
-      @unwrapper.frame + reading.bytes,
-      @unwrapper.frame,
     )
   }
 

@@ -25,16 +25,8 @@ pub simd fn unrank_batches(edit words: [u64], lit_count: Few) {
 
   simd.enable_gathers()
   for start in 0..words.size / batch_size {
-    invariant every i in 0..start * batch_size {
-      words[i] == nth_pattern((old words)[i], lit_count)
-    }
-
-    invariant every i in start * batch_size..words.size { words[i] == (old words)[i] }
-
     unrank_batch(edit words[start * batch_size..][..batch_size], lit_count)
   }
-
-  prove words.size / batch_size * batch_size == words.size
 }
 
 inline fn unrank_batch(edit batch: [u64], lit_count: Few) {
@@ -56,7 +48,6 @@ inline fn look_up_batch<lit_count>(edit batch: [u64]) {
   claim every i in 0..batch_size { batch[i] == nth_pattern((old batch)[i], lit_count) }
 
   for i in 0..batch_size {
-    invariant every j in 0..i { batch[j] == nth_pattern((old batch)[j], lit_count) }
     invariant every j in i..batch_size { batch[j] == (old batch)[j] }
 
     batch[i] = look_up(batch[i], lit_count)
@@ -134,9 +125,7 @@ inline fn place_highest(lit: Few, edit rests: Lanes, edit patterns: [u64; batch_
   // A binary search moves up by 32 slots or stays, then by 16, and so on. The low byte of a state
   // has a bit for each level at which it moved, and the next byte has the slot that it has reached.
   var states: Lanes = [0; batch_size]
-  prove every i in 0..batch_size { has_searched(rests[i], lit, 0, 0, rests[i]) } by {
-    search_starts(rests[i], lit)
-  }
+  prove every i in 0..batch_size { has_searched(rests[i], lit, 0, 0, rests[i]) }
 
   for level in 0..6 {
     invariant every i in 0..batch_size {
@@ -148,10 +137,6 @@ inline fn place_highest(lit: Few, edit rests: Lanes, edit patterns: [u64; batch_
     for i in 0..batch_size {
       invariant every j in 0..i {
         has_searched((old rests)[j], lit, level + 1, states[j], rests[j])
-      }
-
-      invariant every j in i..batch_size {
-        has_searched((old rests)[j], lit, level, states[j], rests[j])
       }
 
       proof search_moves(search_gaps, (old rests)[i], lit, level, states[i], rests[i])
@@ -166,8 +151,6 @@ inline fn place_highest(lit: Few, edit rests: Lanes, edit patterns: [u64; batch_
     invariant every j in 0..i {
       has_placed((old patterns)[j], (old rests)[j], lit, patterns[j], rests[j])
     }
-
-    invariant every j in i..batch_size { patterns[j] == (old patterns)[j] }
 
     proof search_ends(patterns[i], (old rests)[i], lit, states[i], rests[i])
     patterns[i] |= u64(1) << Int((states[i] >> 8) & 63)

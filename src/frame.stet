@@ -45,9 +45,6 @@ pub proof fn frame_has_story(story: [u8], width: Width) {
   spec frame = frame_of(story, width)
   claim story_in(frame) == story
   claim frame.size % width == 0 and 0 <= frame.size - story.size - 16 < width
-
-  parts_of_frame(story, width)
-  unfold story_in(frame)
 }
 
 // Makes a frame as its story goes by, and gives it out in whole groups.
@@ -85,11 +82,6 @@ pub fn Wrapper.held_bytes(self) -> Size { @held.size }
 pub proof fn gives_out_story(wrapper: Wrapper) {
   claim story_in(wrapper.given).is_prefix_of(wrapper.story)
     and wrapper.story.size <= u64.max_value()
-
-  all = wrapper.given + wrapper.held
-  unfold story_in(wrapper.given)
-  load_reads_bytes(all, 0, u64(wrapper.story_size))
-  if wrapper.given.size >= 8 { loads_same(wrapper.given, 0, all, 0) }
 }
 
 // Takes the next part of the story, and returns the groups that are now complete.
@@ -98,13 +90,10 @@ pub fn Wrapper.add(edit self, part: [u8]) -> List<u8> {
   claim @story == old @story + part and @given == old @given + result
   claim @width == old @width and result.size % @width == 0 and @missing == old @missing - part.size
 
-  proof checksum_goes_on(0, @given + @held, part)
   @missing -= part.size
   @checksum = crc.crc64(@checksum, part)
   var groups = concat([@held, part])
-  prove groups == @held + part
   @held = groups.split_off(groups.size.round_down(@width))
-  prove @given + groups + @held == (old @given + old @held) + part
   (@story, @given) = (proof_only(@story + part), proof_only(@given + groups))
   groups
 }
@@ -116,12 +105,8 @@ pub fn Wrapper.finish(take self) -> List<u8> {
 
   padding = List.filled(padding_size(@story_size, @width), u8(0))
   checksum = crc.crc64(@checksum, padding)
-  proof checksum_goes_on(0, @given + @held, padding)
   proof frame_is_made_of(@story, @width, @given + @held, padding, checksum)
-  proof frame_has_story(@story, @width)
   rest = concat([@held, padding, checksum.le_bytes()])
-  prove rest == @held + padding + checksum.le_bytes()
-  prove @given + rest == frame_of(@story, @width)
   rest
 }
 
@@ -151,8 +136,6 @@ const max_ending = 60 + checksum_bytes
 pub fn Unwrapper.new() -> Unwrapper {
   claim result.frame.is_empty() and story_in(result.frame).is_empty()
 
-  proof checksum_goes_on(0, [], [])
-  proof unfold story_in([])
   Unwrapper { length: [], told: 0, checksum: 0, ending: [] }
 }
 
@@ -162,26 +145,13 @@ pub fn Unwrapper.add(edit self, take piece: List<u8>) -> List<u8> {
   claim story_in(@frame) == story_in(old @frame) + result
 
   spec frame = @frame + piece
-  spec checked = @length.size + @told
   start = min(length_bytes - @length.size, piece.size)
   @length.extend(piece[..start])
-  prove @length == frame[..min(length_bytes, frame.size)]
-  proof if frame.size >= 8 { loads_same(@length, 0, frame, 0) }
-  proof if @frame.size >= 8 { loads_same(@frame, 0, frame, 0) }
   untold = (@length.le64(0) else 0) - u64(@told)
   end = start + Int(min(untold, u64(piece.size - start)))
   @told += end - start
-  prove end == 0 or checked == @frame.size
-  prove @length.size + @told == checked + end
-  prove frame[..checked + end] == @frame[..checked] + piece[..end]
-  proof checksum_goes_on(0, @frame[..checked], piece[..end])
   @checksum = crc.crc64(@checksum, piece[..end])
   @ending.extend(piece[end..].first_items(max_ending - @ending.size))
-  prove @ending == frame[checked + end..min(checked + end + max_ending, frame.size)]
-  prove story_in(frame) == story_in(@frame) + piece[start..end] by {
-    unfold story_in(frame)
-    unfold story_in(@frame)
-  }
 
   @frame = proof_only(frame)
   piece.truncate(end)
@@ -194,17 +164,14 @@ pub fn Unwrapper.finish(self, width: Width) fails Damage {
   claim succeeds == (@frame == frame_of(story_in(@frame), width))
 
   proof what_makes_a_frame(@frame, width)
-  proof if @frame.size >= 8 { loads_same(@length, 0, @frame, 0) }
   if @length.le64(0) != u64(@told) { fail :cut_short }
   checksum_at = padding_size(@told, width)
   if @ending.size < checksum_at + checksum_bytes { fail :cut_short }
   if @ending.size > checksum_at + checksum_bytes { fail :runs_on }
 
   padding = @ending[..checksum_at]
-  prove @frame.size == 16 + @told + checksum_at and padding == @frame[8 + @told..@frame.size - 8]
   prove @frame[..@frame.size - 8] == @frame[..8 + @told] + padding
   proof checksum_goes_on(0, @frame[..8 + @told], padding)
-  proof loads_same(@ending, checksum_at, @frame, @frame.size - 8)
   if crc.crc64(@checksum, padding) != @ending.load_le64(checksum_at) { fail :bad_checksum }
   if padding.any(byte => byte != 0) { fail :bad_padding }
 }

@@ -11,7 +11,6 @@ import ./recording { block_at, block_bytes, carries, group_bytes, is_steady }
 // about the right size already.
 pub simd fn blink(bytes: [u8], dimmer: Dimmer, edit light: List<u8>) {
   require bytes.size % bits_per_block(dimmer) == 0
-
   claim carries(light, dimmer, bytes)
 
   // The glow holds steady, whatever a block carries.
@@ -67,6 +66,4 @@ inline fn blink_step(bytes: [u8], dimmer: Dimmer, edit blocks: [u64], edit light
 
     light.store_le64(i * block_bytes, block)
   }
-
-  proof unfold carries(light, dimmer, bytes)
 }

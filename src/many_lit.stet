@@ -56,23 +56,10 @@ pub simd fn unrank_batches(edit words: [u64], lit_count: SparseCount) -> List<In
     invariant every i in start * batch_size..words.size { words[i] == (old words)[i] }
 
     first = start * batch_size
-    spec before = words[first..][..batch_size]
     misses = unrank_batch(edit words[first..][..batch_size], lit_count, plan)
-    prove every i in first..first + batch_size {
-      words[i]
-        == if has_bit(misses, i - first) {
-          (old words)[i]
-        } else {
-          nth_pattern((old words)[i], lit_count)
-        }
-    } by {
-      prove before[i - first] == (old words)[i]
-    }
-
     list_misses(misses, first, edit missed)
   }
 
-  prove words.size / batch_size * batch_size == words.size
   missed
 }
 
@@ -84,8 +71,6 @@ inline fn list_misses(misses: u64, first: Size, edit missed: List<Int>) {
   var rest = misses
   while rest != 0 {
     invariant every k in 0..64 { has_bit(misses, k) or not has_bit(rest, k) }
-    invariant every at in missed { (old missed).has(at) or has_bit(misses, at - first) }
-    invariant every at in old missed { missed.has(at) }
     invariant every at in first..first + batch_size {
       missed.has(at) or has_bit(rest, at - first) or not has_bit(misses, at - first)
     }
@@ -146,7 +131,6 @@ inline fn unrank_batch(edit batch: [u64], lit_count: SparseCount, plan: Plan) ->
 
     proof if not has_bit(misses, i) {
       descent_is_in_range(ranks[i], fourth[i] & 0xff, 32, 0, third[i], third_rests[i])
-      unfold is_in_second(third_rests[i], third[i] & 0xff, 0, second[i], rests[i])
       descent_is_in_range(third_rests[i], third[i] & 0xff, 16, 0, second[i], rests[i])
       quarters_join(
         batch[i],
@@ -165,12 +149,6 @@ inline fn unrank_batch(edit batch: [u64], lit_count: SparseCount, plan: Plan) ->
   }
 
   for i in 0..batch_size {
-    invariant every j in 0..i {
-      batch[j] == if has_bit(misses, j) { (old batch)[j] } else { patterns[j] }
-    }
-
-    invariant every j in i..batch_size { batch[j] == (old batch)[j] }
-
     batch[i] = if (misses >> i) & 1 == 1 { batch[i] } else { patterns[i] }
   }
 
@@ -200,17 +178,8 @@ inline fn place_fourth_quarter(lit_count: SparseCount, plan: Plan, edit ranks: W
   }
 
   var states: WideLanes = [u64(lit_count); batch_size]
-  prove every i in 0..batch_size {
-    has_descended(ranks[i], lit_count, 48, 16, states[i], ranks[i])
-  } by {
-    descent_starts(ranks[i], lit_count, 48)
-  }
 
   for slot in reverse 0..16 {
-    invariant every i in 0..batch_size {
-      has_descended((old ranks)[i], lit_count, 48, slot, states[i], ranks[i])
-    }
-
     terms = plan.fourth_terms[slot]
     step = u64(lighting(slot))
     for i in 0..batch_size {
@@ -228,10 +197,6 @@ inline fn place_fourth_quarter(lit_count: SparseCount, plan: Plan, edit ranks: W
       ranks[i] = if is_lit { ranks[i] - term } else { ranks[i] }
       states[i] = if is_lit { states[i] + step } else { states[i] }
     }
-  }
-
-  prove every i in 0..batch_size { u32.wrap(states[i] >> 0) == states[i] } by {
-    descent_is_in_range((old ranks)[i], lit_count, 48, 0, states[i], ranks[i])
   }
 
   low_halves(states, 0)
@@ -297,19 +262,6 @@ inline fn place_third_quarter(
           lit_count,
           dropped,
           slot,
-          states[j],
-          coarse[j],
-          rests[j],
-        )
-      }
-
-      invariant every j in i..batch_size {
-        is_coarse(
-          ranks[j],
-          before[j] & 0xff,
-          lit_count,
-          dropped,
-          slot + 1,
           states[j],
           coarse[j],
           rests[j],
@@ -392,10 +344,6 @@ inline fn place_second_quarter(before: Lanes, edit rests: Lanes) -> Lanes {
     for i in 0..batch_size {
       invariant every j in 0..i {
         is_in_second((old rests)[j], before[j] & 0xff, slot, states[j], rests[j])
-      }
-
-      invariant every j in i..batch_size {
-        is_in_second((old rests)[j], before[j] & 0xff, slot + 1, states[j], rests[j])
       }
 
       proof second_steps(second_terms, (old rests)[i], before[i] & 0xff, slot, states[i], rests[i])

@@ -48,8 +48,6 @@ pub proof fn pattern_has_rank(rank: Int, lit: Int) {
   claim nth_pattern(rank, lit).count_ones() == lit
   claim pattern_rank(nth_pattern(rank, lit)) == rank
 
-  unfold nth_pattern(rank, lit)
-  unfold pattern_rank(nth_pattern(rank, lit))
   nth_below_has_rank(rank, lit, block_slots)
 }
 

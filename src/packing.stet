@@ -38,12 +38,9 @@ simd fn split_groups(bytes: [u8], width: Width, edit numbers: [u64]) {
 
   cuts = Cuts.of(width)
   for group in 0..numbers.size / group_size {
-    invariant every i in 0..group * group_size { numbers[i] == digit(bytes, width, i) }
-
     window = bytes[group * width..][..row_bytes]
     row = cuts.numbers_in(window, width)
     prove every i in 0..8 { row[i] == digit(bytes, width, group * group_size + i) } by {
-      prove (i + 1) * width <= 8 * 60
       digits.digit_of_slice(bytes, width, group, group * width + row_bytes, i)
     }
 
@@ -60,10 +57,6 @@ inline fn Cuts.of(width: Width) -> Cuts {
 
   var first_words = [u64(0); 8], last_words = [u64(0); 8], skipped = [u64(0); 8]
   for i in 0..8 {
-    invariant every j in 0..i {
-      is_cut(j * width, width, first_words[j], last_words[j], skipped[j])
-    }
-
     first_words[i] = u64(i * width / 64)
     last_words[i] = u64((i * width + width - 1) / 64)
     skipped[i] = u64(i * width % 64)
@@ -91,8 +84,6 @@ inline fn Cuts.numbers_in(self, window: [u8], width: Width) -> Row {
     // If a number's first word is also its last, `high` adds nothing inside the mask.
     for i in 0..8 { words[i] = window.load_le64(8 * i) }
     for i in 0..8 {
-      invariant every j in 0..i { row[j] == digit(window, width, j) }
-
       proof cut_is_digit(window, words, width, i, @first_words[i], @last_words[i], @skipped[i])
       low = words[Int(@first_words[i] & 7)] >> Int(@skipped[i] & 63)
       high = words[Int(@last_words[i] & 7)] <<% Int((64 - (@skipped[i] & 63)) & 63)
@@ -145,13 +136,10 @@ inline fn join_merged<n>(
   // A whole row is stored each time, and the next overwrites its end.
   rows = max(bytes.size - row_bytes + step, 0) / step
   for i in 0..rows {
-    invariant i * step <= bytes.size and bytes[..i * step] == goal[..i * step]
-
     part = numbers[i * n * group_size..][..n * group_size]
     edit window = bytes[i * step..][..row_bytes]
     proof part_has_digits(numbers, goal, width, i * n, part)
     store_merged<n>(part, width, layout, edit window, proof_only(goal[i * step..]))
-    prove bytes[i * step..i * step + step] == goal[i * step..i * step + step]
   }
 
   // The last rows don't have room for that, and may be short of groups.
@@ -161,7 +149,6 @@ inline fn join_merged<n>(
     part = numbers.chunk_up_to(i, n * group_size)
     var padded = [u64(0); 8 * group_size], window = [u8(0); row_bytes]
     padded[..part.size].copy_from(part)
-    prove i * step < bytes.size
     proof part_has_digits(numbers, goal, width, i * n, padded[..n * group_size])
     store_merged<n>(
       padded[..n * group_size],
@@ -172,8 +159,6 @@ inline fn join_merged<n>(
     )
     edit to = bytes.chunk_up_to(i, step)
     to.copy_from(window[..to.size])
-    prove bytes[i * step..min(i * step + step, bytes.size)]
-      == goal[i * step..min(i * step + step, bytes.size)]
   }
 }
 
@@ -206,15 +191,12 @@ inline fn merge<n>(numbers: [u64], width: Width, goal: ProofOnly<List<u8>>) -> R
 
   var rows = [[u64(0); 8]; 8]
   for j in 0..n {
-    invariant every k in 0..j { is_group(rows[k], goal, width, k) }
-
     for i in 0..8 { rows[j][i] = numbers[8 * j + i] }
   }
 
   if n >= 2 { pair_up(edit rows, n / 2, width, goal) }
   if n >= 4 { pair_up(edit rows, n / 4, 2 * width, goal) }
   if n >= 8 { pair_up(edit rows, n / 8, 4 * width, goal) }
-  prove is_group(rows[0], goal, n * width, 0)
   rows[0]
 }
 
@@ -225,15 +207,11 @@ inline fn pair_up(edit rows: [Row; 8], count: Int, width: Int, goal: ProofOnly<L
   claim every j in 0..count { is_group(rows[j], goal, 2 * width, j) }
 
   for j in 0..count {
-    invariant every k in 0..j { is_group(rows[k], goal, 2 * width, k) }
     invariant every k in 2 * j..2 * count { is_group(rows[k], goal, width, k) }
 
     var both = [u64(0); 16]
     for i in 0..8 { both[i] = rows[2 * j][i] }
     for i in 0..8 { both[8 + i] = rows[2 * j + 1][i] }
-    prove is_group(rows[2 * j], goal, width, 2 * j)
-      and is_group(rows[2 * j + 1], goal, width, 2 * j + 1)
-    prove every i in 0..16 { both[i] == digit(goal, width, 16 * j + i) }
     prove every i in 0..8 {
       both[2 * i] | (both[2 * i + 1] <<% width) == digit(goal, 2 * width, 8 * j + i)
     } by {
@@ -242,7 +220,6 @@ inline fn pair_up(edit rows: [Row; 8], count: Int, width: Int, goal: ProofOnly<L
 
     var paired = [u64(0); 8]
     for i in 0..8 { paired[i] = both[2 * i] | (both[2 * i + 1] <<% width) }
-    prove is_group(paired, goal, 2 * width, j)
     rows[j] = paired
   }
 }

@@ -125,8 +125,6 @@ inline fn rank_one(pattern: u64, lit_count: SparseCount) -> u64 {
   var rank = u64(pattern.trailing_zeros()), rest = pattern
   proof ranking.first_lit_slot(pattern)
   for lit in 2..lit_count + 1 {
-    invariant ranking.has_ranked(pattern, lit - 1, rest, rank)
-
     proof ranking.next_lit_slot(pattern, lit, rest, rank)
     rest = masks.clear_first_set_bit(rest)
     rank += choose(rest.trailing_zeros(), lit)
@@ -175,10 +173,6 @@ simd fn unrank_singly(edit words: [u64], lit_count: SparseCount) {
 
   var start: Size = 0
   while start < words.size {
-    invariant start <= words.size
-    invariant every i in 0..start { words[i] == nth_pattern((old words)[i], lit_count) }
-    invariant every i in start..words.size { words[i] == (old words)[i] }
-
     end = min(start + batch_size, words.size)
     unrank_side_by_side(edit words[start..end], lit_count)
     start = end
@@ -203,10 +197,6 @@ inline fn unrank_side_by_side(edit batch: [u64], lit_count: SparseCount) {
         leads_to(batch[j], rests[j], lit - 1, nth_pattern((old batch)[j], lit_count))
       }
 
-      invariant every j in i..batch.size {
-        leads_to(batch[j], rests[j], lit, nth_pattern((old batch)[j], lit_count))
-      }
-
       slot = highest_slot(rests[i], lit)
       proof lighting_keeps_goal(batch[i], rests[i], lit, slot)
       rests[i] -= choose(slot, lit)
@@ -215,7 +205,6 @@ inline fn unrank_side_by_side(edit batch: [u64], lit_count: SparseCount) {
   }
 
   proof numbering.darkness_has_rank_zero()
-  prove every i in 0..batch.size { rests[i] == 0 }
 }
 
 // Returns the highest lit slot of the pattern with this rank, which is the last slot for which

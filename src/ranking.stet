@@ -83,7 +83,6 @@ inline fn sum_of_byte_terms(pattern: u64) -> u64 {
   claim result == pattern_rank(pattern)
 
   var rank = u64(0)
-  proof numbering.darkness_has_rank_zero()
   for place in 0..8 {
     invariant rank == pattern_rank(low_slots(pattern, 8 * place))
 

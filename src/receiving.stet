@@ -209,13 +209,6 @@ fn LightFile.read(self, start: Size, end: Size) -> Reading {
 
   var reading = Reading.new(@dimmer, start, end - start), light = List.filled(piece_bytes, u8(0))
   while reading.end < end {
-    invariant reading.start == start and reading.end <= end
-    invariant every contents: List<u8> {
-      if io.holds(@file.name, contents) {
-        appears_at(contents, reading.light, start) or reading.light.is_empty()
-      }
-    }
-
     light.truncate(end - reading.end)
     read_exactly(@file, reading.end, edit light)
     reading.add(light)
@@ -243,8 +236,6 @@ fn Stream.read(edit self, edit light: List<u8>) {
 
   var size = 0
   while size < light.size and not @has_ended {
-    invariant 0 <= size <= light.size and @light == old @light + light[..size]
-
     got = if @file is some(file) {
       file.read_at(@position, edit light[size..])
     } else {
@@ -282,8 +273,6 @@ fn Stream.read_stretch(edit self, dimmer: Dimmer?, edit light: List<u8>) -> Read
   end = @position + stretch_bytes(dimmer)
   var reading = Reading.new(dimmer, @position, stretch_bytes(dimmer))
   while @position < end and not @has_ended {
-    invariant @light == old @light + reading.light
-
     @read(edit light)
     reading.add(light)
   }
@@ -328,11 +317,7 @@ fn hear_stream(take stream: Stream) -> (Listener, Stream) {
 
   crew = if dimmer is some(lit) { crews.for_pipe(lit, cores.count()) } else { 1 }
   if stream.has_ended or crew == 1 {
-    while not stream.has_ended {
-      invariant listener.bear.light == stream.light
-
-      listener.hear(stream.read_stretch(dimmer, edit light))
-    }
+    while not stream.has_ended { listener.hear(stream.read_stretch(dimmer, edit light)) }
 
     return (listener, stream)
   }

@@ -83,9 +83,7 @@ fn print_alone(take pieces: Pieces, dimmer: Dimmer) -> Storybook {
 
   var light = List<u8>()
   spec var sent: [u8] = []
-  proof recording.nothing_carries_nothing(dimmer)
   loop {
-    invariant pieces.width == bits_per_block(dimmer)
     invariant io.printed() == sent and carries(sent, dimmer, pieces.given)
 
     spec given = pieces.given
@@ -116,7 +114,6 @@ fn print_with_crew(take pieces: Pieces, dimmer: Dimmer, crew: Int) -> (Printer, 
   claim never uses print except [Printer.add]
 
   cores.at_most(crew)
-  proof recording.nothing_carries_nothing(dimmer)
   cores.fold_stream(
     pieces,
     Pieces.next,

@@ -56,7 +56,6 @@ const groups_per_piece = 256
 fn Link.new(story_size: Size, dimmer: Dimmer) -> Link {
   claim result.dimmer == dimmer and result.wrapper.story.is_empty()
 
-  proof recording.nothing_carries_nothing(dimmer)
   Link { dimmer, wrapper: Wrapper.new(story_size, bits_per_block(dimmer)), judge: Judge {} }
 }
 
@@ -69,7 +68,6 @@ fn Link.carry(edit self, part: [u8]) {
     invariant @wrapper.story + rest == old @wrapper.story + part and @dimmer == old @dimmer
 
     piece = rest.first_items(piece_size - @wrapper.held_bytes())
-    prove piece + rest[piece.size..] == rest
     rest = rest[piece.size..]
     @carry_piece(piece, edit light)
   }
@@ -81,7 +79,6 @@ fn Link.carry_piece(edit self, piece: [u8], edit light: List<u8>) {
   spec sent = @wrapper.given
   @judge.await_story(piece)
   groups = @wrapper.add(piece)
-  proof frame.gives_out_story(@wrapper)
   blink_to(edit @judge, groups, @dimmer, edit light, proof_only(sent))
 }
 
@@ -94,16 +91,9 @@ fn Link.finish(take self) -> Trip {
 
   dimmer = @dimmer
   spec (story, sent) = (@wrapper.story, @wrapper.given)
-  proof frame.gives_out_story(@wrapper)
   proof frame.frame_has_story(story, @wrapper.width)
   var judge = take @judge, light = List<u8>()
   blink_to(edit judge, @wrapper.finish(), dimmer, edit light, proof_only(sent))
-  prove is_recording(judge.light, story, dimmer)
-  proof recording.carrying_light_is_steady(
-    judge.light,
-    dimmer,
-    frame.frame_of(story, bits_per_block(dimmer)),
-  )
   blocks = (judge.bear?.seen else 0) / block_bytes
   Trip { dimmer, blocks, outcome: judge.outcome(dimmer) }
 }
@@ -121,8 +111,6 @@ fn blink_to(
 
   lamp.blink(groups, dimmer, edit light)
   proof recording.light_joins(judge.light, sent, light, groups, dimmer)
-  proof recording.carrying_light_is_steady(light, dimmer, groups)
-  prove light.is_empty() or bear.setting_of(light) == dimmer
   judge.watch(light)
   proof if judge.bear is some(listener) { bear.keeps_up_with_lamp(listener, dimmer, sent + groups) }
 }

@@ -16,30 +16,6 @@ spec fn is_read(light: [u8], dimmer: Dimmer, is_flawless: Bool, bytes: [u8]) -> 
     and (not is_flawless or carries(whole_groups(light), dimmer, bytes))
 }
 
-proof fn nothing_is_read(dimmer: Dimmer) {
-  claim is_read([], dimmer, true, [])
-
-  recording.nothing_carries_nothing(dimmer)
-  unfold is_read([], dimmer, true, [])
-}
-
-proof fn flaw_is_read(light: [u8], dimmer: Dimmer, at: Int, bytes: [u8]) {
-  require 0 <= at < light.size / block_bytes
-  require block_at(light, at).count_ones() != dimmer
-    or (at < light.size / group_bytes * group_size
-      and pattern_rank(block_at(light, at)) >= 1 << bits_per_block(dimmer))
-  claim is_read(light, dimmer, false, bytes)
-
-  unfold is_read(light, dimmer, false, bytes)
-}
-
-proof fn flaw_hides_bytes(light: [u8], dimmer: Dimmer, a: [u8], b: [u8]) {
-  claim is_read(light, dimmer, false, a) == is_read(light, dimmer, false, b)
-
-  unfold is_read(light, dimmer, false, a)
-  unfold is_read(light, dimmer, false, b)
-}
-
 proof fn ranks_are_read(light: [u8], dimmer: Dimmer, bytes: [u8]) {
   spec width = bits_per_block(dimmer)
   spec count = light.size / group_bytes * group_size
@@ -78,11 +54,6 @@ proof fn soundness_joins(first: [u8], second: [u8], dimmer: Dimmer) {
   }
 
   prove is_steady(light, dimmer) == (is_steady(first, dimmer) and is_steady(second, dimmer))
-  prove light.size / group_bytes * group_size == count + second.size / group_bytes * group_size
-  if is_sound(light, dimmer) {
-    prove is_sound(first, dimmer)
-    prove is_sound(second, dimmer)
-  }
 }
 
 proof fn readings_join(
@@ -101,14 +72,7 @@ proof fn readings_join(
   spec is_flawless = first_is_flawless and second_is_flawless
   claim is_read(first + second, dimmer, is_flawless, first_bytes + second_bytes)
 
-  unfold is_read(first, dimmer, first_is_flawless, first_bytes)
-  unfold is_read(second, dimmer, second_is_flawless, second_bytes)
-  unfold is_read(first + second, dimmer, is_flawless, first_bytes + second_bytes)
-  if second.is_empty() {
-    prove first + second == first and second_is_flawless
-  } else {
-    soundness_joins(first, second, dimmer)
-  }
+  if not second.is_empty() { soundness_joins(first, second, dimmer) }
 
   prove whole_groups(first + second) == whole_groups(first) + whole_groups(second)
   if is_flawless {
@@ -132,7 +96,6 @@ proof fn light_is_read_as_sent(
   require is_read(light, dimmer, is_flawless, bytes), carries(light, dimmer, sent)
   claim is_flawless and bytes == sent
 
-  unfold is_read(light, dimmer, is_flawless, bytes)
   recording.carrying_light_is_steady(light, dimmer, sent)
   prove every i in 0..light.size / block_bytes {
     pattern_rank(block_at(light, i)) < 1 << bits_per_block(dimmer)
@@ -140,7 +103,6 @@ proof fn light_is_read_as_sent(
     recording.block_has_digit(light, dimmer, sent, i)
   }
 
-  prove whole_groups(light) == light
   recording.light_has_one_meaning(light, dimmer, bytes, sent)
 }
 
@@ -153,13 +115,8 @@ proof fn verdict_is_right(light: [u8], dimmer: Dimmer, is_flawless: Bool, bytes:
     == (is_flawless and bytes == sent and light.size % group_bytes == 0)
   claim if carries(light, dimmer, sent) { light.size >= group_bytes and is_steady(light, dimmer) }
 
-  unfold is_read(light, dimmer, is_flawless, bytes)
-  if light.size % group_bytes == 0 { prove whole_groups(light) == light }
   if carries(light, dimmer, sent) {
     light_is_read_as_sent(light, dimmer, is_flawless, bytes, sent)
-    recording.carrying_light_is_steady(light, dimmer, sent)
-    unfold story_in(bytes)
-    frame.frame_has_story(story_in(bytes), bits_per_block(dimmer))
   }
 }
 
@@ -171,8 +128,4 @@ pub proof fn keeps_up_with_lamp(bear: Bear, dimmer: Dimmer, sent: [u8]) {
   light_is_read_as_sent(bear.light, dimmer, bear.flaw is none, bear.unwrapper.frame, sent)
 }
 
-pub proof fn story_fits(bear: Bear) {
-  claim bear.story.size <= u64.max_value()
-
-  unfold story_in(bear.unwrapper.frame)
-}
+pub proof fn story_fits(bear: Bear) { claim bear.story.size <= u64.max_value() }

@@ -3,8 +3,6 @@ part of binomials
 pub proof fn pascals_rule(slots: Int, lit: Int) {
   require slots >= 0
   claim binomial(slots + 1, lit) == binomial(slots, lit) + binomial(slots, lit - 1)
-
-  unfold binomial(slots + 1, lit)
 }
 
 pub proof fn edges_of_triangle(slots: Int, lit: Int) {
@@ -12,7 +10,6 @@ pub proof fn edges_of_triangle(slots: Int, lit: Int) {
   claim (binomial(slots, lit) == 0) == (lit < 0 or lit > slots)
   claim if lit == 0 or lit == slots { binomial(slots, lit) == 1 }
 
-  unfold binomial(slots, lit)
   if slots > 0 {
     edges_of_triangle(slots - 1, lit)
     edges_of_triangle(slots - 1, lit - 1)
@@ -24,18 +21,13 @@ pub proof fn grows_with_slots(fewer: Int, more: Int, lit: Int) {
   decreases more
   claim binomial(fewer, lit) <= binomial(more, lit)
 
-  if fewer < more {
-    grows_with_slots(fewer, more - 1, lit)
-    pascals_rule(more - 1, lit)
-  }
+  if fewer < more { grows_with_slots(fewer, more - 1, lit) }
 }
 
 pub proof fn is_symmetric(slots: Int, lit: Int) {
   require slots >= 0
   claim binomial(slots, lit) == binomial(slots, slots - lit)
 
-  unfold binomial(slots, lit)
-  unfold binomial(slots, slots - lit)
   if slots > 0 {
     is_symmetric(slots - 1, lit)
     is_symmetric(slots - 1, lit - 1)
@@ -64,7 +56,6 @@ proof fn rule_gives_binomials(rows: [[u64; 65]; 65], slots: Int, lit: Int) {
   if slots > 0 and lit > 0 {
     rule_gives_binomials(rows, slots - 1, lit)
     rule_gives_binomials(rows, slots - 1, lit - 1)
-    pascals_rule(slots - 1, lit)
   }
 }
 
@@ -81,10 +72,8 @@ pub proof fn one_lit_slot(slots: Int) {
   require slots >= 0
   claim binomial(slots, 1) == slots
 
-  edges_of_triangle(0, 1)
   if slots > 0 {
     one_lit_slot(slots - 1)
-    pascals_rule(slots - 1, 1)
     edges_of_triangle(slots - 1, 0)
   }
 }

@@ -13,17 +13,11 @@ pub proof fn field_is_digit(word: u64, bytes: [u8], width: Int, i: Int) {
 
   low_bits.field_is_number(word, bytes, i * width, 0, width)
   high_bits_are_clear(word, width)
-  unfold digit(bytes, width, i)
 }
 
 proof fn high_bits_are_clear(word: u64, width: Int) {
   require 0 < width < 64, every k in width..64 { not has_bit(word, k) }
   claim word & low_bits.low_mask(width) == word
-
-  high = word & ~low_bits.low_mask(width)
-  if high != 0 {
-    prove width <= high.trailing_zeros() < 64 and has_bit(word, high.trailing_zeros())
-  }
 }
 
 pub proof fn digit_is_field(bytes: [u8], width: Int, i: Int) {
@@ -31,14 +25,8 @@ pub proof fn digit_is_field(bytes: [u8], width: Int, i: Int) {
   claim 0 <= digit(bytes, width, i) < 1 << width and digit(bytes, width, i) < 1 << 63
   claim is_field(u64(digit(bytes, width, i)), bytes, i * width, width)
 
-  unfold digit(bytes, width, i)
   low_bits.number_is_in_word(bytes, i * width, 0, width)
   low_bits.word_at_matches(bytes, i * width)
-  word = low_bits.word_at(bytes, i * width)
-  field = word & low_bits.low_mask(width)
-  prove digit(bytes, width, i) == field and field < 1 << width
-  prove every k in 0..64 { has_bit(field, k) == (k < width and has_bit(word, k)) }
-  prove u64(digit(bytes, width, i)) == field
 }
 
 // Each `width` bytes hold eight digits, so bytes can be cut there.
@@ -48,9 +36,6 @@ pub proof fn digit_of_slice(bytes: [u8], width: Int, groups: Int, end: Int, i: I
   claim digit(bytes[groups * width..end], width, i) == digit(bytes, width, 8 * groups + i)
 
   low_bits.slice_has_same_number(bytes, groups * width, end, i * width, width)
-  prove (8 * groups + i) * width == 8 * (groups * width) + i * width
-  unfold digit(bytes[groups * width..end], width, i)
-  unfold digit(bytes, width, 8 * groups + i)
 }
 
 // The same, for a run of whole groups.
@@ -60,7 +45,6 @@ pub proof fn digits_of_groups(bytes: [u8], width: Int, first: Int, count: Int) {
     digit(bytes[first * width..first * width + count * width], width, i)
       == digit(bytes, width, 8 * first + i)
   } by {
-    prove (i + 1) * width <= 8 * count * width
     digit_of_slice(bytes, width, first, first * width + count * width, i)
   }
 }
@@ -72,8 +56,6 @@ pub proof fn same_bits_are_same_bytes(a: [u8], b: [u8], size: Int) {
 
   prove every at in 0..size { a[at] == b[at] } by {
     low_bits.same_bits_give_same_number(a, 8 * at, b, 8 * at, 8)
-    low_bits.byte_is_number(a, at)
-    low_bits.byte_is_number(b, at)
   }
 }
 
@@ -84,13 +66,8 @@ pub proof fn same_digits_are_same_bytes(a: [u8], b: [u8], width: Int, count: Int
 
   prove every pos in 0..8 * a.size { bit_at(a, pos) == bit_at(b, pos) } by {
     i = pos / width
-    k = pos % width
-    prove 0 <= i < count and pos == i * width + k and 0 <= k < width
     digit_is_field(a, width, i)
     digit_is_field(b, width, i)
-    word = u64(digit(a, width, i))
-    prove is_field(word, b, i * width, width)
-    prove has_bit(word, k) == (bit_at(a, pos) == 1) and has_bit(word, k) == (bit_at(b, pos) == 1)
   }
 
   same_bits_are_same_bytes(a, b, a.size)

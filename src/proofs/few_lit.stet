@@ -7,14 +7,6 @@ fn lists_patterns(patterns: [u64], lit_count: Few) -> Bool {
   }
 }
 
-proof fn listed_pattern_is_right(patterns: [u64], rank: u64, lit_count: Few) {
-  require lists_patterns(patterns, lit_count), is_rank(rank, lit_count)
-  claim rank < patterns.size and patterns[Int(rank)] == nth_pattern(rank, lit_count)
-
-  prove choose(block_slots, lit_count) == binomial(block_slots, lit_count)
-  prove numbering.has_rank(patterns[Int(rank)], rank, lit_count)
-}
-
 proof fn lookups_are_right(rank: u64, lit_count: Few, twos: Pairs, threes: Triples) {
   require is_rank(rank, lit_count)
   claim if lit_count == 1 { u64(1) << Int(rank & 63) == nth_pattern(rank, 1) }
@@ -22,24 +14,14 @@ proof fn lookups_are_right(rank: u64, lit_count: Few, twos: Pairs, threes: Tripl
   claim if lit_count == 3 { threes[Int(rank & 0xffff)] == nth_pattern(rank, 3) }
 
   if lit_count == 1 {
-    binomials.one_lit_slot(block_slots)
     binomials.one_lit_slot(rank)
-    binomials.one_lit_slot(rank + 1)
     numbering.highest_slot_is_lit(rank, 1, rank)
     numbering.darkness_has_rank_zero()
   }
-
-  if lit_count == 2 { listed_pattern_is_right(twos, rank, 2) }
-  if lit_count == 3 { listed_pattern_is_right(threes, rank, 3) }
 }
 
 proof fn ranks_fit(lit: Few) {
   claim binomial(block_slots - 1, lit) < 1 << 32 and binomial(block_slots, lit) < (1 << 33) - 1
-
-  prove choose(block_slots - 1, lit) == binomial(block_slots - 1, lit)
-  prove choose(block_slots, lit) == binomial(block_slots, lit)
-
-  cases lit
 }
 
 // One more slot has been lit, which for a large rank is the block's last.
@@ -94,14 +76,6 @@ spec fn has_searched(rank: Int, lit: Int, level: Int, state: u32, rest: Int) -> 
     and rank < binomial(slot + (64 >> level), lit)
 }
 
-proof fn search_starts(rank: Int, lit: Few) {
-  require is_rank(rank, lit)
-  claim has_searched(rank, lit, 0, 0, rank)
-
-  binomials.edges_of_triangle(0, lit)
-  unfold has_searched(rank, lit, 0, 0, rank)
-}
-
 proof fn search_moves(gaps: SearchGaps, rank: Int, lit: Few, level: Int, state: u32, rest: u32) {
   require lit >= 4, 0 <= level < 6, has_searched(rank, lit, level, state, rest)
 
@@ -113,24 +87,19 @@ proof fn search_moves(gaps: SearchGaps, rank: Int, lit: Few, level: Int, state: 
     has_searched(rank, lit, level + 1, state, rest)
   }
 
-  unfold has_searched(rank, lit, level, state, rest)
   slot = Int(state >> 8)
-  prove state & 31 < 1 << level and u8(Int(state & 31)) == u8.wrap(state) by { cases level }
+  prove state & 31 < 1 << level and u8(Int(state & 31)) == u8.wrap(state)
   prove is_gap(gap, lit, slot, 32 >> level)
-  prove gap == binomial(slot + (32 >> level), lit) - binomial(slot, lit)
-  prove Int(moved >> 8) == slot + (32 >> level) by { cases level }
-  prove moved & 255 < 1 << (level + 1) by { cases level }
-  prove Int(moved >> 8) == slot_after(u8.wrap(moved)) by { cases level }
-  prove 64 >> (level + 1) == 32 >> level and 64 >> level == 2 * (32 >> level) by { cases level }
-  unfold has_searched(rank, lit, level + 1, moved, rest - gap)
-  unfold has_searched(rank, lit, level + 1, state, rest)
+  prove Int(moved >> 8) == slot + (32 >> level)
+  prove moved & 255 < 1 << (level + 1)
+  prove Int(moved >> 8) == slot_after(u8.wrap(moved))
+  prove 64 >> (level + 1) == 32 >> level and 64 >> level == 2 * (32 >> level)
 }
 
 proof fn search_ends(pattern: u64, rank: Int, lit: Few, state: u32, rest: u32) {
   require has_searched(rank, lit, 6, state, rest)
   claim has_placed(pattern, rank, lit, pattern | (u64(1) << Int((state >> 8) & 63)), rest)
 
-  unfold has_searched(rank, lit, 6, state, rest)
   slot = Int(state >> 8)
   prove 0 <= slot < 64 and slot == Int((state >> 8) & 63)
   numbering.highest_slot_is_lit(rank, lit, slot)

@@ -3,31 +3,11 @@ part of frame
 proof fn checksum_goes_on(start: u64, first: [u8], second: [u8]) {
   claim crc.crc64_of(crc.crc64_of(start, first), second) == crc.crc64_of(start, first + second)
   claim crc.crc64_of(start, []) == start
-
-  register_goes_on(~start, first, second)
-  prove ~(~crc.crc64_register(~start, first)) == crc.crc64_register(~start, first)
-}
-
-proof fn register_goes_on(register: u64, first: [u8], second: [u8]) {
-  decreases second.size
-  claim crc.crc64_register(crc.crc64_register(register, first), second)
-    == crc.crc64_register(register, first + second)
-
-  if second.size > 0 {
-    register_goes_on(register, first, second[..second.size - 1])
-    prove (first + second)[..first.size + second.size - 1] == first + second[..second.size - 1]
-  } else {
-    prove first + second == first
-  }
 }
 
 proof fn load_reads_bytes(bytes: [u8], at: Int, number: u64) {
   require 0 <= at, at + 8 <= bytes.size
   claim (bytes.load_le64(at) == number) == (bytes[at..at + 8] == number.le_bytes())
-
-  prove number.le_bytes().load_le64(0) == number
-
-  loads_same(bytes, at, number.le_bytes(), 0)
 }
 
 proof fn frame_is_made_of(story: [u8], width: Width, start: [u8], padding: [u8], checksum: u64) {
@@ -35,10 +15,6 @@ proof fn frame_is_made_of(story: [u8], width: Width, start: [u8], padding: [u8],
   require padding.size == (-16 - story.size).floor_mod(width), every byte in padding { byte == 0 }
   require checksum == crc.crc64_of(0, start + padding)
   claim frame_of(story, width) == start + padding + checksum.le_bytes()
-
-  unfold frame_of(story, width)
-  prove padding == repeated_byte(0, padding.size)
-  prove u64.wrap(story.size) == u64(story.size)
 }
 
 pub proof fn parts_of_frame(story: [u8], width: Width) {
@@ -57,7 +33,6 @@ pub proof fn parts_of_frame(story: [u8], width: Width) {
   frame_is_made_of(story, width, start, padding, checksum)
   prove frame[..frame.size - 8] == start + padding
   load_reads_bytes(frame, 0, u64(story.size))
-  load_reads_bytes(frame, frame.size - 8, checksum)
 }
 
 // These are the checks that Unwrapper.finish makes.
@@ -72,7 +47,6 @@ proof fn what_makes_a_frame(frame: [u8], width: Width) {
   claim (frame == frame_of(story_in(frame), width)) == passes_checks(frame, width)
 
   story = story_in(frame)
-  unfold story_in(frame)
   if frame == frame_of(story, width) {
     parts_of_frame(story, width)
     prove passes_checks(frame, width)
@@ -80,13 +54,8 @@ proof fn what_makes_a_frame(frame: [u8], width: Width) {
 
   if passes_checks(frame, width) {
     prove story.size == frame.load_le64(0)
-    start = frame[..8 + story.size]
-    padding = frame[8 + story.size..frame.size - 8]
     checksum = frame.load_le64(frame.size - 8)
     load_reads_bytes(frame, 0, u64(story.size))
     load_reads_bytes(frame, frame.size - 8, checksum)
-    prove start + padding == frame[..frame.size - 8]
-    frame_is_made_of(story, width, start, padding, checksum)
-    prove frame == start + padding + checksum.le_bytes()
   }
 }

@@ -38,16 +38,10 @@ proof fn joined_has_bit(numbers: [u64], width: Width, size: Int, pos: Int) {
   require 0 <= pos < 8 * size
   claim bit_at(joined(numbers, width, size), pos) == joined_bit(numbers, width, pos)
 
-  unfold joined(numbers, width, size)
   start = 8 * (pos / 8)
   byte = joined_byte(numbers, width, start)
   prove joined(numbers, width, size)[pos / 8] == byte
   unfold joined_byte(numbers, width, start)
-  prove every k in 0..8 { Int(byte >> k) % 2 == joined_bit(numbers, width, start + k) } by {
-    cases k
-  }
-
-  prove Int(byte >> (pos % 8)) % 2 == joined_bit(numbers, width, start + pos % 8)
 }
 
 proof fn joined_has_digits(numbers: [u64], width: Width, size: Int) {
@@ -59,20 +53,13 @@ proof fn joined_has_digits(numbers: [u64], width: Width, size: Int) {
     and numbers.size * width == 8 * size
     and are_digits(numbers, bytes, width)
 
-  prove bytes.size == size by { unfold joined(numbers, width, size) }
-  prove numbers.size * width == 8 * size
   prove every i in 0..numbers.size { numbers[i] == digit(bytes, width, i) } by {
-    prove 0 <= i * width and i * width + width <= 8 * size
     prove every k in 0..width {
       has_bit(numbers[i], k) == (bit_at(bytes, i * width + k) == 1)
     } by {
       joined_has_bit(numbers, width, size, i * width + k)
-      prove (i * width + k) / width == i and (i * width + k) % width == k
-      unfold joined_bit(numbers, width, i * width + k)
     }
 
-    prove numbers[i] >> width == 0
-    prove every k in width..64 { not has_bit(numbers[i], k) }
     digits.field_is_digit(numbers[i], bytes, width, i)
   }
 }
@@ -89,10 +76,7 @@ proof fn part_has_digits(numbers: [u64], bytes: [u8], width: Width, group: Int, 
 
   prove every i in 0..part.size { part[i] == digit(bytes[group * width..], width, i) } by {
     digits.digit_of_slice(bytes, width, group, bytes.size, i)
-    if 8 * group + i >= numbers.size {
-      prove (8 * group + i) * width >= 8 * bytes.size
-      digits.field_is_digit(0, bytes, width, 8 * group + i)
-    }
+    if 8 * group + i >= numbers.size { digits.field_is_digit(0, bytes, width, 8 * group + i) }
   }
 }
 
@@ -104,16 +88,6 @@ proof fn pair_is_digit(bytes: [u8], width: Int, i: Int, low: u64, high: u64) {
 
   digits.digit_is_field(bytes, width, 2 * i)
   digits.digit_is_field(bytes, width, 2 * i + 1)
-  pos = i * (2 * width)
-  prove is_field(low, bytes, pos, width) and is_field(high, bytes, pos + width, width)
-  prove every k in 0..64 {
-    has_bit(pair, k) == (k < 2 * width and bit_at(bytes, pos + k) == 1)
-  } by {
-    prove has_bit(pair, k) == (has_bit(low, k) or has_bit(high, k - width))
-    if k >= width {
-      prove has_bit(high, k - width) == (k < 2 * width and bit_at(bytes, pos + k) == 1)
-    }
-  }
 
   digits.field_is_digit(pair, bytes, 2 * width, i)
 }
@@ -156,8 +130,6 @@ spec fn Layout.suits(self, width: Int) -> Bool {
 proof fn layout_suits(all: Layouts, width: Int) {
   require 32 <= width < 64
   claim all[width - 32].suits(width)
-
-  unfold all[width - 32].suits(width)
 }
 
 // A source gives a word the bits of one number, from `shift` up.
@@ -181,13 +153,7 @@ proof fn source_has_bit(
   if shift < 64 {
     word = numbers[Int(number & 7)]
     prove has_bit(source.bits_of(numbers, j), k) == has_bit(word, k - shift)
-    if k >= shift {
-      prove number < 8
-      prove Int(number & 7) == number
-      digits.digit_is_field(bytes, width, number)
-      prove is_field(word, bytes, 64 * j + shift, width)
-      prove has_bit(word, k - shift) == (k - shift < width and bit_at(bytes, 64 * j + k) == 1)
-    }
+    if k >= shift { digits.digit_is_field(bytes, width, number) }
   }
 }
 
@@ -196,24 +162,11 @@ proof fn word_has_bit(layout: Layout, numbers: Row, bytes: [u8], width: Int, j: 
   require 0 <= j < 8, 0 <= k < 64, 64 * j + k < 8 * width
   claim has_bit(layout.word_of(numbers, j), k) == (bit_at(bytes, 64 * j + k) == 1)
 
-  unfold layout.suits(width)
   first = layout.first[j]
   skipped = layout.skipped[j]
-  prove 32 <= width < 64 and skipped < width and first * width + skipped == 64 * j
-  prove first < 8
-  prove Int(first & 7) == first and Int(skipped & 63) == skipped
   source_has_bit(layout.later[0], numbers, bytes, width, j, first + 1, u64(width - skipped), k)
   source_has_bit(layout.later[1], numbers, bytes, width, j, first + 2, u64(2 * width - skipped), k)
-  word = numbers[Int(first & 7)]
-  start = word >> Int(skipped & 63)
   digits.digit_is_field(bytes, width, first)
-  prove is_field(word, bytes, 64 * j - skipped, width)
-  prove has_bit(start, k) == has_bit(word, k + skipped)
-  prove has_bit(start, k) == (k + skipped < width and bit_at(bytes, 64 * j + k) == 1)
-  prove has_bit(layout.word_of(numbers, j), k)
-    == (has_bit(start, k)
-      or has_bit(layout.later[0].bits_of(numbers, j), k)
-      or has_bit(layout.later[1].bits_of(numbers, j), k))
 }
 
 proof fn row_has_bytes(
@@ -237,7 +190,6 @@ proof fn row_has_bytes(
   prove every pos in 0..8 * width { bit_at(window, pos) == bit_at(bytes, pos) } by {
     word_has_bit(layout, numbers, bytes, width, pos / 64, pos % 64)
     low_bits.load_matches(window, 8 * (pos / 64))
-    prove Int(has_bit(words[pos / 64], pos % 64)) == bit_at(window, pos)
   }
 
   digits.same_bits_are_same_bytes(window, bytes, min(width, bytes.size))

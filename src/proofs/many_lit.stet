@@ -29,9 +29,7 @@ proof fn lighting_sets_slot(state: Int, lit: Int, base: Int, slot: QuarterSlot) 
   lit_pattern = pattern | (u64(1) << slot)
   prove low_slots(pattern, slot) == 0 and low_slots(lit_pattern, slot) == 0
   prove lit_pattern == pattern + (1 << slot) and lit_pattern < 1 << 16
-  prove lighting(slot) == 256 * (1 << slot) - 1 by { cases slot }
   prove lit_pattern <<% base == (pattern <<% base) | (u64(1) << (base + slot))
-  if state % 256 >= 1 { prove u64(next / 256) == lit_pattern }
 }
 
 // The slots that the state has lit, and those that the rest will light, make up the rank's pattern.
@@ -51,17 +49,11 @@ proof fn descent_is_in_range(rank: Int, lit: Int, base: Int, slots: Int, state: 
   claim 0 <= state < 1 << 24 and lit - (16 - slots) <= state % 256 <= lit <= 32
   claim 0 <= rest < binomial(base + slots, state % 256)
   claim u32(state) & 0xff == state % 256
-
-  unfold has_descended(rank, lit, base, slots, state, rest)
 }
 
 proof fn descent_starts(rank: Int, lit: Int, base: Int) {
   require 0 <= lit <= 32, 0 <= base <= 48, 0 <= rank < binomial(base + 16, lit)
   claim has_descended(rank, lit, base, 16, lit, rank)
-
-  prove lit % 256 == lit and lit_so_far(lit, base) == 0
-
-  unfold has_descended(rank, lit, base, 16, lit, rank)
 }
 
 proof fn lighting_stays_on_course(
@@ -99,14 +91,8 @@ proof fn descent_steps(rank: Int, lit: Int, base: Int, slot: QuarterSlot, state:
     has_descended(rank, lit, base, slot, state, rest)
   }
 
-  unfold has_descended(rank, lit, base, slot + 1, state, rest)
   lighting_sets_slot(state, lit, base, slot)
-  if rest >= term {
-    lighting_stays_on_course(rank, lit, base, slot, state, rest)
-    unfold has_descended(rank, lit, base, slot, state + lighting(slot), rest - term)
-  } else {
-    unfold has_descended(rank, lit, base, slot, state, rest)
-  }
+  if rest >= term { lighting_stays_on_course(rank, lit, base, slot, state, rest) }
 }
 
 // The plans
@@ -159,15 +145,11 @@ spec fn suits(plan: Plan, lit_count: SparseCount) -> Bool {
 
 proof fn plan_suits(all: Plans, lit_count: SparseCount) {
   claim suits(all[lit_count - 1], lit_count)
-
-  unfold suits(all[lit_count - 1], lit_count)
 }
 
 proof fn plan_has_terms(plan: Plan, lit_count: SparseCount, slot: QuarterSlot, unplaced: Int) {
   require suits(plan, lit_count), 0 <= unplaced <= lit_count
   claim has_terms(plan, lit_count, slot, unplaced) and fits_coarsely(unplaced, plan.dropped_bits)
-
-  unfold suits(plan, lit_count)
 }
 
 // The fourth quarter
@@ -189,9 +171,7 @@ proof fn fourth_steps(
     has_descended(rank, lit_count, 48, slot, state, rest)
   }
 
-  descent_is_in_range(rank, lit_count, 48, slot + 1, state, rest)
   plan_has_terms(plan, lit_count, slot, state % 256)
-  prove state % 256 % 16 == state % 16
   prove term == binomial(48 + slot, state % 256)
   descent_steps(rank, lit_count, 48, slot, state, rest)
 }
@@ -205,13 +185,6 @@ spec fn scaled(coarse: Int, dropped: DroppedBits) -> Int { coarse * (1 << droppe
 spec fn exact_rest(coarse: u32, rest: u32, dropped: DroppedBits) -> Int {
   opaque
   scaled(coarse, dropped) + (rest - scaled(coarse, dropped)).floor_mod(1 << 32)
-}
-
-proof fn exact_rest_is(exact: Int, coarse: u32, rest: u32, dropped: DroppedBits) {
-  require 0 <= exact, exact % (1 << 32) == rest, 0 <= exact - scaled(coarse, dropped) < 1 << 32
-  claim exact_rest(coarse, rest, dropped) == exact
-
-  unfold exact_rest(coarse, rest, dropped)
 }
 
 // Once a slot has been missed, the rest stays too large for the slots below.
@@ -233,11 +206,7 @@ proof fn exact_steps(rank: Int, lit: Int, slot: QuarterSlot, state: Int, rest: I
       and (state + lighting(slot)) % 256 == state % 256 - 1
   }
 
-  unfold is_exact_unless_missed(rank, lit, slot + 1, state, rest)
-  unfold is_exact_unless_missed(rank, lit, slot, state, rest)
-  unfold is_exact_unless_missed(rank, lit, slot, state + lighting(slot), rest - term)
   lighting_sets_slot(state, lit, 32, slot)
-  binomials.pascals_rule(32 + slot, state % 256)
   if term <= rest < binomial(32 + slot + 1, state % 256) {
     lighting_stays_on_course(rank, lit, 32, slot, state, rest)
   }
@@ -275,11 +244,7 @@ proof fn coarse_starts(plan: Plan, lit_count: SparseCount, rank: u64, state: u32
   plan_has_terms(plan, lit_count, 0, lit)
   prove rest < 1 << (32 + dropped)
   prove 0 <= rest - scaled(coarse, dropped) < 8192 by { cases dropped }
-  exact_rest_is(rest, coarse, u32.wrap(rest), dropped)
   descent_starts(rest, lit, 32)
-  unfold has_descended(rest, lit, 32, 16, lit, rest)
-  unfold is_exact_unless_missed(rest, lit, 16, lit, rest)
-  unfold is_coarse(rest, lit, lit_count, dropped, 16, lit, coarse, u32.wrap(rest))
 }
 
 proof fn third_steps(
@@ -319,29 +284,13 @@ proof fn third_steps(
   unplaced = Int(state % 256)
   exact_term = binomial(32 + slot, unplaced)
   exact_steps(rank, lit, slot, state, exact)
-  plan_has_terms(plan, lit_count, slot, unplaced)
-  prove unplaced % 32 == state % 32
   prove term == exact_term % (1 << 32)
     and 0 <= scaled(coarse_term, dropped) - exact_term < 1 << dropped
   scaling_keeps_differences(coarse, coarse_term, dropped)
   if coarse >= coarse_term {
-    binomials.pascals_rule(32 + slot, unplaced)
     binomials.edges_of_triangle(32 + slot, -1)
     prove unplaced >= 1 and exact >= exact_term
     prove (exact - exact_term) % (1 << 32) == rest -% term
-    exact_rest_is(exact - exact_term, coarse - coarse_term, rest -% term, dropped)
-    unfold is_coarse(
-      rank,
-      lit,
-      lit_count,
-      dropped,
-      slot,
-      state + lighting(slot),
-      coarse - coarse_term,
-      rest -% term,
-    )
-  } else {
-    unfold is_coarse(rank, lit, lit_count, dropped, slot, state, coarse, rest)
   }
 }
 
@@ -354,8 +303,6 @@ proof fn scaling_keeps_differences(a: Int, b: Int, dropped: DroppedBits) {
   }
 
   claim 1 << dropped <= 8192
-
-  cases dropped
 }
 
 fn are_terms_of(terms: [u32; 32], slot: binomials.Count) -> Bool {
@@ -374,10 +321,8 @@ proof fn half_block_count(counts: HalfBlockCounts, state: Int) {
   require state >= 0, state % 256 <= 32
   claim counts[state % 32] == binomial(32, state % 256) and counts[state % 32] < 1 << 30
 
-  prove are_terms_of(counts, 32)
   prove state % 256 % 32 == state % 32
 
-  binomials.edges_of_triangle(32, 0)
   binomials.edges_of_triangle(32, 32)
 }
 
@@ -394,19 +339,12 @@ proof fn rest_is_whole(
 ) {
   require is_coarse(rank, lit, lit_count, dropped, 0, state, coarse, rest)
   claim is_exact_unless_missed(rank, lit, 0, state, rest)
-
-  unfold is_coarse(rank, lit, lit_count, dropped, 0, state, coarse, rest)
-  unfold is_exact_unless_missed(rank, lit, 0, state, exact_rest(coarse, rest, dropped))
-  half_block_count(counts, state)
-  prove exact_rest(coarse, rest, dropped) == rest
 }
 
 proof fn misses_are_found(counts: HalfBlockCounts, rank: Int, lit: Int, state: u32, rest: u32) {
   require is_exact_unless_missed(rank, lit, 0, state, rest)
   claim rest >= counts[Int(state % 32)] or has_descended(rank, lit, 32, 0, state, rest)
 
-  unfold is_exact_unless_missed(rank, lit, 0, state, rest)
-  unfold has_descended(rank, lit, 32, 0, state, rest)
   half_block_count(counts, state)
 }
 
@@ -424,13 +362,8 @@ proof fn second_starts(rank: u32, lit: u32) {
   spec state = if lit == 32 { 32 + lighting(15) } else { lit }
   claim is_in_second(rank, lit, 16, state, rank)
 
-  unfold is_in_second(rank, lit, 16, state, rank)
   if lit <= 32 and rank < binomial(32, lit) {
-    descent_starts(rank, lit, 16)
-    if lit == 32 {
-      binomials.edges_of_triangle(31, 32)
-      descent_steps(rank, 32, 16, 15, 32, rank)
-    }
+    if lit == 32 { descent_steps(rank, 32, 16, 15, 32, rank) }
   }
 }
 
@@ -451,23 +384,12 @@ proof fn second_steps(
     is_in_second(rank, lit, slot, state, rest)
   }
 
-  unfold is_in_second(rank, lit, slot + 1, state, rest)
-  unfold is_in_second(rank, lit, slot, state, rest)
-  unfold is_in_second(rank, lit, slot, state + lighting(slot), rest - term)
   if 0 <= lit <= 32 and 0 <= rank < binomial(32, lit) {
     prove are_terms_of(terms[slot], 16 + slot)
-    prove state % 32 == state % 256
-    prove term == binomial(16 + slot, state % 256)
-    if lit == 32 and slot == 15 {
-      descent_is_in_range(rank, lit, 16, 15, state, rest)
-    } else {
-      prove has_descended(rank, lit, 16, slot + 1, state, rest)
+    if lit < 32 or slot < 15 {
       descent_steps(rank, lit, 16, slot, state, rest)
       if rest >= term {
         descent_is_in_range(rank, lit, 16, slot, state + lighting(slot), rest - term)
-        unfold has_descended(rank, lit, 16, slot + 1, state, rest)
-        lighting_stays_on_course(rank, lit, 16, slot, state, rest)
-        lighting_sets_slot(state, lit, 16, slot)
       }
     }
   }
@@ -487,8 +409,6 @@ fn lists_quarters(patterns: [u32; 1 << 16], start: Size, lit: binomials.Count) -
   count = choose(16, lit)
   if count > 1 << 16 or start + Int(count) > 1 << 16 { return false }
   for rank in 0..Int(count) {
-    invariant every done in 0..rank { patterns[start + done] == nth_pattern(done, lit) }
-
     if not numbering.has_rank(u64(patterns[start + rank]), u64(rank), lit) { return false }
   }
 
@@ -505,13 +425,6 @@ proof fn lookup_is_right(patterns: QuarterPatterns, state: u32, rest: u32) {
 
   lit = Int(state & 0xff)
   binomials.edges_of_triangle(16, lit)
-  if rest < binomial(16, lit) {
-    prove Int(state % 32) == lit
-    start = Int(quarter_starts[lit])
-    prove lists_quarters(patterns, start, lit)
-    prove start + rest < 1 << 16 and patterns[start + rest] == nth_pattern(rest, lit)
-    prove Int(at & 0xffff) == start + rest
-  }
 }
 
 proof fn quarters_join(
@@ -531,15 +444,6 @@ proof fn quarters_join(
   require first == nth_pattern(second_rest, second & 0xff)
   claim join_quarters(fourth, third, second, first) == nth_pattern(rank, lit)
 
-  unfold has_descended(rank, lit, 48, 0, fourth, fourth_rest)
-  unfold has_descended(fourth_rest, fourth & 0xff, 32, 0, third, third_rest)
-  unfold has_descended(third_rest, third & 0xff, 16, 0, second, second_rest)
-  prove fourth & 0xff == fourth % 256
-    and third & 0xff == third % 256
-    and second & 0xff == second % 256
-  prove nth_pattern(third_rest, third % 256) == lit_so_far(second, 16) | u64(first)
-  prove nth_pattern(fourth_rest, fourth % 256)
-    == lit_so_far(third, 32) | (lit_so_far(second, 16) | u64(first))
   prove join_quarters(fourth, third, second, first)
     == lit_so_far(fourth, 48) | (lit_so_far(third, 32) | (lit_so_far(second, 16) | u64(first)))
 }

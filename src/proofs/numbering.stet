@@ -17,11 +17,9 @@ proof fn rank_below_has_pattern(pattern: u64, slots: Int) {
   claim 0 <= rank_below(pattern, slots) < binomial(slots, lit)
   claim nth_below(rank_below(pattern, slots), lit, slots) == low_slots(pattern, slots)
 
-  binomials.edges_of_triangle(0, 0)
   if slots > 0 {
     rank_below_has_pattern(pattern, slots - 1)
     one_more_slot(pattern, slots - 1)
-    binomials.pascals_rule(slots - 1, lit)
   }
 }
 
@@ -44,9 +42,7 @@ proof fn nth_below_has_rank(rank: Int, lit: Int, slots: Int) {
   claim pattern.count_ones() == lit
   claim rank_below(pattern, slots) == rank
 
-  binomials.edges_of_triangle(slots, lit)
   if slots > 0 {
-    binomials.pascals_rule(slots - 1, lit)
     term = binomial(slots - 1, lit)
     one_more_slot(pattern, slots - 1)
     if rank >= term {
@@ -97,10 +93,7 @@ pub proof fn highest_slot_is_lit(rank: Int, lit: Int, slot: Int) {
   claim nth_pattern(rank, lit) == nth_pattern(rest, lit - 1) | (u64(1) << slot)
   claim rest < binomial(slot, lit - 1) and is_rank(rest, lit - 1) and lit >= 1
 
-  binomials.pascals_rule(slot, lit)
   pattern_fits(rest, lit - 1, slot)
-  unfold nth_pattern(rank, lit)
-  unfold nth_pattern(rest, lit - 1)
   small_rank_skips_slots(rank, lit, slot + 1, 64)
   small_rank_skips_slots(rest, lit - 1, slot, 64)
 }
@@ -122,8 +115,6 @@ proof fn rank_of_low_slots(pattern: u64, slots: Int) {
   spec low = low_slots(pattern, slots)
   claim pattern_rank(low) == rank_below(pattern, slots)
 
-  unfold pattern_rank(low)
-  prove low_slots(low, slots) == low
   dark_slots_add_nothing(low, slots, 64)
   high_slots_are_ignored(low, pattern, slots)
 }
@@ -144,10 +135,6 @@ pub proof fn slot_adds_its_term(pattern: u64, slot: Int) {
 pub proof fn darkness_has_rank_zero() {
   claim pattern_rank(0) == 0 and nth_pattern(0, 0) == 0
   claim binomial(block_slots, 0) == 1
-
-  rank_of_low_slots(0, 0)
-  rank_has_pattern(0)
-  binomials.edges_of_triangle(block_slots, 0)
 }
 
 proof fn inverse_below(pattern: u64, slots: Int) {
@@ -157,13 +144,11 @@ proof fn inverse_below(pattern: u64, slots: Int) {
   claim low_slots(~pattern, slots).count_ones() == slots - lit
   claim rank_below(pattern, slots) + rank_below(~pattern, slots) == binomial(slots, lit) - 1
 
-  binomials.edges_of_triangle(0, 0)
   if slots > 0 {
     inverse_below(pattern, slots - 1)
     one_more_slot(pattern, slots - 1)
     one_more_slot(~pattern, slots - 1)
     prove has_bit(~pattern, slots - 1) != has_bit(pattern, slots - 1)
-    binomials.pascals_rule(slots - 1, lit)
     binomials.is_symmetric(slots - 1, lit - 1)
   }
 }
@@ -174,8 +159,6 @@ pub proof fn inverse_has_opposite_rank(pattern: u64) {
   claim pattern_rank(pattern) + pattern_rank(~pattern)
     == binomial(block_slots, pattern.count_ones()) - 1
 
-  unfold pattern_rank(pattern)
-  unfold pattern_rank(~pattern)
   inverse_below(pattern, 64)
 }
 
@@ -191,10 +174,8 @@ fn slow_rank(pattern: u64) -> u64 {
   claim result == pattern_rank(pattern)
 
   var rank = u64(0), lit = 0
-  proof darkness_has_rank_zero()
   for slot in 0..block_slots {
     invariant lit == low_slots(pattern, slot).count_ones() and 0 <= lit <= slot
-    invariant rank == pattern_rank(low_slots(pattern, slot))
 
     proof one_more_slot(pattern, slot)
     proof slot_adds_its_term(pattern, slot)

@@ -22,7 +22,6 @@ pub proof fn first_lit_slot(pattern: u64) {
   binomials.one_lit_slot(slot)
   prove low_slots(pattern, slot).count_ones() == 0
   prove pattern_rank(low_slots(pattern, slot)) == 0
-  unfold has_ranked(pattern, 1, pattern, slot)
 }
 
 pub proof fn next_lit_slot(pattern: u64, lit: Int, rest: u64, rank: Int) {
@@ -46,7 +45,6 @@ pub proof fn last_lit_slot(pattern: u64, rest: u64, rank: Int) {
   require has_ranked(pattern, pattern.count_ones(), rest, rank)
   claim rank == pattern_rank(pattern)
 
-  unfold has_ranked(pattern, pattern.count_ones(), rest, rank)
   numbering.lit_slots_split(pattern, rest.trailing_zeros() + 1)
 }
 
@@ -75,10 +73,6 @@ proof fn term_in_row(terms: [Term; 32 * 256], place: Int, lit_below: Int, top: I
   claim terms[256 * lit_below + low + (1 << top)]
     == terms[256 * lit_below + low]
       + binomial(8 * place + top, lit_below + u64(low).count_ones() + 1)
-
-  lit = lit_below + u64(low).count_ones() + 1
-  prove lit <= 64
-  prove choose(8 * place + top, lit) == binomial(8 * place + top, lit)
 }
 
 proof fn bits_add_their_terms(

@@ -1,23 +1,15 @@
 part of recording
 
-pub proof fn nothing_carries_nothing(dimmer: Dimmer) {
-  claim carries([], dimmer, [])
-
-  unfold carries([], dimmer, [])
-}
+pub proof fn nothing_carries_nothing(dimmer: Dimmer) { claim carries([], dimmer, []) }
 
 pub proof fn blocks_join(first: [u8], second: [u8]) {
   require first.size % block_bytes == 0
 
   spec count = first.size / block_bytes
-  claim every i in 0..count { block_at(first + second, i) == block_at(first, i) } by {
-    loads_same(first + second, 8 * i, first, 8 * i)
-  }
+  claim every i in 0..count { block_at(first + second, i) == block_at(first, i) }
 
   claim every i in count..(first + second).size / block_bytes {
     block_at(first + second, i) == block_at(second, i - count)
-  } by {
-    loads_same(first + second, 8 * i, second, 8 * (i - count))
   }
 }
 
@@ -32,33 +24,13 @@ pub proof fn light_joins(
   require carries(first, dimmer, first_bytes), carries(second, dimmer, second_bytes)
   claim carries(first + second, dimmer, first_bytes + second_bytes)
 
-  unfold carries(first, dimmer, first_bytes)
-  unfold carries(second, dimmer, second_bytes)
   width = bits_per_block(dimmer)
-  light = first + second
   bytes = first_bytes + second_bytes
   groups = first.size / group_bytes
   more = second.size / group_bytes
-  prove light.size / group_bytes == groups + more
-  prove bytes.size == light.size / group_bytes * width
   blocks_join(first, second)
   digits.digits_of_groups(bytes, width, 0, groups)
   digits.digits_of_groups(bytes, width, groups, more)
-  prove bytes[0 * width..0 * width + groups * width] == first_bytes
-  prove bytes[groups * width..groups * width + more * width] == second_bytes
-  prove every i in 0..light.size / block_bytes {
-    block_at(light, i) == nth_pattern(digit(bytes, width, i), dimmer)
-  } by {
-    if i < 8 * groups {
-      prove digit(first_bytes, width, i) == digit(bytes, width, i)
-      prove block_at(light, i) == block_at(first, i)
-    } else {
-      prove digit(second_bytes, width, i - 8 * groups) == digit(bytes, width, i)
-      prove block_at(light, i) == block_at(second, i - 8 * groups)
-    }
-  }
-
-  unfold carries(light, dimmer, bytes)
 }
 
 pub proof fn block_has_digit(light: [u8], dimmer: Dimmer, bytes: [u8], i: Int) {
@@ -80,7 +52,6 @@ pub proof fn carrying_light_is_steady(light: [u8], dimmer: Dimmer, bytes: [u8]) 
     and bytes.size == light.size / group_bytes * bits_per_block(dimmer)
   claim is_steady(light, dimmer)
 
-  unfold carries(light, dimmer, bytes)
   prove every i in 0..light.size / block_bytes { block_at(light, i).count_ones() == dimmer } by {
     block_has_digit(light, dimmer, bytes, i)
   }
@@ -92,10 +63,7 @@ pub proof fn light_has_one_meaning(light: [u8], dimmer: Dimmer, a: [u8], b: [u8]
   claim a == b
 
   width = bits_per_block(dimmer)
-  carrying_light_is_steady(light, dimmer, a)
-  carrying_light_is_steady(light, dimmer, b)
   count = light.size / block_bytes
-  prove count * width == 8 * a.size
   prove every i in 0..count { digit(a, width, i) == digit(b, width, i) } by {
     block_has_digit(light, dimmer, a, i)
     block_has_digit(light, dimmer, b, i)

@@ -15,27 +15,8 @@ proof fn narrow_cut_is_digit(window: [u8], width: Width, i: Int, skipped: u64) {
   claim (window.load_le64(0) >> Int(skipped & 63)) & ((u64(1) << width) - 1)
     == digit(window, width, i)
 
-  prove 0 <= i * width <= 56 and Int(skipped & 63) == i * width
-
   low_bits.load_matches(window, 0)
   low_bits.number_is_in_word(window, 0, i * width, width)
-  unfold digit(window, width, i)
-}
-
-proof fn cut_has_bit(low: u64, high: u64, skipped: u64, width: Width, k: Int) {
-  require skipped < 64, 0 <= k < 64, skipped + width > 64 or low == high
-
-  spec cut = ((low >> Int(skipped & 63)) | (high <<% Int((64 - (skipped & 63)) & 63)))
-    & ((u64(1) << width) - 1)
-  claim has_bit(cut, k)
-    == (k < width
-      and if skipped + k < 64 {
-        has_bit(low, skipped + k)
-      } else {
-        has_bit(high, skipped + k - 64)
-      })
-
-  cases skipped
 }
 
 proof fn cut_is_digit(
@@ -56,24 +37,8 @@ proof fn cut_is_digit(
     & ((u64(1) << width) - 1)
   claim cut == digit(window, width, i)
 
-  prove 0 <= i * width <= 7 * 60
-  prove i * width == 64 * first + skipped
-    and last == if skipped + width > 64 { first + 1 } else { first }
-  prove first & 7 == first and last & 7 == last
   low_bits.load_matches(window, 8 * first)
   low_bits.load_matches(window, 8 * last)
-  prove every k in 0..64 {
-    has_bit(cut, k) == (k < width and bit_at(window, i * width + k) == 1)
-  } by {
-    cut_has_bit(low, high, skipped, width, k)
-    if k < width and skipped + k < 64 {
-      prove Int(has_bit(low, skipped + k)) == bit_at(window, i * width + k)
-    }
-
-    if k < width and skipped + k >= 64 {
-      prove Int(has_bit(high, skipped + k - 64)) == bit_at(window, i * width + k)
-    }
-  }
 
   digits.field_is_digit(cut, window, width, i)
 }
@@ -90,9 +55,6 @@ proof fn copy_has_same_digits(bytes: [u8], width: Width, groups: Int, padded: [u
   }
 
   count = bytes.size / width - groups
-  prove count >= 0 and count * width == rest.size
   digits.digits_of_groups(bytes, width, groups, count)
   digits.digits_of_groups(padded, width, 0, count)
-  prove every i in 0..8 * count { digit(padded, width, i) == digit(rest, width, i) }
-  prove every i in 0..8 * count { digit(rest, width, i) == digit(bytes, width, 8 * groups + i) }
 }

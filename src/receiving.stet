@@ -85,7 +85,7 @@ fn listen_without_holding(take light: LightFile) -> Hearing {
 }
 
 // Prints the story that the bear has accepted. If its file has changed since, this fails before it
-// prints any part that's different.
+// prints a part whose size or checksum is different.
 pub fn Hearing.retell(self) {
   proved require @bear.dimmer is some(dimmer) and is_recording(@bear.light, @bear.story, dimmer)
   claim never uses Stdout except [print_parts, Reteller.hear]
@@ -128,7 +128,7 @@ fn read_again(light: LightFile, first: Bear, marks: [Mark]) -> Reteller {
 
   again = light.hear(
     Reteller { bear: Bear.new(first.dimmer), marks: copy marks },
-    (edit again, take reading) => { again.hear(reading, light.file) },
+    (edit so_far, take reading) => so_far.hear(reading, light.file),
   )
 
   if again.told != marks.size { panic("the file is read in the same stretches both times") }
@@ -145,6 +145,7 @@ spec fn looks_like(part: [u8], accepted: [u8]) -> Bool {
   part.size == accepted.size and crc.crc64_of(0, part) == crc.crc64_of(0, accepted)
 }
 
+// A second bear, which prints each part that matches its mark.
 type Reteller {
   bear: Bear,
   marks: List<Mark>,
@@ -218,12 +219,11 @@ fn LightFile.read(self, start: Size, end: Size) -> Reading {
 }
 
 // Input that has to be read in order. With no file, it's standard input.
-// all that it has read
 unique type Stream {
   file: io.File?,
   position: Size = 0,
   has_ended: Bool = false,
-  light: ProofOnly<List<u8>> = proof_only([]),
+  taken: ProofOnly<List<u8>> = proof_only([]),  // all that it has read
 }
 
 data Piece { start: Size, light: List<u8> }
@@ -231,7 +231,7 @@ data Piece { start: Size, light: List<u8> }
 // Reads the next piece into `light`, and shortens that if the input ends first.
 fn Stream.read(edit self, edit light: List<u8>) {
   claim if succeeds {
-    @light == old @light + light and (@has_ended or light.size == old light.size)
+    @taken == old @taken + light and (@has_ended or light.size == old light.size)
   }
 
   var size = 0
@@ -243,7 +243,7 @@ fn Stream.read(edit self, edit light: List<u8>) {
     }
 
     @has_ended = got == 0
-    @light = proof_only(@light + light[size..size + got])
+    @taken = proof_only(@taken + light[size..size + got])
     @position += got
     size += got
   }
@@ -268,7 +268,7 @@ fn read_stdin(edit into: [u8]) -> Int {
 }
 
 fn Stream.read_stretch(edit self, dimmer: Dimmer?, edit light: List<u8>) -> Reading {
-  claim if succeeds { @light == old @light + result.light }
+  claim if succeeds { @taken == old @taken + result.light }
 
   end = @position + stretch_bytes(dimmer)
   var reading = Reading.new(dimmer, @position, stretch_bytes(dimmer))
@@ -283,9 +283,9 @@ fn Stream.read_stretch(edit self, dimmer: Dimmer?, edit light: List<u8>) -> Read
 fn Stream.next(edit self) -> Piece? {
   claim if succeeds {
     if result is some(piece) {
-      @light == old @light + piece.light
+      @taken == old @taken + piece.light
     } else {
-      @light == old @light and @has_ended
+      @taken == old @taken and @has_ended
     }
   }
 
@@ -295,17 +295,17 @@ fn Stream.next(edit self) -> Piece? {
 }
 
 fn listen_to_stream(take stream: Stream) -> Hearing {
-  proved require stream.light.is_empty()
+  proved require stream.taken.is_empty()
 
   (listener, _) = hear_stream(stream)
   listener.hearing()
 }
 
 fn hear_stream(take stream: Stream) -> (Listener, Stream) {
-  proved require stream.light.is_empty()
+  proved require stream.taken.is_empty()
 
   // The bear sees all of the input, in order.
-  claim if succeeds { result.0.bear.light == result.1.light }
+  claim if succeeds { result.0.bear.light == result.1.taken }
   claim if succeeds { result.1.has_ended }
 
   var light = List.filled(piece_bytes, u8(0))

@@ -95,7 +95,7 @@ proof fn descent_steps(rank: Int, lit: Int, base: Int, slot: QuarterSlot, state:
   if rest >= term { lighting_stays_on_course(rank, lit, base, slot, state, rest) }
 }
 
-// The plans
+// The plans, which the build checks
 
 fn is_plan_for(plan: Plan, lit_count: SparseCount) -> Bool {
   every unplaced in 0..33 {

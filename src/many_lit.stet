@@ -251,6 +251,9 @@ inline fn place_third_quarter(
       )
     }
 
+    // Even in a lane that has missed, a state can't overflow. This spares each step a guard.
+    invariant every state in states { state < (17 - slot) * (1 << 24) }
+
     coarse_terms = plan.coarse_terms[slot]
     terms = plan.third_terms[slot]
     step = lighting(slot)
@@ -267,6 +270,9 @@ inline fn place_third_quarter(
           rests[j],
         )
       }
+
+      // As above.
+      invariant every j in 0..batch_size { states[j] < (16 - slot + Int(j < i)) * (1 << 24) }
 
       proof third_steps(
         plan,
@@ -339,12 +345,18 @@ inline fn place_second_quarter(before: Lanes, edit rests: Lanes) -> Lanes {
       is_in_second((old rests)[i], before[i] & 0xff, slot, states[i], rests[i])
     }
 
+    // As in the third quarter, this spares each step a guard.
+    invariant every state in states { state < (17 - slot) * (1 << 24) }
+
     terms = second_terms[slot]
     step = lighting(slot)
     for i in 0..batch_size {
       invariant every j in 0..i {
         is_in_second((old rests)[j], before[j] & 0xff, slot, states[j], rests[j])
       }
+
+      // As above.
+      invariant every j in 0..batch_size { states[j] < (16 - slot + Int(j < i)) * (1 << 24) }
 
       proof second_steps(second_terms, (old rests)[i], before[i] & 0xff, slot, states[i], rests[i])
       term = terms[Int(states[i] % 32)]

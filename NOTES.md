@@ -27,4 +27,5 @@
   permissions counts too. Removing it, or moving another file to its name, doesn't. A change
   that keeps the size is missed if the disk's clock hasn't ticked since the one before.
 - If a recording's file changes after the bear has accepted it, `receive` may exit with 2 having
-  told only the start of the story. What it has told is as it was accepted.
+  told only the start of the story. What it has told is as it was accepted, as far as each part's
+  size and CRC-64 can show.

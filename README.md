@@ -55,7 +55,8 @@ At 1 and 63 the light comes to 2.1 GB, and most of the time is the system's, cop
 AVX-512 the report takes five or six times as long.
 
 Only `show` holds a whole recording in memory. The others hold the story when they have to:
-- `send` and `report` hold one that comes through a pipe, since a frame begins with its length.
+- `send` and `report` hold one that comes through a pipe, since a frame begins with its length. So
+  they do if standard input is a file that has been partly read.
 - `receive` holds it until the bear has accepted it. But with four cores or more, and a dimmer from
   8 to 56, it reads a file twice instead, which is just as quick.
 
@@ -73,32 +74,66 @@ The bear takes the dimmer's setting from the first block.
 
 ## What's proved
 
-- `receive` prints nothing to standard output until a bear's verdict has accepted the story. That
-  the verdict is right is only tested.
-- When the bear's search of some blocks finds none that's wrongly lit, they all have the expected
-  number of lit slots. No block is ranked unless it has. That this search sees every block, and that
-  what it finds has the story refused, are only tested.
-- The numbers that the lamp cuts from a frame fit in a block's width.
-- Of the plain framing code in src/plain_frame.stet: a story that's framed and then unframed comes
-  back the same, at any length and any setting, and nothing but a story's exact frame is accepted.
-  The program doesn't run that code. Its own, which takes a frame in pieces, is tested against it.
+The proofs are about the code that the commands run, vector code included. They hold for any story,
+at any setting, however the story and its light are cut into pieces. A story's *recording* is its
+light in the format above. src/recording.stet defines that, from the definitions in src/frame.stet,
+src/digits.stet and src/numbering.stet. The lemmas are in src/proofs/.
+
+The lamp
+- Every block that `send` prints has exactly the chosen number of lit slots, even if the run then
+  fails. No block is fully on or fully off.
+- When `send` succeeds, it has printed the recording of the bytes that it read, and nothing else.
+
+The bear
+- It accepts a story only if every block has the same number of lit slots. It never accepts light
+  that's missing, fully on or fully off.
+- What it accepts is exactly the recording of the story that it returns, with that story's length,
+  padding and checksum.
+- A clean link gives every byte back: a bear that has the right setting accepts any story's
+  recording, and returns that story.
+
+`receive`
+- It prints nothing until the bear has accepted the story. If it has held the story, it then prints
+  exactly the one that was accepted.
+- If it reads the file a second time, each part that it prints has the size and the CRC-64 of the
+  same part of the accepted story. If it succeeds, and the light was the same both times, it has
+  printed exactly that story. The proof doesn't rule out a change that keeps a part's CRC.
+- From a pipe or a small file, the bear sees every byte that's read, in order, up to the end. From a
+  large file, it sees as many bytes as the file had, and each stretch is what the file holds there.
+
+`report`
+- A setting's line says "arrived" only if the bear accepted the same bytes, and every block had the
+  chosen number of lit slots. That's so for any light that the trip might have carried.
+- Its link is clean, so every story does arrive at all 63 settings.
+
+The proofs say what a call does if it returns. Turning bytes into blocks, and blocks into bytes, is
+also proved never to panic or hang, however damaged the light is. The code around that isn't.
+
+They take for granted std's claims, such as that its CRC-64 is right, and that work on several cores
+has a plain loop's result. Where several cores print, each write is proved and kept in a record, and
+the claims are about that record.
+
+## What's checked as it's built or run
+
+- The build checks every entry that's used in the tables of binomials, patterns, guesses and
+  layouts. The proofs start from those checks, and not from the code that fills the tables.
+- Each run checks that stretches of light reach the bear in order, that a frame gets as many bytes
+  as its length says, and that a second reading has as many parts as the first. It also checks any
+  index or sum that the compiler couldn't prove safe. A failure there is a panic.
 
 ## What's only tested
 
-- Turning a frame into blocks and back. So it's tested, and not proved, that the lamp lights exactly
-  the chosen number of slots, and that the whole trip returns every byte. The tests compare the fast
-  code with plain versions at every setting, try the ranks that its rounding and its table of
-  guesses are likeliest to get wrong, and send 5 MB through the built program. `report` also checks
-  both rules on each run. slow/library.sh sends 200 MB, and compares the recordings with those of
-  the program before it was tuned.
-- That the bear refuses wrongly lit blocks, light that's fully on or fully off, and any frame that
-  isn't exactly right. It's compared with a plain bear, on damaged light that's cut up in many ways.
-- That a trip is judged to have arrived only if the bear heard the same bytes, and every block had
-  the chosen number of lit slots.
+- That the bytes which `send` and `report` read are the story's file, and that they stop if it
+  changes. test/changing.py changes files under the built program.
+- That `receive` gives the bear the first block's setting. A wrong one could only have a story
+  refused.
+- That a second reading of an unchanged file succeeds.
 - That the checksum catches a block that's been swapped for another just as bright. A CRC-64 catches
   any one such block, and misses wider random damage about once in 2^64 times. It's no defense
   against a forger.
-- That a recording which is read twice is told only as far as it's unchanged, by the same checksum.
-- Reading and writing recordings, the report's table, the drawings and the made-up stories.
-
-Indexes and arithmetic that the compiler couldn't prove safe are checked at run time.
+- Which reason the bear gives for a refusal. It's compared with a plain bear, on damaged light.
+- That the definitions match the format above. The tests compare the program with plain versions and
+  with a bear in Python. slow/library.sh sends 200 MB, and compares the recordings with those of the
+  program before it was tuned.
+- The command line, the exit codes, the rest of the report's table, the drawings and the made-up
+  stories.

@@ -46,13 +46,24 @@ def write_and_put_the_time_back():
     os.utime("story", ns=(before.st_atime_ns, before.st_mtime_ns))
 
 
+def write_and_put_the_time_back_and_remove():
+    write_and_put_the_time_back()
+    os.remove("story")
+
+
 def give_the_name_to_another_file():
     write("other", new)
     os.rename("other", "story")
 
 
+changes = [
+    write_longer_story,
+    write_in_place,
+    write_and_put_the_time_back,
+    write_and_put_the_time_back_and_remove,
+]
 for arguments, cores in [("send story", 1), ("send story", 4), ("send < story", 4)]:
-    for change in [write_longer_story, write_in_place, write_and_put_the_time_back]:
+    for change in changes:
         write("story", old)
         code, light, message = interrupted(arguments, cores, change)
         assert code == 2 and "changed" in message, (arguments, change, code, message)

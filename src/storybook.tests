@@ -1,8 +1,9 @@
+import file_details
 import random
 import system { FakeDisk }
 import tasks
 
-with Fs, Disk, FileInfo = FakeDisk.new()
+with Fs, Disk, FileInfo, FileControl = FakeDisk.new()
 
 test "the parts make up the story, whether it's read whole or not" {
   story = random.new(1).bytes(each(0, 1, max_small_file, max_small_file + 1, 200_000))
@@ -32,4 +33,58 @@ test "no part is used once another story has been written over the file" {
   }
 
   expect parts == List.filled(70_000, u8(1))
+}
+
+const part_count = 3
+const part_bytes = max_small_file / 2
+
+// The story's reader takes a turn, or another program does something to its file.
+type Step = read_part | write | write_and_put_time_back | add_name | remove_name
+
+// The other program. It remembers every story that the file has held.
+type Meddler { file: io.File, names: List<Text>, stories: List<List<u8>> }
+
+fn Meddler.new() -> Meddler {
+  var meddler = Meddler { file: io.open_to_write("story"), names: ["story"], stories: [] }
+  meddler.write()
+  meddler
+}
+
+fn Meddler.write(edit self) {
+  story = List.filled(part_count * part_bytes, u8(@stories.size))
+  @file.write_at(0, story)
+  @stories.push(story)
+}
+
+fn Meddler.act(edit self, step: Step) {
+  _ = tasks.sleep(1s)  // The disk's clock moves on.
+  match step {
+    :read_part => {}
+    :write => @write()
+    :write_and_put_time_back => {
+      modified = @file.stat().modified
+      @write()
+      file_details.set_metadata(@file, modified: modified)
+    }
+    :add_name => if @names.last() is some(name) {
+      file_details.make_hard_link("./{name}", "./{name}+")
+      @names.push("{name}+")
+    }
+    :remove_name => if @names.pop() is some(name) { io.remove("./{name}") }
+  }
+}
+
+test "whatever is done to its file, a story that's read to the end was once in that file" {
+  steps = [each(Step.all), each(Step.all), each(Step.all), each(Step.all)]
+  var meddler = Meddler.new(), book = open("story"), parts = List<u8>()
+  for step in steps[..] + [Step.read_part; part_count] {
+    meddler.act(step)
+    if step is not :read_part or book.unread == 0 { continue }
+    book.with_next(part_bytes, part => parts.extend(part)) catch e {
+      expect e.reason is :changed and steps.any(taken => taken is not :read_part)
+      return
+    }
+  }
+
+  expect meddler.stories.has(parts)
 }

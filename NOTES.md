@@ -5,6 +5,11 @@
   the bear counts the lit slots of the first block. A block is "wrongly lit" if its count differs
   from the first block's, or if it's fully on or fully off.
 - May the dimmer move during a story? It's taken that it may not: such a story is refused.
+- Should `send` read every long story twice, to be sure that it hasn't changed? It doesn't, since
+  that makes sending to a file 30 to 45% slower. So it misses a write that moves neither the file's
+  size nor its times: one through a memory mapping, or within a tick of a coarse disk clock. It then
+  exits with 0, and the bear accepts a mixture of the two stories. To close that gap, drop the test
+  of `changed` in src/storybook.stet.
 
 ## Rules that must always hold
 1. Over a clean link the bear gets every byte back, at any setting and any story length.
@@ -23,9 +28,9 @@
 - `send` writes a long story's light as it reads the file. If a read fails partway, it exits with 2,
   and the light that it has written is cut short, so the bear refuses it.
 - It does the same if the file changes before it has all been read, and `report` also exits with 2.
-  A change is noticed by the file's size and times, so adding to it, renaming it or changing its
-  permissions counts too. Removing it, or moving another file to its name, doesn't. A change
-  that keeps the size is missed if the disk's clock hasn't ticked since the one before.
+  A new size or modification time counts as a change. If the file has been touched in another way,
+  as by `cp -p`, a rename or a removal, it's read once more, and the story is sent only if it's the
+  same.
 - If a recording's file changes after the bear has accepted it, `receive` may exit with 2 having
   told only the start of the story. What it has told is as it was accepted, as far as each part's
   size and CRC-64 can show.

@@ -1,4 +1,5 @@
 // Reads a story a part at a time. Its size has to be known first, since a frame begins with that.
+import crc
 import file_details
 import io
 import unix
@@ -36,7 +37,7 @@ fn in_memory(take story: List<u8>) -> Storybook {
 }
 
 // Calls `use` on the next `max_bytes` bytes of the story, or on all that are left. It fails instead
-// if the story's file has changed since it was opened, so two stories are never spliced together.
+// if it finds that the story's file has changed, so that two stories aren't spliced together.
 pub inline fn Storybook.with_next<R: Owned>(edit self, max_bytes: Size, use: fn([u8]) -> R) -> R {
   start = @size - @unread
   count = min(max_bytes, @unread)
@@ -58,21 +59,34 @@ pub inline fn Storybook.with_next<R: Owned>(edit self, max_bytes: Size, use: fn(
   }
 }
 
-unique type StoryFile { input: io.Reader, file: io.File, at_first: unix.Metadata }
+unique type StoryFile {
+  input: io.Reader,
+  file: io.File,
+  at_first: unix.Metadata,
+  checksum: u64 = 0,  // of the parts so far
+}
 
-// The file is looked at after the read, since it could change between a look and a read.
+// Reads the next part. The file is looked at afterward, since it could change between a look and a
+// read.
 fn StoryFile.fill(edit self, count: Size) {
   // The reader fails with `busy` if the file has shrunk.
   filled = @input.fill(count) catch io.Error { reason: :busy, .. } { 0 }
-  if filled < count or has_changed(@at_first, file_details.metadata_of(@file)) {
+  now = file_details.metadata_of(@file)
+  if filled < count or now.size != @at_first.size or now.modified != @at_first.modified {
+    fail @file.error(:changed)
+  }
+
+  // `cp -p` puts `modified` back, but nothing can do that to `changed`. That also moves when the
+  // file is renamed or removed, so then only its bytes can tell whether it's still the same story.
+  @checksum = crc.crc64(@checksum, @input.buffered()[..count])
+  is_last = @input.position() + count == now.size
+  if is_last and now.changed != @at_first.changed and checksum_of(@file) != @checksum {
     fail @file.error(:changed)
   }
 }
 
-// `cp -p` puts `modified` back, but nothing can do that to `changed`. That also moves when the file
-// is removed, or another takes its name, and neither of those touches the story that's being read.
-fn has_changed(before: unix.Metadata, now: unix.Metadata) -> Bool {
-  now.size != before.size
-    or now.modified != before.modified
-    or (now.changed != before.changed and now.links == before.links)
+fn checksum_of(file: io.File) -> u64 {
+  var checksum = u64(0)
+  file.read_with(chunk => { checksum = crc.crc64(checksum, chunk) })
+  checksum
 }

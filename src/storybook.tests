@@ -81,7 +81,7 @@ test "whatever is done to its file, a story that's read to the end was once in t
     meddler.act(step)
     if step is not :read_part or book.unread == 0 { continue }
     book.with_next(part_bytes, part => parts.extend(part)) catch e {
-      expect e.reason is :changed and steps.any(taken => taken is not :read_part)
+      expect e.reason is :changed and meddler.stories.size > 1
       return
     }
   }

@@ -18,3 +18,7 @@ test "only blocks that exist are drawn" {
   expect drawn([1], 5, 16) == "The recording has 1 block.\n"
   expect drawn([1, 2, 4], 1, 16).lines().size == 3
 }
+
+test "a block that's fully off or fully on is marked, even if it's the first" {
+  expect drawn([each(u64(0), u64.max_value()); 2], 0, 16).count("<- wrongly lit") == 2
+}

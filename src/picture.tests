@@ -1,3 +1,5 @@
+import ./whole
+
 fn drawn(blocks: [u64], from: Size, count: Size) -> Text {
   var text = ""
   draw(blocks, from, count, line => text.add(line.utf8_lossy()))
@@ -21,4 +23,21 @@ test "only blocks that exist are drawn" {
 
 test "a block that's fully off or fully on is marked, even if it's the first" {
   expect drawn([each(u64(0), u64.max_value()); 2], 0, 16).count("<- wrongly lit") == 2
+}
+
+test "the first block that's marked is the one that the bear names as wrongly lit" {
+  kinds = [u64(0), 0b01, 0b10, 0b11, u64.max_value() - 1, u64.max_value()]
+  blocks = [each(kinds), each(kinds), each(kinds)]
+  marked = drawn(blocks, 0, 16).lines().find_where(line => line.ends_with("<- wrongly lit"))
+  _ = whole.receive(blocks) catch refusal {
+    match refusal {
+      :not_dimmed => expect marked == 0
+      :wrongly_lit(block, _, _) => expect marked == block
+      else => expect marked is none
+    }
+
+    return
+  }
+
+  panic("three blocks are too few for a story")
 }

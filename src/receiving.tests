@@ -37,3 +37,10 @@ test "a part whose checksum is 0 isn't skipped when its light is damaged" {
   Fs.files["light"] = light
   expect hearing.retell() fails io.Error { reason: :changed, .. }
 }
+
+test "a recording that's cut short after it was accepted is reported as changed" {
+  light = whole.record("Good night, moon.", 32)
+  hearing = listen_once(light)
+  Fs.files["light"] = light[..20]
+  expect hearing.retell() fails io.Error { reason: :changed, .. }
+}

@@ -44,3 +44,20 @@ test "a recording that's cut short after it was accepted is reported as changed"
   Fs.files["light"] = light[..20]
   expect hearing.retell() fails io.Error { reason: :changed, .. }
 }
+
+test "whatever becomes of an accepted recording, its story is told or it's reported as changed" (
+  story: List<u8>,
+  dimmer: Dimmer,
+  kept: u16,
+  ending: List<u8>,
+) {
+  light = whole.record(story, dimmer)
+  hearing = listen_once(light)
+  Fs.files["light"] = light[..Int(kept) % (light.size + 1)] + ending
+  hearing.retell() catch e {
+    expect e is io.Error { reason: :changed, .. } and story.starts_with(Stdout.out)
+    return
+  }
+
+  expect Stdout.out == story
+}

@@ -184,7 +184,7 @@ fn LightFile.new(take file: io.File, size: Size) -> LightFile {
 }
 
 fn read_exactly(file: io.File, at: Size, edit into: [u8]) {
-  if file.read_at(at, edit into) < into.size { fail file.error(:busy) }
+  if file.read_at(at, edit into) < into.size { fail file.error(:changed) }
 }
 
 // Reads the file on all cores, and passes each stretch to `hear` in order.

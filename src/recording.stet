@@ -9,6 +9,7 @@ import ./dimmer { Dimmer, bits_per_block }
 import ./frame { frame_of }
 import ./numbering { nth_pattern }
 import ./packing { group_size }
+import ./shrinking { noticing_shrinks }
 
 pub const block_bytes = 8
 pub const group_bytes = group_size * block_bytes
@@ -44,7 +45,7 @@ pub type PartialBlock {}
 
 pub fn read_blocks(take input: io.Reader) -> List<u64> {
   var blocks = List<u64>()
-  while input.fill(block_bytes) >= block_bytes {
+  while noticing_shrinks(() => input.fill(block_bytes)) >= block_bytes {
     whole_bytes = input.buffered().size / block_bytes * block_bytes
     blocks.append(input.buffered()[..whole_bytes].load_le64s(block => block))
     input.skip(whole_bytes)

@@ -3,6 +3,7 @@ import crc
 import file_details
 import io
 import unix
+import ./shrinking { noticing_shrinks }
 
 // A file in /proc or /sys can give the wrong size, so a small one is read whole.
 pub const max_small_file = 64 * 1024
@@ -69,8 +70,7 @@ unique type StoryFile {
 // Reads the next part. The file is looked at afterward, since it could change between a look and a
 // read.
 fn StoryFile.fill(edit self, count: Size) {
-  // The reader fails with `busy` if the file has shrunk.
-  filled = @input.fill(count) catch io.Error { reason: :busy, .. } { 0 }
+  filled = noticing_shrinks(() => @input.fill(count))
   now = file_details.metadata_of(@file)
   if filled < count or now.size != @at_first.size or now.modified != @at_first.modified {
     fail @file.error(:changed)
@@ -87,6 +87,6 @@ fn StoryFile.fill(edit self, count: Size) {
 
 fn checksum_of(file: io.File) -> u64 {
   var checksum = u64(0)
-  file.read_with(chunk => { checksum = crc.crc64(checksum, chunk) })
+  noticing_shrinks(() => file.read_with(chunk => { checksum = crc.crc64(checksum, chunk) }))
   checksum
 }

@@ -77,3 +77,5 @@ test "the report shows each outcome" {
 
     """
 }
+
+test "one byte isn't plural" { expect report(1, []).starts_with("A story of 1 byte, ") }

@@ -201,7 +201,7 @@ pub fn report(story_size: Size, trips: [Trip]) -> Text {
   rows = [heading] + trips.map(trip => row(trip))
   speed = "{slots_per_second.with_commas()} slots a second"
   """
-    A story of {story_size.with_commas()} bytes, in blocks of {block_slots} slots, at {speed}.
+    A story of {story_size.with_noun("byte")}, in blocks of {block_slots} slots, at {speed}.
 
     {unicode.format_table(rows, [:right, :right, :right, :right, :right, :left, :left])}
     It arrived whole at {trips.count(trip => trip.has_arrived())} of {trips.size} settings.

@@ -94,6 +94,8 @@ fn streaming(run: fn() fails io.Error | output.WriteFailed) {
 fn send(options: Send) {
   claim before sending.print_light(_, dimmer) { dimmer == options.dimmer }
   claim never uses Stdout except [sending.print_light]
+  claim sending.print_light.calls.size <= 1
+  claim if succeeds { sending.print_light returned _ }
 
   if Terminal.is_terminal(:output) { fail Failure.binary_to_terminal }
   streaming(() => sending.print_light(storybook.open(options.story?.path()), options.dimmer))

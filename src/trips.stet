@@ -210,6 +210,7 @@ pub fn report(story_size: Size, trips: [Trip]) -> Text {
 }
 
 fn row(trip: Trip) -> List<Text> {
+  claim result.get(0) == "{trip.dimmer}"
   claim (result.get(5) == "arrived") == (trip.outcome is :arrived)
 
   glow = 100.0 * F64(trip.dimmer) / F64(block_slots)

@@ -82,8 +82,14 @@ def with_block(light, at, block):
     return light[: 8 * at] + block.to_bytes(8, "little") + light[8 * at + 8 :]
 
 
-# Damage far into a recording is found by another core, and is still reported in order.
 os.mkfifo("fifo")
+
+# A file of up to 256 KB is read as a stream is, and a larger one by its size.
+for groups in [4095, 4096, 4097]:
+    story = stories[: groups * 60 - 16]
+    assert receive_every_way(run("send", data=story)) == (0, story, "")
+
+# Damage far into a recording is found by another core, and is still reported in order.
 for dimmer, size in [(1, 600_000), (9, 4_000_000)]:
     light = run("send", "-d", dimmer, data=stories[:size])
     assert receive_every_way(light) == (0, stories[:size], "")

@@ -9,7 +9,11 @@
   that makes sending to a file 30 to 45% slower. So it misses a write that moves neither the file's
   size nor its times: one through a memory mapping, or within a tick of a coarse disk clock. It then
   exits with 0, and the bear accepts a mixture of the two stories. To close that gap, drop the test
-  of `changed` in src/storybook.stet.
+  of `now.changed` in src/storybook.stet.
+- Does the bear need a defense against a forger? It's taken that it doesn't. Whoever can write to a
+  recording can replace its story, even between `receive`'s two readings, by a change that keeps the
+  CRC-64. `receive` then tells the changed story and exits with 0. Always holding the story would
+  close the gap between the readings, at the cost of its size in memory.
 
 ## Rules that must always hold
 1. Over a clean link the bear gets every byte back, at any setting and any story length.
@@ -24,7 +28,8 @@
 - `send` won't write a recording to a terminal, and exits with 2.
 - An empty story is a story: it's sent in a frame like any other. An empty recording is refused.
 - A recording holds one story. Any block after the story's end has it refused.
-- `show` draws damaged recordings too, unless they stop partway through a block.
+- `show` draws damaged recordings too, unless they stop partway through a block. If the first block
+  is fully on or fully off, it marks every block as wrongly lit, since there's no setting to match.
 - `send` writes a long story's light as it reads the file. If a read fails partway, it exits with 2,
   and the light that it has written is cut short, so the bear refuses it.
 - It does the same if the file changes before it has all been read, and `report` also exits with 2.

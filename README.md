@@ -82,7 +82,8 @@ src/digits.stet and src/numbering.stet. The lemmas are in src/proofs/.
 The lamp
 - Every block that `send` prints has exactly the chosen number of lit slots, even if the run then
   fails. No block is fully on or fully off.
-- When `send` succeeds, it has printed the recording of the bytes that it read, and nothing else.
+- When `send` succeeds, it has printed one recording, of the bytes that the lamp was given, and
+  nothing else.
 
 The bear
 - It accepts a story only if every block has the same number of lit slots. It never accepts light
@@ -98,13 +99,14 @@ The bear
 - If it reads the file a second time, each part that it prints has the size and the CRC-64 of the
   same part of the accepted story. If it succeeds, and the light was the same both times, it has
   printed exactly that story. The proof doesn't rule out a change that keeps a part's CRC.
-- From a pipe or a small file, the bear sees every byte that's read, in order, up to the end. From a
-  large file, it sees as many bytes as the file had, and each stretch is what the file holds there.
 
 `report`
 - A setting's line says "arrived" only if the bear accepted the same bytes, and every block had the
   chosen number of lit slots. That's so for any light that the trip might have carried.
 - Its link is clean, so every story does arrive at all 63 settings.
+
+Reading the input is only tested. The proofs start from the bytes that the lamp or the bear is
+given, and don't show that those are the whole of the file or pipe that you named.
 
 The proofs say what a call does if it returns. Turning bytes into blocks, and blocks into bytes, is
 also proved never to panic or hang, however damaged the light is. The code around that isn't.
@@ -123,8 +125,9 @@ the claims are about that record.
 
 ## What's only tested
 
-- That the bytes which `send` and `report` read are the story's file, and that they stop if it
-  changes. test/changing.py changes files under the built program.
+- That each command reads all of its input, from a file or a pipe.
+- That `send` and `report` stop if the story's file changes. test/changing.py changes files under
+  the built program, and NOTES.md says which changes are missed.
 - That `receive` gives the bear the first block's setting. A wrong one could only have a story
   refused.
 - That a second reading of an unchanged file succeeds.

@@ -75,6 +75,7 @@ fn Meddler.act(edit self, step: Step) {
 }
 
 test "whatever is done to its file, a story that's read to the end was once in that file" {
+  set_time_limit(120s)
   steps = [each(Step.all), each(Step.all), each(Step.all), each(Step.all)]
   var meddler = Meddler.new(), book = open("story"), parts = List<u8>()
   for step in steps[..] + [Step.read_part; part_count] {

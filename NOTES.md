@@ -30,10 +30,10 @@ None.
   A new size or modification time counts as a change. If the file has been touched in another way,
   as by `cp -p`, a rename or a removal, it's read once more, and the story is sent only if it's the
   same.
-- `send` opens every story before any light, and exits with 2 if it can't. It reads a pipe, or a
-  file of up to 64 KB, just then, and every telling of that story is the same. It opens a longer
-  file again for each telling. If that has changed since the last, the new story is sent whole, and
-  if it has gone, `send` exits with 2.
+- `send` opens every story before any light, and exits with 2 if it can't. Once it has read a pipe,
+  or a file of up to 64 KB, every telling of that story is the same. It opens a longer file again
+  for each telling. If that has changed since the last, the new story is sent whole, and if it has
+  gone, `send` exits with 2.
 - `listen` says how many slots were lost with `--story` and `--log` too, and before a refusal. Empty
   light has no story and no lost slots, so its log is just the totals.
 - If a recording's file changes after the bear has accepted it, `receive` may exit with 2 having

@@ -16,7 +16,7 @@ import ./trips
 // A simulated nightlight that blinks stories to a teddy bear, while its glow holds steady.
 type Command =
   | invent(Invent)    // make up bedtime stories
-  | send(Send)        // be the lamp: turn a story into a recording of its light
+  | send(Send)        // be the lamp: turn stories into a recording of their light
   | receive(Receive)  // be the bear: turn a recording back into its story
   | show(Show)        // draw a recording's blocks, slot by slot
   | report(Report)    // send a story at every setting, and show how much each carries
@@ -27,9 +27,12 @@ data Invent {
 }
 
 data Send {
-  story: cli.File?,     // the story, or else standard input
-  dimmer: Dimmer = 32,  // light N of the 64 slots in each block
+  stories: List<cli.File>,  // the stories, or else standard input
+  dimmer: Dimmer = 32,      // light N of the 64 slots in each block
+  times: Positive = 1,      // blink the whole round N times
 }
+
+type Positive = Int where it >= 1
 
 data Receive {
   light: cli.File?,  // the recording, or else standard input
@@ -47,7 +50,7 @@ data Report {
 
 Command is cli.Cli
 Invent is cli.Cli
-Send is cli.Cli { story as "STORY", dimmer as "-d --dimmer" }
+Send is cli.Cli { stories as "STORY", dimmer as "-d --dimmer" }
 Receive is cli.Cli { light as "LIGHT" }
 Show is cli.Cli { light as "LIGHT", blocks as "-n --blocks" }
 Report is cli.Cli { story as "STORY" }
@@ -92,13 +95,23 @@ fn streaming(run: fn() fails io.Error | output.WriteFailed) {
 }
 
 fn send(options: Send) {
-  claim before sending.print_light(_, dimmer) { dimmer == options.dimmer }
-  claim never uses Stdout except [sending.print_light]
-  claim sending.print_light.calls.size <= 1
-  claim if succeeds { sending.print_light returned _ }
+  claim before sending.print_evening(_, times, dimmer) {
+    times == options.times and dimmer == options.dimmer
+  }
+
+  claim never uses Stdout except [sending.print_evening]
+  claim sending.print_evening.calls.size <= 1
+  claim if succeeds { sending.print_evening returned _ }
 
   if Terminal.is_terminal(:output) { fail Failure.binary_to_terminal }
-  streaming(() => sending.print_light(storybook.open(options.story?.path()), options.dimmer))
+  streaming(() => {
+    sending.print_evening(find_stories(options.stories), options.times, options.dimmer)
+  })
+}
+
+fn find_stories(files: [cli.File]) -> List<storybook.Story> {
+  if files.is_empty() { return [storybook.find(none)] }
+  files.map(file => storybook.find(file.path()))
 }
 
 fn receive(options: Receive) {

@@ -80,6 +80,28 @@ test "the dimmer can't be set fully off or fully on" with scenarios {
   })
 }
 
+test "an evening has at least one round" with scenarios {
+  with_tool(() => {
+    for times in ["0", "-1", "often"] {
+      result = run_command("send story --times {times}")
+      expect result.exit_code == 2 and result.stdout == "" and result.stderr.contains("--times")
+    }
+  })
+}
+
+// With two lit slots, these two stories' light happens to be ASCII.
+test "send blinks the stories in order, round after round" with scenarios {
+  with_tool(() => {
+    write_file("fox", "Fox\n")
+    write_file("bear", "Bear 22\n")
+    (fox, bear) = (record("Fox\n", 2), record("Bear 22\n", 2))
+    evening = run_command("send fox bear --times 2 -d 2")
+    expect evening.exit_code == 0 and evening.stdout.bytes == concat([fox, bear, fox, bear])
+    expect run_command("send --times 3 -d 2", input: "Fox\n").stdout.bytes
+      == concat([fox, fox, fox])
+  })
+}
+
 test "send doesn't garble a terminal" with scenarios {
   with_tool(() => {
     expect run_command("send story", has_terminal: true) == CommandResult {
@@ -93,6 +115,7 @@ test "a missing file, and help" with scenarios {
   with_tool(() => {
     missing = CommandResult { exit_code: 2, stderr: "nightlight: \"x\": no such file or folder\n" }
     expect run_command("send x") == missing
+    expect run_command("send story x -d 2") == missing
     expect run_command("receive x") == missing
     expect run_command("--help").stdout.contains("usage")
   })

@@ -1,4 +1,4 @@
-// Turns a story into a recording as it's read, so that neither has to be held in memory.
+// Turns each story into a recording as it's read, so that neither has to be held in memory.
 import cores
 import io
 import ./crews
@@ -7,7 +7,7 @@ import ./frame { Wrapper, frame_of }
 import ./lamp
 import ./output { print }
 import ./recording { block_bytes, carries, is_recording, is_steady }
-import ./storybook { Storybook }
+import ./storybook { Story, Storybook }
 
 // This makes 512 KB of light, which stays in a core's cache until it's written.
 const groups_per_piece = 8192
@@ -48,7 +48,19 @@ fn Pieces.next(edit self) -> List<u8>? {
   piece
 }
 
-pub fn print_light(take story: Storybook, dimmer: Dimmer) {
+// Tells the stories in order, and the whole round `times` times.
+pub fn print_evening(take stories: List<Story>, times: Int, dimmer: Dimmer) {
+  // This is chosen once, since `cores.count` goes down when a telling limits the cores.
+  crew = crew_size(dimmer)
+  for _ in 0..times {
+    for edit story in stories {
+      told = print_light(story.take_out(), dimmer, crew)
+      story.put_back(told)
+    }
+  }
+}
+
+fn print_light(take story: Storybook, dimmer: Dimmer, crew: Int) -> Storybook {
   proved require story.used.is_empty()
 
   // Every block that's sent has exactly the chosen number of lit slots, even if a read then fails.
@@ -64,13 +76,11 @@ pub fn print_light(take story: Storybook, dimmer: Dimmer) {
 
   width = bits_per_block(dimmer)
   wrapper = Wrapper.new(story.size, width)
-  crew = if story.size <= groups_per_piece * width { 1 } else { crew_size(dimmer) }
+  is_short = story.size <= groups_per_piece * width
   pieces = Pieces { story, wrapper, width }
-  if crew == 1 {
-    _ = print_alone(pieces, dimmer)
-  } else {
-    _ = print_with_crew(pieces, dimmer, crew)
-  }
+  if is_short or crew == 1 { return print_alone(pieces, dimmer) }
+  (_, finished) = print_with_crew(pieces, dimmer, crew)
+  take finished.story
 }
 
 fn print_alone(take pieces: Pieces, dimmer: Dimmer) -> Storybook {

@@ -28,6 +28,10 @@ pub fn open(path: Path?) -> Storybook {
     return in_memory(file.read_all())
   }
 
+  in_file(file, at_first)
+}
+
+fn in_file(take file: io.File, at_first: unix.Metadata) -> Storybook {
   input = file.reader()
   size = at_first.size
   Storybook { size, unread: size, source: :file(StoryFile { input, file, at_first }) }
@@ -35,6 +39,40 @@ pub fn open(path: Path?) -> Storybook {
 
 fn in_memory(take story: List<u8>) -> Storybook {
   Storybook { size: story.size, unread: story.size, source: :memory(story) }
+}
+
+fn Storybook.rewound(take self) -> Storybook {
+  match take @source {
+    :memory(story) => in_memory(story)
+    :file(story) => {
+      now = file_details.metadata_of(story.file)
+      in_file(take story.file, now)
+    }
+  }
+}
+
+// A story that can be read any number of times. With no path, it's standard input.
+pub unique type Story { path: Path?, kept: Storybook? }
+
+// Fails unless the story can be opened.
+pub fn find(path: Path?) -> Story {
+  var story = Story { path, kept: none }
+  story.put_back(open(path))
+  story
+}
+
+// Starts a reading, which has to be put back before the next.
+pub fn Story.take_out(edit self) -> Storybook {
+  claim if succeeds { result.unread == result.size and result.used.is_empty() }
+
+  book = @kept.take() else return open(@path)
+  book.rewound()
+}
+
+// A file that can be opened again is closed, since an evening may have more stories than a program
+// may have open files.
+pub fn Story.put_back(edit self, take book: Storybook) {
+  if @path is none or book.source is :memory(_) { @kept = book }
 }
 
 // Calls `use` on the next `max_bytes` bytes of the story, or on all that are left. It fails instead

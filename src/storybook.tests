@@ -14,6 +14,35 @@ test "the parts make up the story, whether it's read whole or not" {
   expect parts == story
 }
 
+fn read_whole(edit story: Story) -> List<u8> {
+  var book = story.take_out()
+  bytes = book.with_next(book.size, part => copy part)
+  story.put_back(book)
+  bytes
+}
+
+test "a story can be read again and again" {
+  bytes = random.new(1).bytes(each(0, 1, max_small_file, max_small_file + 1))
+  Fs.files["story"] = bytes
+  var story = find("story")
+  for _ in 0..3 { expect read_whole(edit story) == bytes }
+}
+
+test "a long story that's replaced between readings is read whole" {
+  Fs.files["story"] = List.filled(200_000, u8(1))
+  var story = find("story")
+  newer = List.filled(each(1, 200_000, 210_000), u8(2))
+  Fs.files["story"] = newer
+  expect read_whole(edit story) == newer
+}
+
+test "a long story that's removed between readings is an error" {
+  Fs.files["story"] = List.filled(200_000, u8(1))
+  var story = find("story")
+  io.remove("story")
+  expect read_whole(edit story) fails io.Error { reason: :missing, .. }
+}
+
 test "a long story that shrinks as it's read is an error" {
   Fs.files["story"] = List.filled(200_000, u8(1))
   var book = open("story")

@@ -62,7 +62,9 @@ changes = [
     write_and_put_the_time_back,
     write_and_put_the_time_back_and_remove,
 ]
-for arguments, cores in [("send story", 1), ("send story", 4), ("send < story", 4)]:
+ways = [("send story", 1), ("send story", 4), ("send < story", 4)]
+ways += [("send story --times 2", 4), ("send --times 2 < story", 4)]
+for arguments, cores in ways:
     for change in changes:
         write("story", old)
         code, light, message = interrupted(arguments, cores, change)
@@ -72,6 +74,13 @@ for arguments, cores in [("send story", 1), ("send story", 4), ("send < story", 
 write("story", old)
 code, light, message = interrupted("send story", 4, give_the_name_to_another_file)
 assert (code, message) == (0, "") and receive(light) == (0, old)
+
+# A story that changes before its turn is sent whole.
+write("first", old)
+write("story", old)
+code, both, message = interrupted("send first story", 4, write_longer_story)
+assert (code, message) == (0, "") and both.startswith(light)
+assert receive(both[len(light) :]) == (0, new)
 
 # With four cores, the bear reads this file twice. It tells only the story that it has accepted.
 other_light = subprocess.check_output([os.environ["PROGRAM"], "send"], input=new[:SIZE])

@@ -37,6 +37,28 @@ expect_exit 1 "$PROGRAM" receive short
 expect_text err 'refused: the light stops before the story ends'
 [ ! -s out ]
 
+# An evening is its stories' recordings end to end, however a story reaches the lamp.
+"$PROGRAM" invent --bytes 600000 > long
+"$PROGRAM" send long > long_light
+cat long_light light long_light light > evening
+"$PROGRAM" send long story --times 2 | cmp - evening
+mkfifo fifo
+cat long > fifo &
+"$PROGRAM" send fifo story --times 2 | cmp - evening
+cat long_light long_light > twice
+"$PROGRAM" send --times 2 < long | cmp - twice
+cat long | "$PROGRAM" send --times 2 | cmp - twice
+
+# It may have more long stories than the lamp may have open files.
+(ulimit -n 64; "$PROGRAM" send $(yes long | head -n 100)) > out
+[ "$(wc -c < out)" -eq $((100 * $(wc -c < long_light))) ]
+
+# There's no light unless every story can be opened.
+for unreadable in missing .; do
+  expect_exit 2 "$PROGRAM" send long story "$unreadable"
+  [ ! -s out ]
+done
+
 if [ -w /dev/full ]; then
   expect_exit 3 sh -c '"$PROGRAM" receive light > /dev/full'
   expect_text err 'the output is incomplete'

@@ -140,6 +140,13 @@ fn read_step(
   none
 }
 
+// Adds what some whole groups carry to `bytes`, unless they have a flaw. `blocks` is scratch space.
+pub fn decode(light: [u8], dimmer: Dimmer, edit blocks: [u64], edit bytes: List<u8>) -> Bool {
+  require light.size % group_bytes == 0, blocks.size == light.size / block_bytes
+
+  read_step(light, 0, dimmer, edit blocks, edit bytes) is none
+}
+
 // These loops are kept apart because a large function doesn't get a version for AVX-512.
 simd fn find_wrongly_lit(blocks: [u64], dimmer: Dimmer) -> Int? {
   claim if result is none {

@@ -14,8 +14,8 @@ part proofs/frame
 import crc
 import ./dimmer { Width }
 
-const length_bytes = 8
-const checksum_bytes = 8
+pub const length_bytes = 8
+pub const checksum_bytes = 8
 
 pub table Damage | message: Str {
   cut_short      | "the light stops before the story ends"
@@ -115,6 +115,20 @@ fn padding_size(story_size: Size, width: Width) -> Int {
 
   unpadded = length_bytes + story_size + checksum_bytes
   unpadded.round_up(width) - unpadded
+}
+
+pub fn size_for(story_size: Size, width: Width) -> Int {
+  length_bytes + story_size + padding_size(story_size, width) + checksum_bytes
+}
+
+// Returns the story, if these bytes are exactly its frame. They're as many as their length calls
+// for, and `checksum` is that of all but the last eight.
+pub fn checked_story(frame: [u8], checksum: u64) -> [u8]? {
+  story_end = length_bytes + Int(frame.load_le64(0))
+  checksum_at = frame.size - checksum_bytes
+  if checksum != frame.load_le64(checksum_at) { return none }
+  if frame[story_end..checksum_at].any(byte => byte != 0) { return none }
+  frame[length_bytes..story_end]
 }
 
 // Takes a frame apart as it goes by. It keeps what comes before the story, and what comes after.

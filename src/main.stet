@@ -4,11 +4,13 @@ import io
 import system
 import ./bear
 import ./dimmer { Dimmer }
+import ./evening
 import ./output
 import ./picture
 import ./receiving
 import ./recording
 import ./sending
+import ./shrinking { noticing_shrinks }
 import ./stories
 import ./storybook
 import ./trips
@@ -18,6 +20,7 @@ type Command =
   | invent(Invent)    // make up bedtime stories
   | send(Send)        // be the lamp: turn stories into a recording of their light
   | receive(Receive)  // be the bear: turn a recording back into its story
+  | listen(Listen)    // be the bear all evening: tell each story that had a whole telling
   | show(Show)        // draw a recording's blocks, slot by slot
   | report(Report)    // send a story at every setting, and show how much each carries
 
@@ -38,6 +41,10 @@ data Receive {
   light: cli.File?,  // the recording, or else standard input
 }
 
+data Listen {
+  light: cli.File?,  // the light, or else standard input
+}
+
 data Show {
   light: cli.File?,   // the recording, or else standard input
   from: Size = 0,     // start at block N
@@ -52,6 +59,7 @@ Command is cli.Cli
 Invent is cli.Cli
 Send is cli.Cli { stories as "STORY", dimmer as "-d --dimmer" }
 Receive is cli.Cli { light as "LIGHT" }
+Listen is cli.Cli { light as "LIGHT" }
 Show is cli.Cli { light as "LIGHT", blocks as "-n --blocks" }
 Report is cli.Cli { story as "STORY" }
 
@@ -132,6 +140,18 @@ fn receive(options: Receive) {
   streaming(() => hearing.retell())
 }
 
+fn listen(options: Listen) {
+  light = noticing_shrinks(() => io.reader_or_stdin(options.light?.path()).read_all()) catch e {
+    fail Failure.read_failed("{e}")
+  }
+
+  heard = evening.hear(light)
+  lost = heard.lost_slots()
+  if lost > 0 { Log.line("nightlight: {lost} slots lost") }
+  if heard.stories.is_empty() { fail Failure.refused("the light has no whole telling") }
+  streaming(() => for story in heard.stories { output.print(story) })
+}
+
 fn show(options: Show) {
   blocks = read_light(options.light)
   print_with(add => picture.draw(blocks, options.from, options.blocks, add))
@@ -165,6 +185,7 @@ fn run(command: Command) {
     :invent(options) => invent(options)
     :send(options) => send(options)
     :receive(options) => receive(options)
+    :listen(options) => listen(options)
     :show(options) => show(options)
     :report(options) => report(options)
   }

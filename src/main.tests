@@ -52,6 +52,51 @@ test "a refused story prints nothing but the reason" with scenarios {
   })
 }
 
+// The bear comes in late, a slot is flipped, and the dial is turned partway through a telling.
+fn broken_evening() -> List<u8> {
+  (fox, bear) = ("Fox\n", "Bear 22\n")
+  var damaged_fox = record(fox, 2)
+  damaged_fox[0] ^= 0x40
+  late = record(bear, 1)[160..] + damaged_fox
+  concat([
+    late,
+    record(bear, 1),
+    record(fox, 2),
+    record(bear, 1)[..224],
+    record(bear, 2),
+    record("Cat!\n", 3),
+  ])
+}
+
+test "listen tells each story once, and says how many slots were lost" with scenarios {
+  with_tool(() => {
+    write_file("evening", broken_evening())
+    heard = CommandResult {
+      stdout: "Bear 22\nFox\nCat!\n",
+      stderr: "nightlight: 3584 slots lost\n",
+    }
+
+    expect run_command("listen evening") == heard
+    expect run_command("listen", input: broken_evening()) == heard
+    expect run_command("listen", input: record(bedtime, 5) + record(bedtime, 60))
+      == CommandResult { stdout: bedtime }
+    expect run_command("listen", input: record("", 32)) == CommandResult {}
+  })
+}
+
+test "listen is refused if no telling is whole" with scenarios {
+  with_tool(() => {
+    refused = refusal("the light has no whole telling")
+    expect run_command("listen") == refused
+
+    var damaged = record("Fox\n", 2) + record("Fox\n", 2)
+    damaged.store_le64(7 * 8, 0b101)
+    damaged.store_le64(25 * 8, 0b101)
+    expect run_command("listen", input: damaged)
+      == CommandResult { ..refused, stderr: "nightlight: 2048 slots lost\n{refused.stderr}" }
+  })
+}
+
 test "show draws the blocks that are asked for" with scenarios {
   with_tool(() => {
     write_file("light", record(bedtime, 1))
@@ -117,6 +162,7 @@ test "a missing file, and help" with scenarios {
     expect run_command("send x") == missing
     expect run_command("send story x -d 2") == missing
     expect run_command("receive x") == missing
+    expect run_command("listen x") == missing
     expect run_command("--help").stdout.contains("usage")
   })
 }
@@ -124,7 +170,7 @@ test "a missing file, and help" with scenarios {
 test "a reader that goes away ends the tool with 141" with scenarios {
   with_tool(() => {
     write_file("light", record(bedtime, 5))
-    for command in ["send story", "receive light"] {
+    for command in ["send story", "receive light", "listen light"] {
       process = start_command(command)
       process.close_output()
       expect process.wait_for_exit(1m) == 141

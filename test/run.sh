@@ -62,4 +62,6 @@ done
 if [ -w /dev/full ]; then
   expect_exit 3 sh -c '"$PROGRAM" receive light > /dev/full'
   expect_text err 'the output is incomplete'
+  expect_exit 3 sh -c '"$PROGRAM" listen light > /dev/full'
+  expect_text err 'the output is incomplete'
 fi

@@ -5,6 +5,7 @@ import system
 import ./bear
 import ./dimmer { Dimmer }
 import ./evening
+import ./logbook
 import ./output
 import ./picture
 import ./receiving
@@ -43,7 +44,9 @@ data Receive {
 
 data Listen {
   light: cli.File?,  // the light, or else standard input
-}
+  story: Positive?,  // tell only story N
+  log: Bool,         // list the tellings and the lost slots, in place of the stories
+} where story is none or not log, "--story and --log can't be used together"
 
 data Show {
   light: cli.File?,   // the recording, or else standard input
@@ -146,10 +149,18 @@ fn listen(options: Listen) {
   }
 
   heard = evening.hear(light)
-  lost = heard.lost_slots()
-  if lost > 0 { Log.line("nightlight: {lost} slots lost") }
+  if heard.lost_slots() > 0 {
+    Log.line("nightlight: {system.unquoted_line(logbook.losses(heard))}")
+  }
+
+  if options.log { streaming(() => output.print(logbook.text(heard))) }
   if heard.stories.is_empty() { fail Failure.refused("the light has no whole telling") }
-  streaming(() => for story in heard.stories { output.print(story) })
+  if options.story is some(number) {
+    if number > heard.stories.size { fail Failure.refused("the light has no story {number}") }
+    streaming(() => output.print(heard.stories.key_at(number - 1)))
+  } else if not options.log {
+    streaming(() => for story in heard.stories { output.print(story) })
+  }
 }
 
 fn show(options: Show) {

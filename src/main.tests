@@ -84,6 +84,52 @@ test "listen tells each story once, and says how many slots were lost" with scen
   })
 }
 
+test "listen can tell one story, or print its log" with scenarios {
+  with_tool(() => {
+    write_file("evening", broken_evening())
+    lost = "nightlight: 3584 slots lost\n"
+    expect run_command("listen evening --story 2")
+      == CommandResult { stdout: "Fox\n", stderr: lost }
+    expect run_command("listen evening --story 3")
+      == CommandResult { stdout: "Cat!\n", stderr: lost }
+    refused = refusal("the light has no story 4")
+    expect run_command("listen evening --story 4")
+      == CommandResult { ..refused, stderr: lost + refused.stderr }
+
+    log = """
+      0-1791 lost
+      1792-3839 story 1, 8 bytes, dimmer 1
+      3840-4863 story 2, 4 bytes, dimmer 2
+      4864-6655 lost
+      6656-8191 story 1, 8 bytes, dimmer 2, again
+      8192-9215 story 3, 5 bytes, dimmer 3
+      3 stories, 4 tellings, 3584 slots lost
+
+      """
+    expect run_command("listen evening --log") == CommandResult { stdout: log, stderr: lost }
+  })
+}
+
+test "the log is printed even if no story was found" with scenarios {
+  with_tool(() => {
+    refused = refusal("the light has no whole telling")
+    expect run_command("listen --log", input: "abc") == CommandResult {
+      exit_code: 1,
+      stdout: "0-23 lost\n0 stories, 0 tellings, 24 slots lost\n",
+      stderr: "nightlight: 24 slots lost\n{refused.stderr}",
+    }
+  })
+}
+
+test "there's no story 0, and no log of one story" with scenarios {
+  with_tool(() => {
+    for options in ["--story 0", "--story 1 --log"] {
+      result = run_command("listen {options}", input: record(bedtime, 5))
+      expect result.exit_code == 2 and result.stdout == "" and result.stderr.contains("--story")
+    }
+  })
+}
+
 test "listen is refused if no telling is whole" with scenarios {
   with_tool(() => {
     refused = refusal("the light has no whole telling")
@@ -170,7 +216,7 @@ test "a missing file, and help" with scenarios {
 test "a reader that goes away ends the tool with 141" with scenarios {
   with_tool(() => {
     write_file("light", record(bedtime, 5))
-    for command in ["send story", "receive light", "listen light"] {
+    for command in ["send story", "receive light", "listen light", "listen light --log"] {
       process = start_command(command)
       process.close_output()
       expect process.wait_for_exit(1m) == 141

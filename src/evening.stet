@@ -1,7 +1,7 @@
 // What the bear makes of an evening's light.
 import ./dimmer { Dimmer }
 import ./slots
-import ./tellings
+import ./tellings { Seeker }
 
 // A telling that the bear took. `story` is a position in the evening's stories.
 pub data Taken { start: Size, end: Size, dimmer: Dimmer, story: Size }
@@ -14,8 +14,8 @@ pub type Evening {
 
 // Takes the telling that starts earliest, and goes on from the slot after its end.
 pub fn hear(light: [u8]) -> Evening {
-  var evening = Evening { slots: slots.count(light) }, from: Size = 0
-  while tellings.next(light, from) is some(telling) {
+  var evening = Evening { slots: slots.count(light) }, seeker = Seeker.new(light), from: Size = 0
+  while seeker.next(from) is some(telling) {
     story = evening.stories.position(telling.story) else evening.stories.size
     evening.stories.add(telling.story)
     evening.taken.push(Taken {

@@ -1,20 +1,26 @@
 // Finds tellings. A telling is a run of slots that's exactly some story's recording.
 import crc
-import ./binomials { block_slots }
 import ./dimmer { Dimmer, bits_per_block }
 import ./frame { checksum_bytes, length_bytes }
-import ./slots
-import ./tracks { Scratch, Track, group_slots }
+import ./openings { Sieve }
+import ./slots { group_slots }
+import ./tracks { Scratch, Track }
 
 // `end` is the slot after its last.
 pub data Telling { start: Size, end: Size, dimmer: Dimmer, story: List<u8> }
 
+pub type Seeker { light: [u8], sieve: Sieve, scratch: Scratch }
+
+pub fn Seeker.new(light: [u8]) -> Seeker {
+  Seeker { light, sieve: Sieve.new(light), scratch: Scratch.new() }
+}
+
 // Returns the earliest telling that starts at slot `from` or later.
-pub fn next(light: [u8], from: Size) -> Telling? {
-  var scratch = Scratch.new()
-  for start in from..slots.count(light) - block_slots + 1 {
-    dimmer = Dimmer.of(slots.block_from(light, start).count_ones()) else continue
-    if telling_at(light, start, dimmer, edit scratch) is some(telling) { return telling }
+pub fn Seeker.next(edit self, from: Size) -> Telling? {
+  var unseen = from
+  while @sieve.next(unseen) is some((start, dimmer)) {
+    if telling_at(@light, start, dimmer, edit @scratch) is some(telling) { return telling }
+    unseen = start + 1
   }
 
   none

@@ -1,4 +1,5 @@
 import random
+import ./binomials { block_slots }
 import ./plain_frame
 import ./plain_light { dark, light_of, told }
 import ./whole { record }
@@ -6,7 +7,10 @@ import ./lamp
 
 const bedtime: [u8] = "Good night, moon."
 
-fn first_in(light: [u8]) -> Telling? { next(light, 0) }
+fn first_in(light: [u8]) -> Telling? {
+  var seeker = Seeker.new(light)
+  seeker.next(0)
+}
 
 test "a telling is found from any slot, at any setting, up to the light's last slot" {
   for dimmer in 1..block_slots {

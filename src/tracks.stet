@@ -1,12 +1,9 @@
 // Decodes light from any slot on, as far as it's needed.
 import ./bear
-import ./binomials { block_slots }
 import ./dimmer { Dimmer, bits_per_block }
 import ./packing { group_size, groups_per_step }
 import ./recording { group_bytes }
-import ./slots
-
-pub const group_slots = group_size * block_slots
+import ./slots { group_slots }
 
 // The bytes that the groups of blocks from slot `start` to slot `end` carry.
 pub type Track {
@@ -35,7 +32,7 @@ pub fn Track.reach(edit self, light: [u8], size: Size, edit scratch: Scratch) ->
   while @end < goal {
     groups = min((goal - @end) / group_slots, groups_per_step)
     edit part = scratch.light[..groups * group_bytes]
-    slots.copy_blocks(light, @end, edit part)
+    slots.copy_from(light, @end, edit part)
     if not bear.decode(part, @dimmer, edit scratch.blocks[..groups * group_size], edit @bytes) {
       return false
     }

@@ -140,10 +140,12 @@ fn read_step(
   none
 }
 
-// Adds what some whole groups carry to `bytes`, unless they have a flaw. `blocks` is scratch space.
+// Replaces `bytes` with what some whole groups carry, unless they have a flaw. `blocks` is scratch
+// space.
 pub fn decode(light: [u8], dimmer: Dimmer, edit blocks: [u64], edit bytes: List<u8>) -> Bool {
   require light.size % group_bytes == 0, blocks.size == light.size / block_bytes
 
+  bytes.clear()
   read_step(light, 0, dimmer, edit blocks, edit bytes) is none
 }
 

@@ -1,5 +1,4 @@
 // Finds tellings. A telling is a run of slots that's exactly some story's recording.
-import crc
 import ./dimmer { Dimmer, bits_per_block }
 import ./frame { checksum_bytes, length_bytes }
 import ./openings { Sieve }
@@ -41,14 +40,14 @@ fn telling_at(
 ) -> Telling? {
   at = track.move_to(start, dimmer)
   if not track.reach(light, at + length_bytes, edit scratch) { return none }
-  length = track.bytes.load_le64(at)
+  length = track.tape.bytes.load_le64(at)
   if length > u64(light.size) { return none }
 
   width = bits_per_block(dimmer)
   size = frame.size_for(Int(length), width)
   end = start + size / width * group_slots
   if end > slots.count(light) or not track.reach(light, at + size, edit scratch) { return none }
-  framed = track.bytes[at..][..size]
-  story = try frame.checked_story(framed, crc.crc64(0, framed[..size - checksum_bytes]))
+  checksum = track.tape.checksum(at, at + size - checksum_bytes)
+  story = try frame.checked_story(track.tape.bytes[at..at + size], checksum)
   Telling { start, end, dimmer, story }
 }

@@ -1,3 +1,4 @@
+import crc
 import random
 import ./binomials { block_slots }
 import ./plain_frame
@@ -31,6 +32,14 @@ test "any story is found after any noise" (story: List<u8>, dimmer: Dimmer, nois
 test "a story that takes several steps to decode is found" {
   story = random.new(1).bytes(2000)
   expect first_in(light_of(dark(3) + told(story, 2)))?.story == story
+}
+
+// The first telling's length takes its track well into the second, which then shares it.
+test "a long telling is found after the start of another" {
+  story = random.new(1).bytes(40_000)
+  light = record(story, 32)
+  expect first_in(light[..6400] + light)
+    == Telling { start: 8 * 6400, end: 8 * (6400 + light.size), dimmer: 32, story }
 }
 
 test "light that's too short, dark or fully on has no telling" {

@@ -7,13 +7,14 @@ import ./dimmer { Dimmer, bits_per_block }
 import ./packing { group_size, groups_per_step }
 import ./recording { group_bytes }
 import ./slots { group_slots }
+import ./tapes { Tape }
 
 // The bytes that the groups of blocks from slot `start` to slot `end` carry.
 pub type Track {
   pub readonly dimmer: Dimmer,
   pub readonly start: Size,
   pub readonly end: Size,
-  pub readonly bytes: List<u8> = [],
+  pub readonly tape: Tape,
   stride: Stride = 1,
 }
 
@@ -27,13 +28,16 @@ const min_kept_slots = 8 * groups_per_step * group_slots
 pub type Scratch {
   light: [u8; groups_per_step * group_bytes],
   blocks: [u64; groups_per_step * group_size],
+  bytes: List<u8> = [],
 }
 
 pub fn Scratch.new() -> Scratch {
   Scratch { light: [0; groups_per_step * group_bytes], blocks: [0; groups_per_step * group_size] }
 }
 
-pub fn Track.new(start: Size, dimmer: Dimmer) -> Track { Track { dimmer, start, end: start } }
+pub fn Track.new(start: Size, dimmer: Dimmer) -> Track {
+  Track { dimmer, start, end: start, tape: Tape.new() }
+}
 
 // Makes this a track of the groups from slot `start` on, and returns where their bytes begin. It
 // keeps what it has of them, unless it would keep even more that has gone by.
@@ -51,12 +55,13 @@ pub fn Track.move_to(edit self, start: Size, dimmer: Dimmer) -> Size {
 // Decodes on until it has at least `size` bytes. Returns false if the light ends first, or has a
 // flaw before then.
 pub fn Track.reach(edit self, light: [u8], size: Size, edit scratch: Scratch) -> Bool {
-  while @bytes.size < size {
+  while @tape.bytes.size < size {
     groups = min(@stride, (slots.count(light) - @end) / group_slots)
     if groups == 0 { return false }
     edit part = scratch.light[..groups * group_bytes]
     slots.copy_from(light, @end, edit part)
-    if bear.decode(part, @dimmer, edit scratch.blocks[..groups * group_size], edit @bytes) {
+    if bear.decode(part, @dimmer, edit scratch.blocks[..groups * group_size], edit scratch.bytes) {
+      @tape.add(scratch.bytes)
       @end += groups * group_slots
       @stride = min(2 * groups, groups_per_step)
     } else {

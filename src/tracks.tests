@@ -18,7 +18,7 @@ test "a track reaches right up to a flaw, wherever its strides fall" {
   light[flawed * group_bytes + 20] ^= 1
   expect track.reach(light, flawed * width, edit scratch)
   expect not track.reach(light, flawed * width + 1, edit scratch)
-  expect track.bytes == bytes[..flawed * width]
+  expect track.tape.bytes == bytes[..flawed * width]
 }
 
 test "a track keeps what's ahead, and lets go of what's long gone by" {
@@ -26,9 +26,10 @@ test "a track keeps what's ahead, and lets go of what's long gone by" {
   var track = Track.new(0, 32), scratch = Scratch.new()
   expect track.reach(light, bytes.size, edit scratch)
   expect not track.reach(light, bytes.size + 1, edit scratch)
-  expect track.move_to(1000 * group_slots, 32) == 1000 * width and track.bytes == bytes
-  expect track.move_to(5000 * group_slots, 32) == 0 and track.bytes.is_empty()
-  expect track.reach(light, 1000 * width, edit scratch) and track.bytes == bytes[5000 * width..]
+  expect track.move_to(1000 * group_slots, 32) == 1000 * width and track.tape.bytes == bytes
+  expect track.move_to(5000 * group_slots, 32) == 0 and track.tape.bytes.is_empty()
+  expect track.reach(light, 1000 * width, edit scratch)
+    and track.tape.bytes == bytes[5000 * width..]
 }
 
 test "a track starts again at another setting, or off its groups" {
@@ -37,5 +38,5 @@ test "a track starts again at another setting, or off its groups" {
   expect track.reach(light, 2 * width, edit scratch)
   (start, dimmer) =
     each((2 * group_slots, 31), (group_slots + 64, 32), (0, 32), (9 * group_slots, 32))
-  expect track.move_to(start, dimmer) == 0 and track.bytes.is_empty()
+  expect track.move_to(start, dimmer) == 0 and track.tape.bytes.is_empty()
 }

@@ -49,7 +49,15 @@ cat long_light long_light > twice
 "$PROGRAM" send --times 2 < long | cmp - twice
 cat long | "$PROGRAM" send --times 2 | cmp - twice
 
-# It may have more long stories than the lamp may have open files.
+# The bear hears it from a file or a pipe.
+cat long story > both
+expect_exit 0 "$PROGRAM" listen evening
+cmp out both
+[ ! -s err ]
+tail -c +4 evening | dd bs=4099 2> /dev/null | expect_exit 0 "$PROGRAM" listen --story 2
+cmp out long
+
+# An evening may have more long stories than the lamp may have open files.
 (ulimit -n 64; "$PROGRAM" send $(yes long | head -n 100)) > out
 [ "$(wc -c < out)" -eq $((100 * $(wc -c < long_light))) ]
 

@@ -15,5 +15,5 @@ test "a run's checksum is the one that reading it gives" {
 const xz = crc.Crc64.of(0xc96c_5795_d787_0f42)
 
 test "a register is shifted as std shifts it, by any size" (register: u64, size: Size) {
-  expect multiply(register, factor_for(size)) == xz.combine(register, 0, size)
+  expect shifted(register, size) == xz.combine(register, 0, size)
 }

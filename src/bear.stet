@@ -144,7 +144,10 @@ fn read_step(
 // space.
 pub fn decode(light: [u8], dimmer: Dimmer, edit blocks: [u64], edit bytes: List<u8>) -> Bool {
   require light.size % group_bytes == 0, blocks.size == light.size / block_bytes
+  claim result == is_sound(light, dimmer)
+  claim if result { carries(light, dimmer, bytes) }
 
+  prove whole_groups(light) == light
   bytes.clear()
   read_step(light, 0, dimmer, edit blocks, edit bytes) is none
 }

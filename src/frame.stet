@@ -118,12 +118,19 @@ fn padding_size(story_size: Size, width: Width) -> Int {
 }
 
 pub fn size_for(story_size: Size, width: Width) -> Int {
+  claim result == size_of_frame(story_size, width) and result % width == 0
+
   length_bytes + story_size + padding_size(story_size, width) + checksum_bytes
 }
 
-// Returns the story, if these bytes are exactly its frame. They're as many as their length calls
-// for, and `checksum` is that of all but the last eight.
-pub fn checked_story(frame: [u8], checksum: u64) -> [u8]? {
+// Returns the story, if these bytes are exactly its frame.
+pub fn checked_story(frame: [u8], checksum: u64, width: ProofOnly<Width>) -> [u8]? {
+  proved require frame.size >= 16, frame.size == size_of_frame(frame.load_le64(0), width)
+  proved require checksum == crc.crc64_of(0, frame[..frame.size - 8])
+  claim (result is not none) == (frame == frame_of(story_in(frame), width))
+  claim if result is some(story) { story == story_in(frame) }
+
+  proof what_makes_a_frame(frame, width)
   story_end = length_bytes + Int(frame.load_le64(0))
   checksum_at = frame.size - checksum_bytes
   if checksum != frame.load_le64(checksum_at) { return none }

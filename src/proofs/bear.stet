@@ -1,7 +1,7 @@
 part of bear
 
 // Whether the light has no wrongly lit block, and its whole groups have no unused pattern.
-spec fn is_sound(light: [u8], dimmer: Dimmer) -> Bool {
+pub spec fn is_sound(light: [u8], dimmer: Dimmer) -> Bool {
   is_steady(light, dimmer) and every i in 0..light.size / group_bytes * group_size {
     pattern_rank(block_at(light, i)) < 1 << bits_per_block(dimmer)
   }
@@ -86,6 +86,18 @@ proof fn readings_join(
   }
 }
 
+pub proof fn carrying_light_is_sound(light: [u8], dimmer: Dimmer, sent: [u8]) {
+  require carries(light, dimmer, sent)
+  claim is_sound(light, dimmer)
+
+  recording.carrying_light_is_steady(light, dimmer, sent)
+  prove every i in 0..light.size / block_bytes {
+    pattern_rank(block_at(light, i)) < 1 << bits_per_block(dimmer)
+  } by {
+    recording.block_has_digit(light, dimmer, sent, i)
+  }
+}
+
 proof fn light_is_read_as_sent(
   light: [u8],
   dimmer: Dimmer,
@@ -97,12 +109,7 @@ proof fn light_is_read_as_sent(
   claim is_flawless and bytes == sent
 
   recording.carrying_light_is_steady(light, dimmer, sent)
-  prove every i in 0..light.size / block_bytes {
-    pattern_rank(block_at(light, i)) < 1 << bits_per_block(dimmer)
-  } by {
-    recording.block_has_digit(light, dimmer, sent, i)
-  }
-
+  carrying_light_is_sound(light, dimmer, sent)
   recording.light_has_one_meaning(light, dimmer, bytes, sent)
 }
 

@@ -72,3 +72,20 @@ pub proof fn same_digits_are_same_bytes(a: [u8], b: [u8], width: Int, count: Int
 
   same_bits_are_same_bytes(a, b, a.size)
 }
+
+// A limit on the number in the first eight bytes limits the digits that lie within them.
+pub proof fn digit_of_first_word(bytes: [u8], width: Int, i: Int, limit: Int) {
+  require 0 < width < 64, i >= 0, 0 <= i * width < 64, (i + 1) * width <= 64
+  require bytes.size >= 8, bytes.load_le64(0) <= limit <= u64.max_value()
+  claim digit(bytes, width, i) <= limit >> (i * width)
+
+  word = bytes.load_le64(0)
+  prove low_bits.word_matches(word, bytes, 0, 0, 64)
+  low_bits.field_is_number(word, bytes, 0, i * width, width)
+  masking_keeps_order(word, u64(limit), i * width, low_bits.low_mask(width))
+}
+
+proof fn masking_keeps_order(word: u64, limit: u64, shift: Int, mask: u64) {
+  require word <= limit, 0 <= shift < 64
+  claim (word >> shift) & mask <= limit >> shift by bits
+}

@@ -35,6 +35,10 @@ pub proof fn parts_of_frame(story: [u8], width: Width) {
   load_reads_bytes(frame, 0, u64(story.size))
 }
 
+pub spec fn size_of_frame(story_size: Int, width: Width) -> Int {
+  16 + story_size + (-16 - story_size).floor_mod(width)
+}
+
 // These are the checks that Unwrapper.finish makes.
 spec fn passes_checks(frame: [u8], width: Width) -> Bool {
   frame.size >= 16

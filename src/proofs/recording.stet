@@ -33,6 +33,29 @@ pub proof fn light_joins(
   digits.digits_of_groups(bytes, width, groups, more)
 }
 
+// Groups `from` to `to` of some light carry the same part of its bytes.
+pub proof fn light_splits(light: [u8], dimmer: Dimmer, bytes: [u8], from: Int, to: Int) {
+  require carries(light, dimmer, bytes), 0 <= from <= to <= light.size / group_bytes
+
+  spec width = bits_per_block(dimmer)
+  claim 0 <= from * width <= to * width <= bytes.size
+  claim carries(
+    light[from * group_bytes..to * group_bytes],
+    dimmer,
+    bytes[from * width..to * width],
+  )
+
+  unfold carries(light, dimmer, bytes)
+  part = light[from * group_bytes..to * group_bytes]
+  digits.digits_of_groups(bytes, width, from, to - from)
+  prove from * width + (to - from) * width == to * width
+  prove every i in 0..8 * (to - from) { block_at(part, i) == block_at(light, 8 * from + i) } by {
+    loads_same(part, 8 * i, light, 8 * (8 * from + i))
+  }
+
+  unfold carries(part, dimmer, bytes[from * width..to * width])
+}
+
 pub proof fn block_has_digit(light: [u8], dimmer: Dimmer, bytes: [u8], i: Int) {
   require carries(light, dimmer, bytes), 0 <= i < light.size / block_bytes
 

@@ -4,7 +4,7 @@ import io
 import system
 import ./bear
 import ./dimmer { Dimmer }
-import ./evening
+import ./evening { Evening }
 import ./logbook
 import ./output
 import ./picture
@@ -144,6 +144,15 @@ fn receive(options: Receive) {
 }
 
 fn listen(options: Listen) {
+  // It prints what the bear made of the light, once, and in the way that was asked for.
+  claim before print_heard(heard, asked) {
+    identical(asked, options) and last evening.hear returned made and identical(made, heard)
+  }
+
+  claim never uses Stdout except [print_heard]
+  claim print_heard.calls.size <= 1
+  claim if succeeds { print_heard returned _ }
+
   light = noticing_shrinks(() => io.reader_or_stdin(options.light?.path()).read_all()) catch e {
     fail Failure.read_failed("{e}")
   }
@@ -153,13 +162,43 @@ fn listen(options: Listen) {
     Log.line("nightlight: {system.unquoted_line(logbook.losses(heard))}")
   }
 
+  print_heard(heard, options)
+}
+
+fn print_heard(heard: Evening, options: Listen) {
+  spec stories = heard.stories.keys()
+  claim if succeeds { stories.size >= (options.story else 1) }
+  claim if succeeds and not options.log {
+    io.printed()
+      == if options.story is some(number) {
+        stories[number - 1]
+      } else {
+        stories.flat_map(story => story)
+      }
+  }
+
+  // It's refused only if there's no such story, and then it tells none.
+  claim if fails Failure.refused(_) {
+    stories.size < (options.story else 1) and (options.log or output.print never called)
+  }
+
   if options.log { streaming(() => output.print(logbook.text(heard))) }
   if heard.stories.is_empty() { fail Failure.refused("the light has no whole telling") }
   if options.story is some(number) {
     if number > heard.stories.size { fail Failure.refused("the light has no story {number}") }
     streaming(() => output.print(heard.stories.key_at(number - 1)))
   } else if not options.log {
-    streaming(() => for story in heard.stories { output.print(story) })
+    streaming(() => print_stories(heard.stories))
+  }
+}
+
+fn print_stories(told: Set<List<u8>>) {
+  claim if succeeds { io.printed() == told.keys().flat_map(story => story) }
+
+  for i in 0..told.size {
+    invariant io.printed() == told.keys()[..i].flat_map(story => story)
+
+    output.print(told.key_at(i))
   }
 }
 

@@ -50,10 +50,24 @@ fn Pieces.next(edit self) -> List<u8>? {
 
 // Tells the stories in order, and the whole round `times` times.
 pub fn print_evening(take stories: List<Story>, times: Int, dimmer: Dimmer) {
+  require times >= 0
+
+  // Every block of the evening has exactly the chosen number of lit slots, even if it's cut short.
+  claim before print(light) { light.size % block_bytes == 0 and is_steady(light, dimmer) }
+  claim never uses Stdout except [print]
+
+  // It prints nothing but recordings, and one for each story in each round.
+  claim never uses print except [print_light]
+  claim if succeeds { print_light.calls.size == times * (old stories).size }
+
   // This is chosen once, since `cores.count` goes down when a telling limits the cores.
   crew = crew_size(dimmer)
-  for _ in 0..times {
-    for edit story in stories {
+  for round in 0..times {
+    invariant stories.size == (old stories).size and print_light.calls.size == round * stories.size
+
+    for i, edit story in stories {
+      invariant print_light.calls.size == round * (old stories).size + i
+
       told = print_light(story.take_out(), dimmer, crew)
       story.put_back(told)
     }

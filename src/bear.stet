@@ -147,7 +147,6 @@ pub fn decode(light: [u8], dimmer: Dimmer, edit blocks: [u64], edit bytes: List<
   claim result == is_sound(light, dimmer)
   claim if result { carries(light, dimmer, bytes) }
 
-  prove whole_groups(light) == light
   bytes.clear()
   read_step(light, 0, dimmer, edit blocks, edit bytes) is none
 }

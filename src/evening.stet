@@ -56,7 +56,6 @@ pub fn hear(light: [u8]) -> Evening {
 
   var evening = Evening { slots: slots.count(light) }, seeker = Seeker.new(light), from: Size = 0
   while seeker.next(from) is some(telling) {
-    invariant seeker.light == light and evening.slots == 8 * light.size
     invariant every one in evening.taken {
       one.is_in(light, evening.stories.keys()) and one.end <= from
     }
@@ -66,10 +65,6 @@ pub fn hear(light: [u8]) -> Evening {
       if other.is_in(light) and other.start < from {
         accounts_for(evening.taken, evening.stories.keys(), other)
       }
-    }
-
-    invariant every i in 1..evening.taken.size {
-      evening.taken[i - 1].end <= evening.taken[i].start
     }
 
     invariant every i, one in evening.taken {

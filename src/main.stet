@@ -195,11 +195,7 @@ fn print_heard(heard: Evening, options: Listen) {
 fn print_stories(told: Set<List<u8>>) {
   claim if succeeds { io.printed() == told.keys().flat_map(story => story) }
 
-  for i in 0..told.size {
-    invariant io.printed() == told.keys()[..i].flat_map(story => story)
-
-    output.print(told.key_at(i))
-  }
+  for i in 0..told.size { output.print(told.key_at(i)) }
 }
 
 fn show(options: Show) {

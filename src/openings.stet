@@ -5,8 +5,8 @@
 part proofs/openings
 
 import ./binomials { binomial, block_slots, choose }
-import ./dimmer { Dimmer, bits_per_block }
 import ./digits
+import ./dimmer { Dimmer, bits_per_block }
 import ./numbering { pattern_rank }
 import ./recording { block_bytes }
 import ./slots { block_at_slot }
@@ -25,11 +25,7 @@ pub fn Sieve.new(light: [u8]) -> Sieve {
   claim result.light == light
 
   var probes = [Probe { place: 0, top: 0 }; block_slots - 1]
-  for i in 0..block_slots - 1 {
-    invariant every j in 0..i { probes[j].suits(j + 1, light.size) }
-
-    probes[i] = Probe.new(i + 1, light.size)
-  }
+  for i in 0..block_slots - 1 { probes[i] = Probe.new(i + 1, light.size) }
 
   Sieve { light, probes }
 }
@@ -44,11 +40,7 @@ fn Probe.new(dimmer: Dimmer, max_length: Size) -> Probe {
   // A block's rank is at least the term of its highest lit slot.
   var top: Slot = block_slots - 1
   prove place == place_for(dimmer) and max_rank == max_rank_for(dimmer, max_length)
-  while choose(top, dimmer) > max_rank {
-    invariant top == 63 or binomial(top + 1, dimmer) > max_rank
-
-    top -= 1
-  }
+  while choose(top, dimmer) > max_rank { top -= 1 }
 
   Probe { place, top }
 }

@@ -65,9 +65,7 @@ pub fn print_evening(take stories: List<Story>, times: Int, dimmer: Dimmer) {
   for round in 0..times {
     invariant stories.size == (old stories).size and print_light.calls.size == round * stories.size
 
-    for i, edit story in stories {
-      invariant print_light.calls.size == round * (old stories).size + i
-
+    for edit story in stories {
       told = print_light(story.take_out(), dimmer, crew)
       story.put_back(told)
     }

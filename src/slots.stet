@@ -48,11 +48,6 @@ pub simd fn copy_from(light: [u8], start: Size, edit to: [u8]) {
   require start + count(to) <= count(light)
   claim to == run_of(light, start, to.size)
 
-  prove every i in 0..to.size {
-    byte_from(light, start + 8 * i)
-      == straddling(light[start / 8 + i], light.get(start / 8 + i + 1) else 0, start % 8)
-  }
-
   (at, skipped) = (start / 8, start % 8)
   low = light[at..][..to.size]
   if skipped == 0 { return to.copy_from(low) }

@@ -5,7 +5,6 @@
 part proofs/tapes
 
 import crc { crc64_register, crc64_shift, crc64_shifts }
-import ./frame
 
 const mark_bytes = 1024
 
@@ -27,12 +26,9 @@ pub fn Tape.add(edit self, more: [u8]) {
   claim @bytes == old @bytes + more
 
   @bytes.extend(more)
-  prove every i in 0..@marks.size { @bytes[..i * mark_bytes] == (old @bytes)[..i * mark_bytes] }
   for i in @marks.size - 1..@bytes.size / mark_bytes {
     invariant @marks.size == i + 1
-    invariant every j in 0..@marks.size { @marks[j] == crc.crc64_of(0, @bytes[..j * mark_bytes]) }
 
-    proof checksum_reads_on(@bytes, i * mark_bytes, (i + 1) * mark_bytes)
     @marks.push(crc.crc64(@marks[i], @bytes[i * mark_bytes..(i + 1) * mark_bytes]))
   }
 }
@@ -51,7 +47,6 @@ fn Tape.checksum_up_to(self, end: Size) -> u64 {
   claim result == crc.crc64_of(0, @bytes[..end])
 
   mark = end / mark_bytes
-  proof checksum_reads_on(@bytes, mark * mark_bytes, end)
   crc.crc64(@marks[mark], @bytes[mark * mark_bytes..end])
 }
 
@@ -71,6 +66,7 @@ fn shifted(register: u64, size: Size) -> u64 {
 
   var factor = one
   for place in reverse 0..size.bit_width() {
+    // The factor stands for the size's bits that are done, and squaring it doubles that.
     invariant factor == crc64_shifts(one, 8 * (size >> place))
 
     spec half = size >> (place + 1)

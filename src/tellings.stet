@@ -12,6 +12,7 @@ import ./tracks { Scratch, Track }
 // `end` is the slot after its last.
 pub data Telling { start: Size, end: Size, dimmer: Dimmer, story: List<u8> }
 
+// Whether the light's slots from `start` to `end` are exactly the story's recording.
 pub spec fn Telling.is_in(self, light: [u8]) -> Bool {
   opaque
   @start <= @end <= 8 * light.size
@@ -26,7 +27,6 @@ pub type Seeker { pub readonly light: [u8], sieve: Sieve, tracks: List<Track>, s
 pub fn Seeker.new(light: [u8]) -> Seeker {
   claim result.light == light
 
-  proof slots.empty_run_carries_nothing(light, 0, 1)
   tracks = List.filled(group_slots, Track.new(0, 1))
   Seeker { light, sieve: Sieve.new(light), tracks, scratch: Scratch.new() }
 }
@@ -52,7 +52,6 @@ pub fn Seeker.next(edit self, from: Size) -> Telling? {
   var unseen = from
   while @sieve.next(unseen) is some((start, dimmer)) {
     invariant unseen >= from and @light == old @light and @sieve.light == @light
-    invariant every track in @tracks { track.is_of(@light) }
     invariant every other: Telling { not (other.is_in(@light) and from <= other.start < unseen) }
 
     edit track = @tracks[start % group_slots]
@@ -66,6 +65,8 @@ pub fn Seeker.next(edit self, from: Size) -> Telling? {
   none
 }
 
+// Returns the telling that starts at this slot, if there's one. The `prove` steps show that such a
+// telling passes each check in turn.
 fn telling_at(
   light: [u8],
   start: Size,
@@ -80,7 +81,6 @@ fn telling_at(
     if other.opens(light, start, dimmer) { result == other }
   }
 
-  proof slots.empty_run_carries_nothing(light, start, dimmer)
   at = track.move_to(start, dimmer)
   has_length = track.reach(light, at + length_bytes, edit scratch)
   prove every other: Telling {
@@ -109,7 +109,6 @@ fn telling_at(
   }
 
   if end > slots.count(light) { return none }
-  spec before = track.tape.bytes
   has_frame = track.reach(light, at + size, edit scratch)
   prove every other: Telling {
     if other.opens(light, start, dimmer) {
@@ -121,10 +120,8 @@ fn telling_at(
 
   if not has_frame { return none }
   framed = track.tape.bytes[at..at + size]
-  proof loads_same(before, at, framed, 0)
   proof track_carries(light, track, start, at, size / width)
   checksum = track.tape.checksum(at, at + size - checksum_bytes)
-  prove framed[..size - 8] == track.tape.bytes[at..at + size - 8]
   story = try frame.checked_story(framed, checksum, proof_only(width))
   Telling { start, end, dimmer, story }
 }

@@ -86,9 +86,6 @@ pub fn Track.reach(edit self, light: [u8], size: Size, edit scratch: Scratch) ->
   claim result or @is_stuck(light)
 
   while @tape.bytes.size < size {
-    invariant @is_of(light) and @start == old @start and @dimmer == old @dimmer and @end >= old @end
-    invariant (old @tape.bytes).is_prefix_of(@tape.bytes)
-
     groups = min(@stride, (slots.count(light) - @end) / group_slots)
     if groups == 0 { return false }
     edit part = scratch.light[..groups * group_bytes]

@@ -108,7 +108,6 @@ proof fn light_is_read_as_sent(
   require is_read(light, dimmer, is_flawless, bytes), carries(light, dimmer, sent)
   claim is_flawless and bytes == sent
 
-  recording.carrying_light_is_steady(light, dimmer, sent)
   carrying_light_is_sound(light, dimmer, sent)
   recording.light_has_one_meaning(light, dimmer, bytes, sent)
 }

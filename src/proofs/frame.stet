@@ -1,6 +1,6 @@
 part of frame
 
-pub proof fn checksum_goes_on(start: u64, first: [u8], second: [u8]) {
+proof fn checksum_goes_on(start: u64, first: [u8], second: [u8]) {
   claim crc.crc64_of(crc.crc64_of(start, first), second) == crc.crc64_of(start, first + second)
   claim crc.crc64_of(start, []) == start
 }

@@ -46,7 +46,6 @@ proof fn small_rank_has_dark_top(block: u64, top: Int) {
     prove numbering.low_slots(block, highest + 1) == block and has_bit(block, highest)
     numbering.slot_adds_its_term(block, highest)
     numbering.one_more_slot(block, highest)
-    numbering.rank_has_pattern(numbering.low_slots(block, highest))
     binomials.grows_with_slots(top + 1, highest, block.count_ones())
   }
 }

@@ -45,15 +45,7 @@ pub proof fn light_splits(light: [u8], dimmer: Dimmer, bytes: [u8], from: Int, t
     bytes[from * width..to * width],
   )
 
-  unfold carries(light, dimmer, bytes)
-  part = light[from * group_bytes..to * group_bytes]
   digits.digits_of_groups(bytes, width, from, to - from)
-  prove from * width + (to - from) * width == to * width
-  prove every i in 0..8 * (to - from) { block_at(part, i) == block_at(light, 8 * from + i) } by {
-    loads_same(part, 8 * i, light, 8 * (8 * from + i))
-  }
-
-  unfold carries(part, dimmer, bytes[from * width..to * width])
 }
 
 pub proof fn block_has_digit(light: [u8], dimmer: Dimmer, bytes: [u8], i: Int) {

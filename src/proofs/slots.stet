@@ -27,11 +27,6 @@ proof fn pair_has_bit(low: u8, high: u8, skipped: Int, i: Int) {
     } by bits
 }
 
-pub proof fn part_of_run(light: [u8], start: Int, size: Int, from: Int, to: Int) {
-  require 0 <= from <= to <= size
-  claim run_of(light, start, size)[from..to] == run_of(light, start + 8 * from, to - from)
-}
-
 // The block that begins at this slot.
 pub spec fn block_at_slot(light: [u8], start: Int) -> u64 {
   opaque
@@ -42,9 +37,6 @@ pub proof fn run_has_block(light: [u8], start: Int, size: Int, i: Int) {
   require 0 <= i < size / block_bytes
   claim recording.block_at(run_of(light, start, size), i)
     == block_at_slot(light, start + i * block_slots)
-
-  part_of_run(light, start, size, 8 * i, 8 * i + 8)
-  loads_same(run_of(light, start, size), 8 * i, run_of(light, start + 64 * i, 8), 0)
 }
 
 proof fn block_straddles_bytes(light: [u8], at: Int, skipped: Int) {
@@ -56,11 +48,7 @@ proof fn block_straddles_bytes(light: [u8], at: Int, skipped: Int) {
     == if skipped == 0 { low } else { (low >> skipped) | (high <<% (block_slots - skipped)) }
 
   run = run_of(light, 8 * at + skipped, 8)
-  prove every i in 0..7 {
-    run[i] == straddling(light[at + i], light[at + i + 1], skipped)
-  }
 
-  prove run[7] == straddling(light[at + 7], light.get(at + 8) else 0, skipped)
   words_straddle(run, light[at..at + 8], light.get(at + 8) else 0, skipped)
 }
 
@@ -85,18 +73,9 @@ pub spec fn run_carries(light: [u8], start: Int, end: Int, dimmer: Dimmer, bytes
     and carries(run_of(light, start, (end - start) / 8), dimmer, bytes)
 }
 
-pub proof fn empty_run_carries_nothing(light: [u8], start: Int, dimmer: Dimmer) {
-  require 0 <= start <= 8 * light.size
-  claim run_carries(light, start, start, dimmer, [])
-
-  recording.nothing_carries_nothing(dimmer)
-}
-
 pub proof fn run_has_size(light: [u8], start: Int, end: Int, dimmer: Dimmer, bytes: [u8]) {
   require run_carries(light, start, end, dimmer, bytes)
   claim bytes.size == (end - start) / group_slots * bits_per_block(dimmer)
-
-  recording.carrying_light_is_steady(run_of(light, start, (end - start) / 8), dimmer, bytes)
 }
 
 pub proof fn runs_join(
@@ -142,5 +121,4 @@ pub proof fn run_splits(
 
   size = (end - start) / 8
   recording.light_splits(run_of(light, start, size), dimmer, bytes, from, to)
-  part_of_run(light, start, size, from * 64, to * 64)
 }

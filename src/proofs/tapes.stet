@@ -46,7 +46,6 @@ proof fn multiplies_one_more(register: u64, place: Int, n: Int) {
   raises_one_more(register, place)
   shifts_are_linear(crc64_shift(so_far), if (register >> place) & 1 == 1 { one } else { 0 }, n)
   shifts_add_up(so_far, 1, n)
-  prove crc64_shifts(so_far, 1) == crc64_shift(so_far)
 }
 
 proof fn start_is_shifted_through(a: u64, b: u64, bytes: [u8]) {
@@ -70,16 +69,7 @@ proof fn checksum_of_run(bytes: [u8], start: Int, end: Int) {
   claim crc.crc64_of(0, bytes[start..end])
     == crc.crc64_of(0, bytes[..end]) ^ crc64_shifts(before, 8 * (end - start))
 
-  checksum_reads_on(bytes, start, end)
+  prove crc.crc64_of(before, bytes[start..end]) == crc.crc64_of(0, bytes[..end])
   start_is_shifted_through(~u64(0), before, bytes[start..end])
   prove ~u64(0) ^ before == ~before
-}
-
-proof fn checksum_reads_on(bytes: [u8], start: Int, end: Int) {
-  require 0 <= start <= end <= bytes.size
-  claim crc.crc64_of(crc.crc64_of(0, bytes[..start]), bytes[start..end])
-    == crc.crc64_of(0, bytes[..end])
-
-  frame.checksum_goes_on(0, bytes[..start], bytes[start..end])
-  prove bytes[..start] + bytes[start..end] == bytes[..end]
 }

@@ -1,12 +1,12 @@
 part of tellings
 
-pub spec fn Telling.frame(self) -> [u8] { frame_of(@story, bits_per_block(@dimmer)) }
+spec fn Telling.frame(self) -> [u8] { frame_of(@story, bits_per_block(@dimmer)) }
 
 spec fn Telling.opens(self, light: [u8], start: Int, dimmer: Dimmer) -> Bool {
   @is_in(light) and @start == start and @dimmer == dimmer
 }
 
-pub proof fn telling_has_size(light: [u8], telling: Telling) {
+proof fn telling_has_size(light: [u8], telling: Telling) {
   require telling.is_in(light)
 
   spec width = bits_per_block(telling.dimmer)
@@ -18,9 +18,7 @@ pub proof fn telling_has_size(light: [u8], telling: Telling) {
   claim telling.frame().load_le64(0) == telling.story.size
   claim frame.story_in(telling.frame()) == telling.story
 
-  slots.run_has_size(light, telling.start, telling.end, telling.dimmer, telling.frame())
   frame.parts_of_frame(telling.story, width)
-  frame.frame_has_story(telling.story, width)
 }
 
 proof fn telling_might_open(light: [u8], telling: Telling) {
@@ -48,9 +46,6 @@ proof fn track_carries(light: [u8], track: Track, start: Int, at: Int, groups: I
   )
 
   first = (start - track.start) / group_slots
-  slots.run_has_size(light, track.start, track.end, track.dimmer, track.tape.bytes)
-  prove (first + groups) * width == at + groups * width
-  prove first + groups <= (track.end - track.start) / group_slots
   slots.run_splits(
     light,
     track.start,
@@ -80,8 +75,6 @@ proof fn track_follows_telling(light: [u8], track: Track, at: Int, telling: Tell
   groups = (min(end, track.end) - start) / group_slots
   telling_has_size(light, telling)
   slots.run_has_size(light, track.start, track.end, dimmer, track.tape.bytes)
-  prove track.tape.bytes.size - at == (track.end - start) / group_slots * width
-  prove groups * width == min(sent.size, track.tape.bytes.size - at)
   track_carries(light, track, start, at, groups)
   slots.run_splits(light, start, end, dimmer, sent, 0, groups)
   recording.light_has_one_meaning(
@@ -109,5 +102,4 @@ proof fn track_has_length(light: [u8], track: Track, at: Int, telling: Telling) 
 
   telling_has_size(light, telling)
   track_follows_telling(light, track, at, telling)
-  loads_same(track.tape.bytes, at, telling.frame(), 0)
 }

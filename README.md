@@ -40,6 +40,37 @@ can be any bytes.
 The exit code is 1 if a story is refused or doesn't arrive, 2 for a bad command line or input that
 can't be read, and 3 if the output can't be written.
 
+## An evening of stories
+
+`send` takes several stories, and blinks the whole round `--times` times. The bear can `listen` from
+any moment. It prints each story once, if it saw a whole *telling* of it: a run of slots that's
+exactly the story's recording, at any setting, starting at any slot. `--story N` prints only the Nth
+story that it found, and `--log` shows what became of the slots, which are counted from 0:
+
+    $ echo Fox > fox; echo Bear > bear
+    $ ./nightlight send fox bear --times 2 | tail -c +11 | ./nightlight listen --log
+    nightlight: 432 slots lost
+    0-431 lost
+    432-943 story 1, 5 bytes, dimmer 32
+    944-1455 story 2, 4 bytes, dimmer 32
+    1456-1967 story 1, 5 bytes, dimmer 32, again
+    2 stories, 3 tellings, 432 slots lost
+
+The bear takes the telling that starts earliest, and goes on from its end. Nothing is mended, so
+damage loses each telling that it touches. `listen` exits with 1 if it finds no story, or no story
+N. `receive` accepts exactly one telling, and nothing around it.
+
+## Limits
+
+- The bear takes each telling's setting from its first block, and the dial may not move within one.
+- A story can be crafted so that its light contains another's telling. If the outer one isn't whole,
+  the inner one counts, and `listen` tells a story that the lamp was never given.
+- `send` doesn't read an untouched file twice. So it misses a write during a telling that moves
+  neither the file's size nor its times: one through a memory mapping, or within a tick of a coarse
+  disk clock. It then exits with 0, and the bear accepts a mixture of the two stories.
+- The bear has no defense against a forger. Whoever can write to a recording can replace its story,
+  even between `receive`'s two readings, by a change that keeps the CRC-64.
+
 ## Speed and memory
 
 `bench/load.sh tmp/nightlight` measures these. They're from four cores with AVX-512, on a shared
@@ -54,9 +85,16 @@ machine whose times vary by about a third. A report on 32 MB takes 1.2 s and 7 M
 At 1 and 63 the light comes to 2.1 GB, and most of the time is the system's, copying it. Without
 AVX-512 the report takes five or six times as long.
 
-Only `show` holds a whole recording in memory. The others hold the story when they have to:
+`listen` uses one core, and waits for the light to end. It takes under 0.1 s for a whole telling of
+4 MB. If no telling is whole, it has to try every slot. Then 4 MB of made-up stories take 0.1 s at
+32, and under 2 s at 1 or 63. Zeros take up to about 3 s. The time grows in step with the light.
+
+`show` and `listen` hold all of the light in memory, and `listen` also holds the stories, and what
+it has decoded. For one story of 200 MB at 32, that comes to 610 MB. The others hold a story when
+they have to:
 - `send` and `report` hold one that comes through a pipe, since a frame begins with its length. So
-  they do if standard input is a file that has been partly read.
+  they do if standard input is a file that has been partly read. `send` holds all such stories, and
+  those of up to 64 KB, for the whole evening.
 - `receive` holds it until the bear has accepted it. But with four cores or more, and a dimmer from
   8 to 56, it reads a file twice instead, which is just as quick.
 
@@ -70,7 +108,7 @@ Only `show` holds a whole recording in memory. The others hold the story when th
    C(s1, 1) + C(s2, 2) + ….
 4. A recording has 8 bytes for each block, with slot 0 in the first byte's lowest bit.
 
-The bear takes the dimmer's setting from the first block.
+The bear takes the dimmer's setting from the first block. An evening is recordings, end to end.
 
 ## What's proved
 
@@ -82,8 +120,9 @@ src/digits.stet and src/numbering.stet. The lemmas are in src/proofs/.
 The lamp
 - Every block that `send` prints has exactly the chosen number of lit slots, even if the run then
   fails. No block is fully on or fully off.
-- When `send` succeeds, it has printed one recording, of the bytes that the lamp was given, and
-  nothing else.
+- When `send` succeeds, it has printed recordings and nothing else, as many as there are stories
+  times rounds. Each is that of the bytes that the lamp was given for it. Which story the lamp is
+  given each time is only tested.
 
 The bear
 - It accepts a story only if every block has the same number of lit slots. It never accepts light
@@ -99,6 +138,13 @@ The bear
 - If it reads the file a second time, each part that it prints has the size and the CRC-64 of the
   same part of the accepted story. If it succeeds, and the light was the same both times, it has
   printed exactly that story. The proof doesn't rule out a change that keeps a part's CRC.
+
+`listen`
+- Every story that it prints had a whole telling in the light. It prints each once, in the order of
+  the first tellings that it took, or with `--story N` just the Nth.
+- It misses no story that had a whole telling, from any slot and at any setting, unless that telling
+  starts inside an earlier one that it took. The tellings that it takes don't overlap.
+- It's refused only if it has found no story, or no story N, and then it prints none.
 
 `report`
 - A setting's line says "arrived" only if the bear accepted the same bytes, and every block had the
@@ -126,8 +172,13 @@ the claims are about that record.
 ## What's only tested
 
 - That each command reads all of its input, from a file or a pipe.
+- That `send` opens every story before any light, and tells them in the order given, each round.
 - That `send` and `report` stop if the story's file changes. test/changing.py changes files under
-  the built program, and NOTES.md says which changes are missed.
+  the built program. "Limits" above says which changes are missed.
+- `listen`'s log, and its count of lost slots. The count, and the tellings that the log is written
+  from, are also compared with a plain bear's, on evenings with damage, noise and turns of the dial.
+- How long `listen` takes. test/evening.py gives it 4 MB with no whole telling, and slow/evenings.sh
+  does so at every setting.
 - That `receive` gives the bear the first block's setting. A wrong one could only have a story
   refused.
 - That a second reading of an unchanged file succeeds.

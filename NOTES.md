@@ -9,7 +9,8 @@ None.
    that carry the length, padding or the checksum. That's so for every block of an evening.
 3. The lamp is never fully on or fully off.
 4. A story with a wrongly lit block is refused.
-5. A story with a failed checksum is refused, and the bear tells no part of a refused story.
+5. A story with a failed checksum is refused, and the bear tells no part of a refused story. A
+   whole telling inside a broken one is a story of its own, which `listen` does tell.
 6. The report says that a story arrived only if it really made the trip, and came back the same.
 7. `listen` tells nothing but stories that had a whole telling in the light, each once. A telling is
    a run of slots that's exactly the recording of some story, at some setting, from any slot on.

@@ -1,7 +1,9 @@
 # Notes
 
 ## Open questions about the spec
-None.
+- Should the lamp start a telling that the timer won't let it finish? The ticket says that it blinks
+  as usual until the time is up, so it does, and the bear loses that telling. Its cases all end
+  between tellings, and its two rules would also let the lamp stop after the last whole one.
 
 ## Rules that must always hold
 1. Over a clean link the bear gets every byte back, at any setting and any story length.
@@ -16,6 +18,9 @@ None.
    a run of slots that's exactly the recording of some story, at some setting, from any slot on.
 8. It misses no story that had one, whatever came before or after, unless that telling overlaps an
    earlier one that it took.
+9. The light never lasts longer than the timer.
+10. Every telling that would have ended by then is sent, in its usual place, just as without the
+    timer.
 
 ## Other rules
 - `send` won't write a recording to a terminal, and exits with 2.
@@ -35,6 +40,10 @@ None.
   or a file of up to 64 KB, every telling of that story is the same. It opens a longer file again
   for each telling. If that has changed since the last, the new story is sent whole, and if it has
   gone, `send` exits with 2.
+- If the timer would run out inside a block, the lamp stops before that block, up to 63 slots early,
+  since part of a block would break rule 2. So a timer under 64 gives no light, and exits with 0.
+- Once the time is up, `send` reads no further and opens no file again, so a later change to a file
+  isn't an error.
 - `listen` says how many slots were lost with `--story` and `--log` too, and before a refusal. Empty
   light has no story and no lost slots, so its log is just the totals.
 - If a recording's file changes after the bear has accepted it, `receive` may exit with 2 having

@@ -33,7 +33,13 @@ data Invent {
 data Send {
   stories: List<cli.File>,  // the stories, or else standard input
   dimmer: Dimmer = 32,      // light N of the 64 slots in each block
-  times: Positive = 1,      // blink the whole round N times
+  times: Positive?,         // blink the whole round N times, or else once, or until the timer ends
+  timer: Positive?,         // stop when N slots have gone by, at a million slots a second
+}
+
+// This is none if the lamp goes round until the time is up.
+fn Send.rounds(self) -> Positive? {
+  if @times is none and @timer is none { 1 } else { @times }
 }
 
 type Positive = Int where it >= 1
@@ -106,8 +112,8 @@ fn streaming(run: fn() fails io.Error | output.WriteFailed) {
 }
 
 fn send(options: Send) {
-  claim before sending.print_evening(_, times, dimmer) {
-    times == options.times and dimmer == options.dimmer
+  claim before sending.print_evening(_, times, timer, dimmer) {
+    times == options.rounds() and timer == options.timer and dimmer == options.dimmer
   }
 
   claim never uses Stdout except [sending.print_evening]
@@ -116,7 +122,12 @@ fn send(options: Send) {
 
   if Terminal.is_terminal(:output) { fail Failure.binary_to_terminal }
   streaming(() => {
-    sending.print_evening(find_stories(options.stories), options.times, options.dimmer)
+    sending.print_evening(
+      find_stories(options.stories),
+      options.rounds(),
+      options.timer,
+      options.dimmer,
+    )
   })
 }
 

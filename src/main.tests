@@ -193,6 +193,53 @@ test "send blinks the stories in order, round after round" with scenarios {
   })
 }
 
+// The light has to be ASCII, as it is for these stories at the dimmest settings.
+fn expect_light(command: Str, light: [u8], input: Str = "") {
+  write_file("fox", "Fox\n")
+  write_file("bear", "Bear 22\n")
+  result = run_command(command, input: input)
+  expect result.exit_code == 0 and result.stderr == ""
+  expect result.stdout.bytes == light
+}
+
+test "with a timer, the lamp goes round until the time is up" with scenarios {
+  with_tool(() => {
+    (fox, bear) = (record("Fox\n", 2), record("Bear 22\n", 2))
+    expect_light("send fox -d 2", fox)
+    expect_light("send fox -d 2 --timer 3072", concat([fox, fox, fox]))
+    expect_light("send fox bear -d 2 --timer 3584", concat([fox, bear, fox]))
+    expect_light("send bear -d 1 --timer 2048", record("Bear 22\n", 1))
+  })
+}
+
+test "the lamp stops when the rounds or the time run out, whichever is first" with scenarios {
+  with_tool(() => {
+    (fox, bear, cat) = (record("Fox\n", 2), record("Bear 22\n", 2), record("Cat!\n", 3))
+    expect_light("send fox bear -d 2 --times 1 --timer 60000000", fox + bear)
+    expect_light("send -d 3 --times 1000000000000 --timer 2048", cat + cat, input: "Cat!\n")
+  })
+}
+
+test "the timer lets through just the blocks that end in time" with scenarios {
+  with_tool(() => {
+    round = record("Fox\n", 2) + record("Bear 22\n", 2)
+    for slots in [1, 8, 63, 64, 65, 1023, 1024, 1025, 1088, 2559, 2560, 2623, 2624, 5119] {
+      expect_light("send fox bear -d 2 --timer {slots}", (round + round)[..slots / 64 * 8])
+    }
+  })
+}
+
+test "the timer is a whole number from 1 up" with scenarios {
+  with_tool(() => {
+    for timer in ["0", "-1", "1.5", "1m", "soon", ""] {
+      result = run_command("send story --timer={timer}")
+      expect result.exit_code == 2 and result.stdout == "" and result.stderr.contains("--timer")
+    }
+
+    expect run_command("send --help").stdout.contains("--timer N")
+  })
+}
+
 test "send doesn't garble a terminal" with scenarios {
   with_tool(() => {
     expect run_command("send story", has_terminal: true) == CommandResult {
@@ -207,6 +254,8 @@ test "a missing file, and help" with scenarios {
     missing = CommandResult { exit_code: 2, stderr: "nightlight: \"x\": no such file or folder\n" }
     expect run_command("send x") == missing
     expect run_command("send story x -d 2") == missing
+    expect run_command("send story x -d 2 --timer 1") == missing
+    expect run_command("send story x -d 2 --timer 1024") == missing
     expect run_command("receive x") == missing
     expect run_command("listen x") == missing
     expect run_command("--help").stdout.contains("usage")

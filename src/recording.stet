@@ -14,6 +14,8 @@ import ./shrinking { noticing_shrinks }
 pub const block_bytes = 8
 pub const group_bytes = group_size * block_bytes
 
+pub type Blocks = Int where it >= 0
+
 pub spec fn block_at(light: [u8], i: Int) -> u64 {
   require 0 <= i < light.size / block_bytes
 
@@ -39,6 +41,12 @@ pub spec fn carries(light: [u8], dimmer: Dimmer, bytes: [u8]) -> Bool {
 // Whether this is the story's light at this setting, in the format that README.md gives.
 pub spec fn is_recording(light: [u8], story: [u8], dimmer: Dimmer) -> Bool {
   carries(light, dimmer, frame_of(story, bits_per_block(dimmer)))
+}
+
+// How many blocks the recording of a story of this size has.
+pub fn blocks_for(story_size: Size, dimmer: Dimmer) -> Blocks {
+  width = bits_per_block(dimmer)
+  frame.size_for(story_size, width) / width * group_size
 }
 
 pub type PartialBlock {}

@@ -1,22 +1,27 @@
 // Turns each story into a recording as it's read, so that neither has to be held in memory.
 import cores
 import io
+import ./binomials { block_slots }
 import ./crews
 import ./dimmer { Dimmer, Width, bits_per_block }
 import ./frame { Wrapper, frame_of }
 import ./lamp
 import ./output { print }
-import ./recording { block_bytes, carries, is_recording, is_steady }
+import ./packing { group_size }
+import ./recording { Blocks, block_bytes, carries, is_recording, is_steady }
 import ./storybook { Story, Storybook }
 
 // This makes 512 KB of light, which stays in a core's cache until it's written.
 const groups_per_piece = 8192
 
-// Gives out a story's frame in pieces of one size, apart from the last.
+// Gives out a story's frame in pieces of one size, apart from the last. It stops reading the
+// story once it has given out the bytes that are wanted.
 unique type Pieces {
   story: Storybook,
   wrapper: Wrapper?,
   width: Width,
+  wanted: Int,
+  given_size: Int = 0,
   given: ProofOnly<List<u8>> = proof_only([]),
 }
   claim if @wrapper is some(wrapper) {
@@ -35,9 +40,11 @@ fn Pieces.next(edit self) -> List<u8>? {
     }
   }
 
+  if @given_size >= @wanted { return none }
   if @story.unread == 0 {
     last_piece = (try @wrapper.take()).finish()
     @given = proof_only(@given + last_piece)
+    @given_size += last_piece.size
     return last_piece
   }
 
@@ -45,34 +52,53 @@ fn Pieces.next(edit self) -> List<u8>? {
   piece_size = groups_per_piece * @width
   piece = @story.with_next(piece_size - wrapper.held_bytes(), part => wrapper.add(part))
   @given = proof_only(@given + piece)
+  @given_size += piece.size
   piece
 }
 
-// Tells the stories in order, and the whole round `times` times.
-pub fn print_evening(take stories: List<Story>, times: Int, dimmer: Dimmer) {
-  require times >= 0
+// Tells the stories in order, and the whole round `times` times, or until `timer` slots have gone
+// by. Each is none if there's no such limit.
+pub fn print_evening(take stories: List<Story>, times: Int?, timer: Int?, dimmer: Dimmer) {
+  require not stories.is_empty()
+  require if times is some(rounds) { rounds >= 0 }
+  require if timer is some(slots) { slots >= 0 }
 
   // Every block of the evening has exactly the chosen number of lit slots, even if it's cut short.
   claim before print(light) { light.size % block_bytes == 0 and is_steady(light, dimmer) }
   claim never uses Stdout except [print]
 
-  // It prints nothing but recordings, and one for each story in each round.
+  // It prints nothing but recordings, and with no timer, one for each story in each round.
   claim never uses print except [print_light]
-  claim if succeeds { print_light.calls.size == times * (old stories).size }
+  claim if succeeds and timer is none {
+    times is some(rounds) and print_light.calls.size == rounds * (old stories).size
+  }
 
   // This is chosen once, since `cores.count` goes down when a telling limits the cores.
   crew = crew_size(dimmer)
-  for round in 0..times {
+
+  // Part of a block wouldn't have the chosen number of lit slots, so only whole ones are sent.
+  var blocks_left = timer.map(slots => slots / block_slots), round = 0
+  while times != round {
     invariant stories.size == (old stories).size and print_light.calls.size == round * stories.size
 
     for edit story in stories {
-      told = print_light(story.take_out(), dimmer, crew)
-      story.put_back(told)
+      if blocks_left == 0 { return }
+      book = story.take_out()
+      var blocks = recording.blocks_for(book.size, dimmer)
+      if edit blocks_left is some(left) {
+        blocks = min(blocks, left)
+        left -= blocks
+      }
+
+      story.put_back(print_light(book, blocks, dimmer, crew))
     }
+
+    round += 1
   }
 }
 
-fn print_light(take story: Storybook, dimmer: Dimmer, crew: Int) -> Storybook {
+// Prints the first `blocks` blocks of the story's recording.
+fn print_light(take story: Storybook, blocks: Blocks, dimmer: Dimmer, crew: Int) -> Storybook {
   proved require story.used.is_empty()
 
   // Every block that's sent has exactly the chosen number of lit slots, even if a read then fails.
@@ -88,22 +114,23 @@ fn print_light(take story: Storybook, dimmer: Dimmer, crew: Int) -> Storybook {
 
   width = bits_per_block(dimmer)
   wrapper = Wrapper.new(story.size, width)
+  wanted = blocks.ceil_div(group_size) * width
   is_short = story.size <= groups_per_piece * width
-  pieces = Pieces { story, wrapper, width }
-  if is_short or crew == 1 { return print_alone(pieces, dimmer) }
-  (_, finished) = print_with_crew(pieces, dimmer, crew)
+  pieces = Pieces { story, wrapper, width, wanted }
+  if is_short or crew == 1 { return print_alone(pieces, blocks, dimmer) }
+  (_, finished) = print_with_crew(pieces, blocks, dimmer, crew)
   take finished.story
 }
 
-fn print_alone(take pieces: Pieces, dimmer: Dimmer) -> Storybook {
+fn print_alone(take pieces: Pieces, blocks: Blocks, dimmer: Dimmer) -> Storybook {
   proved require pieces.given.is_empty(), pieces.width == bits_per_block(dimmer)
 
-  // What it has printed is the recording of the whole story.
-  claim if succeeds {
+  // If there's time, what it has printed is the recording of the whole story.
+  claim if succeeds and blocks == recording.blocks_for((old pieces).story.size, dimmer) {
     io.printed() is some(light) and is_recording(light, result.used, dimmer) and result.unread == 0
   }
 
-  var light = List<u8>()
+  var light = List<u8>(), blocks_left: Blocks = blocks
   spec var sent: [u8] = []
   loop {
     invariant io.printed() == sent and carries(sent, dimmer, pieces.given)
@@ -112,14 +139,19 @@ fn print_alone(take pieces: Pieces, dimmer: Dimmer) -> Storybook {
     piece = pieces.next() else break
     lamp.blink(piece, dimmer, edit light)
     proof recording.light_joins(sent, given, light, piece, dimmer)
-    print(light)
+    print_blocks(light, edit blocks_left)
     spec sent = sent + light
   }
 
   take pieces.story
 }
 
-fn print_with_crew(take pieces: Pieces, dimmer: Dimmer, crew: Int) -> (Printer, Pieces) {
+fn print_with_crew(
+  take pieces: Pieces,
+  blocks: Blocks,
+  dimmer: Dimmer,
+  crew: Int,
+) -> (Printer, Pieces) {
   proved require pieces.given.is_empty(), pieces.width == bits_per_block(dimmer)
 
   // A proof can't ask what several cores have printed, so the Printer keeps a record of that.
@@ -128,8 +160,7 @@ fn print_with_crew(take pieces: Pieces, dimmer: Dimmer, crew: Int) -> (Printer, 
   }
 
   claim if succeeds { result.0.bytes == result.1.given }
-  claim if succeeds { result.1.wrapper is none }
-  claim if succeeds {
+  claim if succeeds and blocks == recording.blocks_for((old pieces).story.size, dimmer) {
     is_recording(result.0.light, result.1.story.used, dimmer) and result.1.story.unread == 0
   }
 
@@ -140,7 +171,7 @@ fn print_with_crew(take pieces: Pieces, dimmer: Dimmer, crew: Int) -> (Printer, 
     pieces,
     Pieces.next,
     :in_order,
-    Printer { dimmer },
+    Printer { dimmer, blocks_left: blocks },
     piece => Blinked.of(piece, dimmer),
     (edit so_far, take blinked) => so_far.add(blinked, dimmer),
   )
@@ -161,6 +192,7 @@ fn Blinked.of(piece: [u8], dimmer: Dimmer) -> Blinked {
 
 type Printer {
   dimmer: Dimmer,
+  blocks_left: Blocks,
   light: ProofOnly<List<u8>> = proof_only([]),  // all that it has printed
   bytes: ProofOnly<List<u8>> = proof_only([]),  // the start of the frame, which that carries
 }
@@ -172,9 +204,16 @@ fn Printer.add(edit self, blinked: Blinked, dimmer: Dimmer) {
   claim if succeeds { io.printed() is some(light) and @light == old @light + light }
   claim if succeeds { @bytes == old @bytes + blinked.bytes }
 
-  print(blinked.light)
+  print_blocks(blinked.light, edit @blocks_left)
   proof recording.light_joins(@light, @bytes, blinked.light, blinked.bytes, dimmer)
   (@light, @bytes) = (proof_only(@light + blinked.light), proof_only(@bytes + blinked.bytes))
+}
+
+// Prints as much of the light as there are blocks left for.
+fn print_blocks(light: [u8], edit blocks_left: Blocks) {
+  count = min(light.size / block_bytes, blocks_left)
+  print(light[..count * block_bytes])
+  blocks_left -= count
 }
 
 fn crew_size(dimmer: Dimmer) -> Int {

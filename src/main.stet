@@ -14,6 +14,7 @@ import ./sending
 import ./shrinking { noticing_shrinks }
 import ./stories
 import ./storybook
+import ./timer { Timer }
 import ./trips
 
 // A simulated nightlight that blinks stories to a teddy bear, while its glow holds steady.
@@ -32,9 +33,9 @@ data Invent {
 
 data Send {
   stories: List<cli.File>,  // the stories, or else standard input
-  dimmer: Dimmer = 32,      // light N of the 64 slots in each block
-  times: Positive?,         // blink the whole round N times, or else once, or until the timer ends
-  timer: Positive?,         // stop when N slots have gone by, at a million slots a second
+  dimmer: Dimmer = 32,  // light N of the 64 slots in each block
+  times: Positive?,  // blink the whole round N times: by default once, or until the timer ends
+  timer: Timer?,  // stop when N slots have gone by, at a million slots a second
 }
 
 // This is none if the lamp goes round until the time is up.
@@ -66,7 +67,11 @@ data Report {
 
 Command is cli.Cli
 Invent is cli.Cli
-Send is cli.Cli { stories as "STORY", dimmer as "-d --dimmer" }
+
+Send is cli.Cli {
+  stories as "STORY", dimmer as "-d --dimmer", timer as "--timer N"
+}
+
 Receive is cli.Cli { light as "LIGHT" }
 Listen is cli.Cli { light as "LIGHT" }
 Show is cli.Cli { light as "LIGHT", blocks as "-n --blocks" }

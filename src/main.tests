@@ -216,6 +216,7 @@ test "the lamp stops when the rounds or the time run out, whichever is first" wi
   with_tool(() => {
     (fox, bear, cat) = (record("Fox\n", 2), record("Bear 22\n", 2), record("Cat!\n", 3))
     expect_light("send fox bear -d 2 --times 1 --timer 60000000", fox + bear)
+    expect_light("send fox -d 2 --times 2 --timer {"9".repeat(40)}", fox + fox)
     expect_light("send -d 3 --times 1000000000000 --timer 2048", cat + cat, input: "Cat!\n")
   })
 }

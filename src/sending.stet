@@ -10,6 +10,7 @@ import ./output { print }
 import ./packing { group_size }
 import ./recording { Blocks, block_bytes, carries, is_recording, is_steady }
 import ./storybook { Story, Storybook }
+import ./timer { Timer }
 
 // This makes 512 KB of light, which stays in a core's cache until it's written.
 const groups_per_piece = 8192
@@ -56,12 +57,11 @@ fn Pieces.next(edit self) -> List<u8>? {
   piece
 }
 
-// Tells the stories in order, and the whole round `times` times, or until `timer` slots have gone
-// by. Each is none if there's no such limit.
-pub fn print_evening(take stories: List<Story>, times: Int?, timer: Int?, dimmer: Dimmer) {
+// Tells the stories in order, and the whole round `times` times, or until the timer runs out. Each
+// is none if there's no such limit.
+pub fn print_evening(take stories: List<Story>, times: Int?, timer: Timer?, dimmer: Dimmer) {
   require not stories.is_empty()
   require if times is some(rounds) { rounds >= 0 }
-  require if timer is some(slots) { slots >= 0 }
 
   // Every block of the evening has exactly the chosen number of lit slots, even if it's cut short.
   claim before print(light) { light.size % block_bytes == 0 and is_steady(light, dimmer) }
@@ -77,7 +77,7 @@ pub fn print_evening(take stories: List<Story>, times: Int?, timer: Int?, dimmer
   crew = crew_size(dimmer)
 
   // Part of a block wouldn't have the chosen number of lit slots, so only whole ones are sent.
-  var blocks_left = timer.map(slots => slots / block_slots), round = 0
+  var blocks_left = timer.map(set => set.slots / block_slots), round = 0
   while times != round {
     invariant stories.size == (old stories).size and print_light.calls.size == round * stories.size
 

@@ -43,7 +43,8 @@
 - If the timer would run out inside a block, the lamp stops before that block, up to 63 slots early,
   since part of a block would break rule 2. So a timer under 64 gives no light, and exits with 0.
 - Once the time is up, `send` reads no further and opens no file again, so a later change to a file
-  isn't an error.
+  isn't an error. A change during the telling that it cuts short still is, but if that file has to
+  be read once more, only the part that was read is compared.
 - `listen` says how many slots were lost with `--story` and `--log` too, and before a refusal. Empty
   light has no story and no lost slots, so its log is just the totals.
 - If a recording's file changes after the bear has accepted it, `receive` may exit with 2 having

@@ -33,9 +33,9 @@ data Invent {
 
 data Send {
   stories: List<cli.File>,  // the stories, or else standard input
-  dimmer: Dimmer = 32,  // light N of the 64 slots in each block
-  times: Positive?,  // blink the whole round N times: by default once, or until the timer ends
-  timer: Timer?,  // stop when N slots have gone by, at a million slots a second
+  dimmer: Dimmer = 32,      // light N of the 64 slots in each block
+  times: Positive?,         // blink the whole round N times, by default 1 if there's no timer
+  timer: Timer?,            // stop when N slots have gone by, at a million slots a second
 }
 
 // This is none if the lamp goes round until the time is up.

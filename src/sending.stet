@@ -41,7 +41,11 @@ fn Pieces.next(edit self) -> List<u8>? {
     }
   }
 
-  if @given_size >= @wanted { return none }
+  if @given_size >= @wanted {
+    @story.check_so_far()
+    return none
+  }
+
   if @story.unread == 0 {
     last_piece = (try @wrapper.take()).finish()
     @given = proof_only(@given + last_piece)

@@ -65,6 +65,8 @@ cmp out long
 for unreadable in missing .; do
   expect_exit 2 "$PROGRAM" send long story "$unreadable"
   [ ! -s out ]
+  expect_exit 2 "$PROGRAM" send long story "$unreadable" --timer 64
+  [ ! -s out ]
 done
 
 if [ -w /dev/full ]; then

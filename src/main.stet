@@ -40,6 +40,11 @@ data Send {
 
 // This is none if the lamp goes round until the time is up.
 fn Send.rounds(self) -> Positive? {
+  claim if @times is not none { result == @times }
+  claim if @times is none {
+    if @timer is none { result == 1 } else { result is none }
+  }
+
   if @times is none and @timer is none { 1 } else { @times }
 }
 

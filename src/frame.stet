@@ -84,12 +84,6 @@ pub proof fn gives_out_story(wrapper: Wrapper) {
     and wrapper.story.size <= u64.max_value()
 }
 
-// What it has given out starts the frame, however the story goes on.
-pub proof fn gives_out_frame(wrapper: Wrapper, story: [u8]) {
-  require wrapper.story.is_prefix_of(story), story.size == wrapper.story.size + wrapper.missing
-  claim wrapper.given.is_prefix_of(frame_of(story, wrapper.width))
-}
-
 // Takes the next part of the story, and returns the groups that are now complete.
 pub fn Wrapper.add(edit self, part: [u8]) -> List<u8> {
   require part.size <= @missing

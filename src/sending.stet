@@ -131,12 +131,9 @@ pub fn print_evening(take stories: List<Story>, times: Int?, timer: Timer?, dimm
   var countdown = Countdown.new(timer), round = 0
   while times != round {
     invariant stories.size == (old stories).size and print_light.calls.size == round * stories.size
-    invariant if times is some(rounds) { round <= rounds }
     invariant Countdown.spend.calls.size == print_light.calls.size
 
     for edit story in stories {
-      invariant Countdown.spend.calls.size == print_light.calls.size
-
       if countdown.is_up() { return }
       book = story.take_out()
       blocks = countdown.spend(recording.blocks_for(book.size, dimmer))

@@ -61,7 +61,6 @@ pub proof fn cut_light_starts_recording(
   claim starts_recording(light[..blocks * block_bytes], story, dimmer)
 
   width = bits_per_block(dimmer)
-  unfold carries(light, dimmer, bytes)
   digits.digits_of_groups(frame_of(story, width), width, 0, light.size / group_bytes)
 }
 

@@ -3,8 +3,6 @@ part of sending
 proof fn pieces_start_frame(pieces: Pieces, story: [u8]) {
   require could_be(pieces.story, story)
   claim pieces.given.is_prefix_of(frame_of(story, pieces.width))
-
-  if pieces.wrapper is some(wrapper) { frame.gives_out_frame(wrapper, story) }
 }
 
 // When the pieces end, their light has all the blocks that were asked for.

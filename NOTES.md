@@ -42,6 +42,7 @@
   gone, `send` exits with 2.
 - If the timer would run out inside a block, the lamp stops before that block, up to 63 slots early,
   since part of a block would break rule 2. So a timer under 64 gives no light, and exits with 0.
+- A timer of 2^63 slots or more counts as 2^63 - 1, which is 292,000 years of light.
 - Once the time is up, `send` reads no further and opens no file again, so a later change to a file
   isn't an error. A change during the telling that it cuts short still is, but if that file has to
   be read once more, only the part that was read is compared.

@@ -60,11 +60,24 @@ The bear takes the telling that starts earliest, and goes on from its end. Nothi
 damage loses each telling that it touches. `listen` exits with 1 if it finds no story, or no story
 N. `receive` accepts exactly one telling, and nothing around it.
 
+## The sleep timer
+
+`send --timer N` stops the lamp when N slots have gone by. There are a million slots to the
+simulated second, and `send` doesn't wait in real time:
+
+    ./nightlight send fox bear --timer 60000000 > light             # round and round for a minute
+    ./nightlight send fox bear --timer 60000000 --times 3 > light   # or three rounds, if shorter
+
+N is any whole number from 1 up, and `send` exits with 0 when the time is up. It sends only whole
+blocks, so that the glow holds steady, and so it may stop up to 63 slots early. The last telling may
+be cut short. `listen` counts that one's slots as lost, and `receive` refuses it.
+
 ## Limits
 
 - The bear takes each telling's setting from its first block, and the dial may not move within one.
 - A story can be crafted so that its light contains another's telling. If the outer one isn't whole,
-  the inner one counts, and `listen` tells a story that the lamp was never given.
+  the inner one counts, and `listen` tells a story that the lamp was never given. That can happen
+  over a clean link, if the timer cuts the outer one short.
 - `send` doesn't read an untouched file twice. So it misses a write during a telling that moves
   neither the file's size nor its times: one through a memory mapping, or within a tick of a coarse
   disk clock. It then exits with 0, and the bear accepts a mixture of the two stories.
@@ -121,8 +134,12 @@ The lamp
 - Every block that `send` prints has exactly the chosen number of lit slots, even if the run then
   fails. No block is fully on or fully off.
 - When `send` succeeds, it has printed recordings and nothing else, as many as there are stories
-  times rounds. Each is that of the bytes that the lamp was given for it. Which story the lamp is
-  given each time is only tested.
+  times rounds, unless the time is up first. Each is that of the bytes that the lamp was given for
+  it. Which story the lamp is given each time is only tested.
+- The light never lasts longer than the timer: each telling prints only the blocks that the
+  evening's one countdown allows it, and that never allows more than the time that's left.
+- A telling is cut short, or left out, only if its next block would end after the timer. What's
+  sent of it is the start of its recording.
 
 The bear
 - It accepts a story only if every block has the same number of lit slots. It never accepts light
@@ -173,6 +190,8 @@ the claims are about that record.
 
 - That each command reads all of its input, from a file or a pipe.
 - That `send` opens every story before any light, and tells them in the order given, each round.
+- Reading the timer's number, and that `send` reads no further once the time is up. test/timer.py
+  also compares whole evenings with and without a timer.
 - That `send` and `report` stop if the story's file changes. test/changing.py changes files under
   the built program. "Limits" above says which changes are missed.
 - `listen`'s log, and its count of lost slots. The count, and the tellings that the log is written

@@ -1,0 +1,64 @@
+# Reviews
+
+## 2027-01-06, after the sleep timer (4c918b3)
+
+One bug, in `send`. It shows with `--times` as well as `--timer`. I found none in the timer itself.
+
+### Bug: copy a new story over a long one, and the rest of the evening tells an empty story
+
+    nightlight invent --bytes 100000 > story
+    nightlight invent --bytes 100000 --seed 2 > new
+    nightlight send story --timer 600000000 > light &
+    sleep 0.02; cp new story; wait $!; echo $?
+    nightlight listen --log light | grep -v again
+
+**The right answer:** `send` exits with 2, or goes on with the whole new story. NOTES.md says that a
+file over 64 KB is opened again for each telling, and "if that has changed since the last, the new
+story is sent whole". The evening's ticket allowed only exit code 2, or a whole story, old or new.
+
+**What it did:** it exited with 0 and no message. Every telling after the `cp` was of an empty
+story, though the file held all 100,263 bytes for nearly all of that time. The new one was never sent.
+
+    0-858111 story 1, 100494 bytes, dimmer 32
+    104689664-104690175 story 2, 0 bytes, dimmer 32
+    2 stories, 967525 tellings, 0 slots lost
+
+That happened in 222 of 240 runs, with `cp` or `invent > story`, alone or among other stories. The
+other 18 exited with 2. To see it without a race, hold up the output of `send big story --times 5`,
+where `big` has 3 MB. Empty `story` during the first telling of `big`, and fill it during the
+second. All five of its tellings are empty, though the last four began after it was whole again.
+
+NOTES.md's line on files of up to 64 KB could be stretched to cover this. I count it as a bug, since
+both stories are longer than that, and the tellings aren't all the same, as that line promises.
+
+### Known gaps, for the owner to decide
+
+- **The timer cuts the last telling short** (NOTES.md's open question). That can be the whole
+  evening: with a 3 MB story, `send -d 1 --timer 60000000` exits with 0 and no message, and the bear
+  hears nothing.
+- **A cut telling can cost the bear the whole one after it,** with ordinary stories and a clean
+  link, if two evenings are joined. After `invent --seed 54 > s` and `echo Fox > fox`,
+  `(send s -d 1 --timer 46591; send fox -d 1) | listen` tells `s`, and counts Fox's slots as lost.
+  Fox's first block happens to be the one that `s` lacks, so the two overlap, as rule 8 allows. This
+  happened for 4 of 199 seeds, at dimmer 1 with just the last block cut.
+- **The timer can expose a crafted inner telling.** Take 52 bytes, the 60-byte frame of `Boo\n`, and
+  100 more. With `--timer 1024`, `listen` tells "Boo". The owner accepted this limit before there
+  was a timer, when it took damage or a late start.
+- The owner has also accepted these two, and both still happen, with exit code 0. A write through a
+  memory mapping during `send` has the bear accept a mixture of two stories. A change that keeps the
+  CRC-64, made as `receive` reads a file again, is printed.
+
+### What else I tried, and found right
+
+- 1,260 timed evenings at all 63 settings, against a lamp in Python written from README.md's format.
+  They had empty stories, huge `--times`, and timers at and beside the ends of blocks and tellings.
+- 1,053 timed evenings against untimed light, with stories at and beside 64 KB and the lamp's piece
+  sizes, from files and pipes, on one to four cores.
+- `listen` and its log on 600 evenings with noise, flipped slots, odd starts and turns of the dial.
+- Odd timer numbers, missing files, folders, links, closed or partly read input, a full disk, a
+  recording as a story, and `send` appending to its own story.
+- A story cut short, removed or replaced by a rename during a timed evening, and a recording cut
+  short during `receive`.
+- Speed. `listen` took under 4 s on nine kinds of patterned 4 MB story with no whole telling, at
+  seven settings. Eight simulated hours of a 3 MB story took 2 s to send. Half an hour of a 4-byte
+  story took 9 s.

@@ -133,13 +133,13 @@ src/digits.stet and src/numbering.stet. The lemmas are in src/proofs/.
 The lamp
 - Every block that `send` prints has exactly the chosen number of lit slots, even if the run then
   fails. No block is fully on or fully off.
-- When `send` succeeds, it has printed recordings and nothing else, as many as there are stories
-  times rounds, unless the time is up first. Each is that of the bytes that the lamp was given for
-  it. Which story the lamp is given each time is only tested.
-- The light never lasts longer than the timer: each telling prints only the blocks that the
-  evening's one countdown allows it, and that never allows more than the time that's left.
-- A telling is cut short, or left out, only if its next block would end after the timer. What's
-  sent of it is the start of its recording.
+- When `send` succeeds, it has printed nothing but whole recordings, except that the timer may cut
+  the last one short. What's sent of that one is the start of its recording.
+- The light never lasts longer than the timer.
+- The lamp doesn't stop early, unless the run fails. It sends as many tellings as there are stories
+  times rounds, or else goes on until another block would end after the timer.
+- So with a timer, every telling that would have ended in time is sent in its usual place, as long
+  as the stories take their turns in the order given, with none skipped. That order is only tested.
 
 The bear
 - It accepts a story only if every block has the same number of lit slots. It never accepts light
@@ -147,7 +147,7 @@ The bear
 - What it accepts is exactly the recording of the story that it returns, with that story's length,
   padding and checksum.
 - A clean link gives every byte back: a bear that has the right setting accepts any story's
-  recording, and returns that story.
+  recording, and returns that story. That `receive` gives it the right setting is only tested.
 
 `receive`
 - It prints nothing until the bear has accepted the story. If it has held the story, it then prints
@@ -169,14 +169,15 @@ The bear
 - Its link is clean, so every story does arrive at all 63 settings.
 
 Reading the input is only tested. The proofs start from the bytes that the lamp or the bear is
-given, and don't show that those are the whole of the file or pipe that you named.
+given. They don't show that those are the whole of the file or pipe that you named, or that they're
+up to date if the file changes during the evening.
 
 The proofs say what a call does if it returns. Turning bytes into blocks, and blocks into bytes, is
 also proved never to panic or hang, however damaged the light is. The code around that isn't.
 
-They take for granted std's claims, such as that its CRC-64 is right, and that work on several cores
-has a plain loop's result. Where several cores print, each write is proved and kept in a record, and
-the claims are about that record.
+The proofs trust Stet's standard library: for example, that its CRC-64 is right, and that work on
+several cores gives the same result as on one. Where several cores print, each write is proved, and
+the output is taken to be those writes, end to end.
 
 ## What's checked as it's built or run
 

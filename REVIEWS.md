@@ -62,3 +62,50 @@ both stories are longer than that, and the tellings aren't all the same, as that
 - Speed. `listen` took under 4 s on nine kinds of patterned 4 MB story with no whole telling, at
   seven settings. Eight simulated hours of a 3 MB story took 2 s to send. Half an hour of a 4-byte
   story took 9 s.
+
+## 2027-01-07, a second look at the same code (5ec8b20)
+
+The bug above hasn't been fixed. I found no other.
+
+### Bug, still there: a long story that's overwritten stays empty, or cut short, all evening
+
+    nightlight invent --bytes 100000 > story
+    nightlight invent --bytes 100000 --seed 2 > new
+    rm -f light; nightlight send story --timer 600000000 > light &
+    until [ -s light ]; do :; done; cp new story; wait $!; echo $?
+    nightlight listen --log light | grep -v again
+
+**The right answer:** `send` exits with 2, or goes on with the whole new story. NOTES.md says that
+if a file over 64 KB "has changed since the last [telling], the new story is sent whole".
+
+**What it did:** in 36 of 40 runs it exited with 0 and no message. It told an empty story for the
+rest of the evening, and never the new one. The other 4 exited with 2.
+
+It can also be the start of the new story, which the bear accepts as whole. Hold up the output of
+`send big story --times 5`, where `big` has 3 MB. Write the first 4,096 or 65,536 bytes of `new` to
+`story` during the first telling of `big`, and all of `new` during the second. All five tellings of
+`story` have just that start, with exit code 0. With 65,537 bytes, the last four are whole.
+
+### For the owner to decide
+
+- **A whole night of very short stories is slow to send.** With `--timer 28800000000`, which is
+  eight hours, README.md's `fox` and `bear` took 140 s through a pipe. One 525-byte story took 33 s,
+  and a 3 MB story took 3 s, for the same 3.6 GB of light.
+- **A long story that's replaced by a short one can't be changed again.** Rename a 4-byte file over
+  it during an evening, and later a long one: the 4-byte story is told to the end. NOTES.md's line
+  on files of up to 64 KB allows that.
+- **`--times` above 2^63 - 1 is a bad command line,** even with a timer, though `--timer` takes any
+  number and the ticket says that "a huge `--times` costs nothing".
+- I tried each of the known gaps above, and all five still happen.
+
+### What else I tried, and found right
+
+- All 63 settings against a lamp in Python written from README.md's format, with ranks at and beside
+  the binomials. `send` and `receive` also ran under valgrind, which hides AVX-512.
+- 756 timed evenings, with timers at and beside the ends of blocks and tellings.
+- Stories at the edges of the piece sizes, on one to four cores, heard by `listen` from odd slots.
+  `receive` refused all 2,835 copies that were cut, lengthened, doubled or damaged.
+- A 4.4 GB story through `send`, `receive` and `listen`, and 3,000 long stories with 64 open files.
+- Pipes that stall for over two minutes, non-blocking pipes, sockets, signals, closed input and
+  output, files in /proc and /sys, `..` after a link, odd file names and odd timer numbers.
+- `listen` on ten kinds of 4 MB story with no whole telling, at eight settings: 2.1 s at most.

@@ -142,8 +142,8 @@ The lamp
   as the stories take their turns in the order given, with none skipped. That order is only tested.
 
 The bear
-- It accepts a story only if every block has the same number of lit slots. It never accepts light
-  that's missing, fully on or fully off.
+- It accepts a story only if every block has the same number of lit slots. It never accepts an empty
+  recording, or one with a block that's fully on or fully off.
 - What it accepts is exactly the recording of the story that it returns, with that story's length,
   padding and checksum.
 - A clean link gives every byte back: a bear that has the right setting accepts any story's
@@ -161,19 +161,22 @@ The bear
   the first tellings that it took, or with `--story N` just the Nth.
 - It misses no story that had a whole telling, from any slot and at any setting, unless that telling
   starts inside an earlier one that it took. The tellings that it takes don't overlap.
-- It's refused only if it has found no story, or no story N, and then it prints none.
+- It fails if it has found no story, or no story N, and a refusal prints no story. That it's refused
+  for no other reason is proved just for its last step, which prints what it found.
 
 `report`
 - A setting's line says "arrived" only if the bear accepted the same bytes, and every block had the
   chosen number of lit slots. That's so for any light that the trip might have carried.
 - Its link is clean, so every story does arrive at all 63 settings.
 
-Reading the input is only tested. The proofs start from the bytes that the lamp or the bear is
-given. They don't show that those are the whole of the file or pipe that you named, or that they're
-up to date if the file changes during the evening.
+Reading the input is only tested, and so is reading the options, such as the timer's number. The
+proofs start from the bytes that the lamp or the bear is given. They don't show that those are the
+whole of the file or pipe that you named, or that they're up to date if the file changes during the
+evening.
 
-The proofs say what a call does if it returns. Turning bytes into blocks, and blocks into bytes, is
-also proved never to panic or hang, however damaged the light is. The code around that isn't.
+That a command succeeds on good input is only tested. The proofs would let it stop with an error or
+a refusal, even after the bear has accepted a story. Turning bytes into blocks, and blocks into
+bytes, is proved never to crash or hang, however damaged the light is. The code around that isn't.
 
 The proofs trust Stet's standard library: for example, that its CRC-64 is right, and that work on
 several cores gives the same result as on one. Where several cores print, each write is proved, and
@@ -189,7 +192,7 @@ the output is taken to be those writes, end to end.
 
 ## What's only tested
 
-- That each command reads all of its input, from a file or a pipe.
+- That each command reads all of its input, from a file or a pipe, and succeeds if that's good.
 - That `send` opens every story before any light, and tells them in the order given, each round.
 - Reading the timer's number, and that `send` reads no further once the time is up. test/timer.py
   also compares whole evenings with and without a timer.

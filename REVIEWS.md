@@ -109,3 +109,53 @@ It can also be the start of the new story, which the bear accepts as whole. Hold
 - Pipes that stall for over two minutes, non-blocking pipes, sockets, signals, closed input and
   output, files in /proc and /sys, `..` after a link, odd file names and odd timer numbers.
 - `listen` on ten kinds of 4 MB story with no whole telling, at eight settings: 2.1 s at most.
+
+## 2027-01-07, a third look at the same code (305249e)
+
+I found no new bug. The one above hasn't been fixed.
+
+### Bug, still there: a long story that's overwritten stays empty all evening
+
+The input and the right answer are as in the last review. In 38 of 40 runs, `send` exited with 0 and
+told an empty story for the rest of the evening. With a 4-byte `new`, it did so in 37 of 40. With
+the story on standard input, as in `send --timer 600000000 < story`, all 40 runs exited with 2.
+
+### For the owner to decide
+
+- **An ordinary write can also have the bear accept a mixture of two stories.** README.md's limit
+  names only a memory mapping and a coarse disk clock. Overwrite a 200 MB story with another of that
+  size by `dd if=new of=story bs=200M conv=notrunc`, and start `send story` as soon as the file's
+  time moves. With `dd` at `nice -n 5` on a busy core, `send` and `receive` exited with 0 in 20 of 20
+  runs, and the story was neither the old nor the new. On an idle machine, all 40 told the new one.
+- **`show` calls a sound telling wrongly lit if the dial was turned before it.** With
+  `(send fox -d 2; send bear -d 32) | show -n 99`, it marks all 8 of Bear's blocks, though `listen`
+  loses none. NOTES.md judges a block by "its telling's first block", so none is wrongly lit. But
+  the evening's ticket says that `show` is unchanged, so it may be NOTES.md that should change.
+- **A pipe that's named twice is an empty story the second time.**
+  `echo Fox | send /dev/stdin bear /dev/stdin` tells Fox, Bear and an empty story, and exits with 0.
+  `cat` does the like, but NOTES.md says that once a pipe is read, "every telling of that story is
+  the same". A named pipe that's given twice waits for a second writer.
+- **The timer doesn't stop a pipe that never ends.** `yes | send --timer 1000` sent no light, and
+  was killed with 137 in under 20 s, seemingly for want of memory. README.md does say that a piped
+  story is held, since its length comes first. Take care in trying this one.
+- **A crafted story can cost `listen` far more memory than its light.** With its first block cut, a
+  4 MB story took 1.4 GB, for 43 MB of light at dimmer 1. It's `x` and then 6-bit numbers: for each
+  s from 0 to 63, 64 copies of s + (0, 27, 28, 11, 0, 0, 0, 0, 0, 0, 0), none above 63, and then 63s
+  to the end. The ordinary files of that size that I measured took under 100 MB.
+
+### What else I tried, and found right
+
+- 996 hand-made recordings over all 63 settings: false lengths up to 2^64 - 1 and wrong padding,
+  each with a good checksum, patterns that the lamp never uses, and inverted light. `receive` refused
+  each, and `listen` found just the whole telling after it.
+- `show`'s drawings at every setting, and `report`'s numbers for ten sizes, against Python.
+- `send`, its timer and `receive` with `STET_CORES` from 5 to 256, against one core's light.
+- A program, a database, a tar archive, sound and a gray ramp as stories, heard late at eight
+  settings. With no whole telling, 4 MB of the archive took under 3 s at each of the 63 settings.
+  That grows in step with the light: 128 MB took 55 s at dimmer 14.
+- `listen` on eight hours of light, 3.6 GB: 5 s for long stories, and 12 s and 5.2 GB for 56 million
+  short tellings. 80,000 different stories in a round, and 300,000 tellings of one long file, during
+  which `send` stayed at 13 MB.
+- Stories typed at a terminal, removed or in-memory files as input and output, a link that's pointed
+  elsewhere during an evening, a working folder that's renamed, a limit on file size, and a full or
+  closed standard error.

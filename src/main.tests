@@ -230,6 +230,31 @@ test "the timer lets through just the blocks that end in time" with scenarios {
   })
 }
 
+test "the lamp starts no telling that can't end in time, even if a later one would" with scenarios {
+  with_tool(() => {
+    fox = record("Fox\n", 2)
+    expect_light("send fox -d 2 --timer 3000", fox + fox)
+    expect_light("send fox bear -d 2 --timer 2559", fox)
+    expect_light("send -d 3 --times 5 --timer 2047", record("Cat!\n", 3), input: "Cat!\n")
+  })
+}
+
+fn too_short(slots: Int) -> CommandResult {
+  CommandResult {
+    exit_code: 2,
+    stderr: "nightlight: --timer is too short: the first telling needs {slots} slots\n",
+  }
+}
+
+test "there's no light if the first telling can't end in time" with scenarios {
+  with_tool(() => {
+    write_file("fox", "Fox\n")
+    write_file("bear", "Bear 22\n")
+    expect run_command("send bear fox -d 2 --timer 1500") == too_short(1536)
+    expect run_command("send fox --timer 1") == too_short(512)
+  })
+}
+
 test "the timer is a whole number from 1 up" with scenarios {
   with_tool(() => {
     for timer in ["0", "-1", "1.5", "1m", "soon", ""] {

@@ -95,7 +95,7 @@ spec fn tells(light: [u8], book: Storybook, blocks: Int, dimmer: Dimmer) -> Bool
 // is none if there's no such limit.
 pub fn print_evening(take stories: List<Story>, times: Int?, timer: Timer?, dimmer: Dimmer) {
   require not stories.is_empty()
-  require if times is some(rounds) { rounds >= 0 }
+  require if times is some(rounds) { rounds >= 1 }
 
   // Every block of the evening has exactly the chosen number of lit slots, even if it's cut short.
   claim before print(light) { light.size % block_bytes == 0 and is_steady(light, dimmer) }
@@ -115,6 +115,10 @@ pub fn print_evening(take stories: List<Story>, times: Int?, timer: Timer?, dimm
       and blocks == allowed
       and setting == dimmer
   }
+
+  // Every telling is whole, and an evening that succeeds has at least one.
+  claim before print_light(book, blocks, _, _) { blocks == blocks_in(book.size, dimmer) }
+  claim if succeeds { print_light.calls.size >= 1 }
 
   // There's a telling for each story in each round, unless the time is up first.
   claim if succeeds and times is some(rounds) {

@@ -1,9 +1,7 @@
 # Notes
 
 ## Open questions about the spec
-- Should the lamp start a telling that the timer won't let it finish? The ticket says that it blinks
-  as usual until the time is up, so it does, and the bear loses that telling. Its cases all end
-  between tellings, and its two rules would also let the lamp stop after the last whole one.
+None.
 
 ## Rules that must always hold
 1. Over a clean link the bear gets every byte back, at any setting and any story length.
@@ -21,6 +19,8 @@
 9. The light never lasts longer than the timer.
 10. Every telling that would have ended by then is sent, in its usual place, just as without the
     timer.
+11. When `send` succeeds, its light is one or more whole tellings and nothing else, with or without
+    a timer.
 
 ## Other rules
 - `send` won't write a recording to a terminal, and exits with 2.
@@ -40,12 +40,8 @@
   or a file of up to 64 KB, every telling of that story is the same. It opens a longer file again
   for each telling. If that has changed since the last, the new story is sent whole, and if it has
   gone, `send` exits with 2.
-- If the timer would run out inside a block, the lamp stops before that block, up to 63 slots early,
-  since part of a block would break rule 2. So a timer under 64 gives no light, and exits with 0.
 - A timer of 2^63 slots or more counts as 2^63 - 1, which is 292,000 years of light.
-- Once the time is up, `send` reads no further and opens no file again, so a later change to a file
-  isn't an error. A change during the telling that it cuts short still is, but if that file has to
-  be read once more, only the part that was read is compared.
+- Once the time is up, `send` opens no file again, so a later change to a file isn't an error.
 - `listen` says how many slots were lost with `--story` and `--log` too, and before a refusal. Empty
   light has no story and no lost slots, so its log is just the totals.
 - If a recording's file changes after the bear has accepted it, `receive` may exit with 2 having

@@ -62,22 +62,24 @@ N. `receive` accepts exactly one telling, and nothing around it.
 
 ## The sleep timer
 
-`send --timer N` stops the lamp when N slots have gone by. There are a million slots to the
-simulated second, and `send` doesn't wait in real time:
+`send --timer N` stops the lamp within N slots. There are a million slots to the simulated second,
+and `send` doesn't wait in real time:
 
     ./nightlight send fox bear --timer 60000000 > light             # round and round for a minute
     ./nightlight send fox bear --timer 60000000 --times 3 > light   # or three rounds, if shorter
 
-N is any whole number from 1 up, and `send` exits with 0 when the time is up. It sends only whole
-blocks, so that the glow holds steady, and so it may stop up to 63 slots early. The last telling may
-be cut short. `listen` counts that one's slots as lost, and `receive` refuses it.
+N is any whole number from 1 up. The lamp starts no telling that can't end in time. The evening ends
+there with exit code 0, even if a later story would fit. If the very first telling doesn't fit,
+there's no light, and `send` exits with 2:
+
+    $ ./nightlight send fox --timer 500 > light
+    nightlight: --timer is too short: the first telling needs 512 slots
 
 ## Limits
 
 - The bear takes each telling's setting from its first block, and the dial may not move within one.
 - A story can be crafted so that its light contains another's telling. If the outer one isn't whole,
-  the inner one counts, and `listen` tells a story that the lamp was never given. That can happen
-  over a clean link, if the timer cuts the outer one short.
+  the inner one counts, and `listen` tells a story that the lamp was never given.
 - `send` doesn't read an untouched file twice. So it misses a write during a telling that moves
   neither the file's size nor its times: one through a memory mapping, or within a tick of a coarse
   disk clock. It then exits with 0, and the bear accepts a mixture of the two stories.
@@ -133,11 +135,10 @@ src/digits.stet and src/numbering.stet. The lemmas are in src/proofs/.
 The lamp
 - Every block that `send` prints has exactly the chosen number of lit slots, even if the run then
   fails. No block is fully on or fully off.
-- When `send` succeeds, it has printed nothing but whole recordings, except that the timer may cut
-  the last one short. What's sent of that one is the start of its recording.
+- When `send` succeeds, it has printed one or more whole recordings, and nothing else.
 - The light never lasts longer than the timer.
 - The lamp doesn't stop early, unless the run fails. It sends as many tellings as there are stories
-  times rounds, or else goes on until another block would end after the timer.
+  times rounds, or else goes on until the next telling would end after the timer.
 - So with a timer, every telling that would have ended in time is sent in its usual place, as long
   as the stories take their turns in the order given, with none skipped. That order is only tested.
 
@@ -194,7 +195,7 @@ the output is taken to be those writes, end to end.
 
 - That each command reads all of its input, from a file or a pipe, and succeeds if that's good.
 - That `send` opens every story before any light, and tells them in the order given, each round.
-- Reading the timer's number, and that `send` reads no further once the time is up. test/timer.py
+- Reading the timer's number, and that `send` reads no story that it has no time for. test/timer.py
   also compares whole evenings with and without a timer.
 - That `send` and `report` stop if the story's file changes. test/changing.py changes files under
   the built program. "Limits" above says which changes are missed.

@@ -35,7 +35,7 @@ data Send {
   stories: List<cli.File>,  // the stories, or else standard input
   dimmer: Dimmer = 32,      // light N of the 64 slots in each block
   times: Positive?,         // blink the whole round N times, by default 1 if there's no timer
-  timer: Timer?,            // stop when N slots have gone by, at a million slots a second
+  timer: Timer?,            // stop within N slots, at a million slots a second
 }
 
 // This is none if the lamp goes round until the time is up.
@@ -87,6 +87,7 @@ type Failure =
   | refused(Text)
   | story_lost
   | binary_to_terminal
+  | timer_too_short(needed: Int)
   | reader_gone
   | read_failed(Text)
   | write_failed(Text)
@@ -109,7 +110,7 @@ fn invent(options: Invent) {
 }
 
 // Runs something that both reads and writes, and says which of those failed.
-fn streaming(run: fn() fails io.Error | output.WriteFailed) {
+fn streaming(run: fn() fails io.Error | output.WriteFailed | sending.TimerTooShort) {
   run() catch e {
     match e {
       io.Error(error) => fail Failure.read_failed("{error}")
@@ -117,6 +118,7 @@ fn streaming(run: fn() fails io.Error | output.WriteFailed) {
         if failed.error.reason is :closed { fail Failure.reader_gone }
         fail Failure.write_failed("the output is incomplete: {failed.error}")
       }
+      sending.TimerTooShort(short) => fail Failure.timer_too_short(short.needed)
     }
   }
 }
@@ -269,6 +271,8 @@ fn main() -> u8 {
       :refused(reason) => report_error(1, "refused: {reason}")
       :story_lost => report_error(1, "the story didn't arrive at every setting")
       :binary_to_terminal => report_error(2, "a recording isn't text: save it, or pipe it to show")
+      :timer_too_short(needed) =>
+        report_error(2, "--timer is too short: the first telling needs {needed} slots")
       :reader_gone => 141
       :read_failed(message) => report_error(2, message)
       :write_failed(message) => report_error(3, message)

@@ -221,11 +221,17 @@ test "the lamp stops when the rounds or the time run out, whichever is first" wi
   })
 }
 
-test "the timer lets through just the blocks that end in time" with scenarios {
+test "the timer lets through just the tellings that end in time" with scenarios {
   with_tool(() => {
     round = record("Fox\n", 2) + record("Bear 22\n", 2)
-    for slots in [1, 8, 63, 64, 65, 1023, 1024, 1025, 1088, 2559, 2560, 2623, 2624, 5119] {
-      expect_light("send fox bear -d 2 --timer {slots}", (round + round)[..slots / 64 * 8])
+    for slots in [1, 8, 63, 64, 65, 1023] {
+      write_file("fox", "Fox\n")
+      expect run_command("send fox story -d 2 --timer {slots}") == too_short(1024)
+    }
+
+    for slots in [1024, 1025, 1088, 2559, 2560, 2623, 2624, 5119] {
+      end = [1024, 2560, 3584].last_where(end => end <= slots) else panic("the first one fits")
+      expect_light("send fox bear -d 2 --timer {slots}", (round + round)[..end / 8])
     }
   })
 }

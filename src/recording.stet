@@ -43,15 +43,6 @@ pub spec fn is_recording(light: [u8], story: [u8], dimmer: Dimmer) -> Bool {
   carries(light, dimmer, frame_of(story, bits_per_block(dimmer)))
 }
 
-// Whether each of these blocks is the one that the story's recording has in that place.
-pub spec fn starts_recording(light: [u8], story: [u8], dimmer: Dimmer) -> Bool {
-  opaque
-  width = bits_per_block(dimmer)
-  every i in 0..light.size / block_bytes {
-    block_at(light, i) == nth_pattern(digit(frame_of(story, width), width, i), dimmer)
-  }
-}
-
 // How many blocks the recording of a story of this size has.
 pub spec fn blocks_in(story_size: Int, dimmer: Dimmer) -> Int {
   frame.size_of_frame(story_size, bits_per_block(dimmer)) / bits_per_block(dimmer) * 8

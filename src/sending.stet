@@ -1,34 +1,26 @@
 // Turns each story into a recording as it's read, so that neither has to be held in memory.
-part proofs/sending
-
 import cores
 import io
+import ./binomials { block_slots }
 import ./crews
 import ./dimmer { Dimmer, Width, bits_per_block }
 import ./frame { Wrapper, frame_of }
 import ./lamp
 import ./output { print }
-import ./packing { group_size }
-import ./recording {
-  Blocks, block_bytes, blocks_in, carries, is_recording, is_steady, starts_recording,
-}
+import ./recording { block_bytes, blocks_in, carries, is_recording, is_steady }
 import ./storybook { Story, Storybook }
 import ./timer { Countdown, Timer }
 
 // This makes 512 KB of light, which stays in a core's cache until it's written.
 const groups_per_piece = 8192
 
-// Gives out a story's frame in pieces of one size, apart from the last. It stops reading the
-// story once it has given out the bytes that are wanted.
+// Gives out a story's frame in pieces of one size, apart from the last.
 unique type Pieces {
   story: Storybook,
   wrapper: Wrapper?,
   width: Width,
-  wanted: Int,
-  given_size: Int = 0,
   given: ProofOnly<List<u8>> = proof_only([]),
 }
-  claim @given_size == @given.size
   claim @story.used.size + (@wrapper?.missing else 0) == @story.size
   claim if @wrapper is some(wrapper) {
     wrapper.width == @width and wrapper.story == @story.used and wrapper.given == @given
@@ -36,33 +28,19 @@ unique type Pieces {
     @story.unread == 0 and @given == frame_of(@story.used, @width)
   }
 
-spec fn Pieces.are_for(self, blocks: Blocks, dimmer: Dimmer) -> Bool {
-  @width == bits_per_block(dimmer)
-    and @wanted == blocks.ceil_div(group_size) * @width
-    and blocks <= blocks_in(@story.size, dimmer)
-}
-
-spec fn Pieces.have_ended(self) -> Bool { @given_size >= @wanted or @wrapper is none }
-
 fn Pieces.next(edit self) -> List<u8>? {
-  claim @width == old @width and @wanted == old @wanted and @story.size == old @story.size
+  claim @width == old @width and @story.size == old @story.size
   claim if succeeds {
     if result is some(piece) {
       @given == old @given + piece
     } else {
-      @given == old @given and @have_ended()
+      @given == old @given and @wrapper is none
     }
-  }
-
-  if @given_size >= @wanted {
-    @story.check_so_far()
-    return none
   }
 
   if @story.unread == 0 {
     last_piece = (try @wrapper.take()).finish()
     @given = proof_only(@given + last_piece)
-    @given_size += last_piece.size
     return last_piece
   }
 
@@ -70,29 +48,14 @@ fn Pieces.next(edit self) -> List<u8>? {
   piece_size = groups_per_piece * @width
   piece = @story.with_next(piece_size - wrapper.held_bytes(), part => wrapper.add(part))
   @given = proof_only(@given + piece)
-  @given_size += piece.size
   piece
 }
 
-// Whether a story has the book's size, and starts with all that has been read of it.
-spec fn could_be(book: Storybook, story: [u8]) -> Bool {
-  story.size == book.size and book.used.is_prefix_of(story)
-}
+// The timer leaves no time for the evening's first telling, which has this many slots.
+pub data TimerTooShort { needed: Int }
 
-// Whether the light is the first `blocks` blocks of the book's recording, whatever the unread part
-// of the book holds.
-spec fn tells(light: [u8], book: Storybook, blocks: Int, dimmer: Dimmer) -> Bool {
-  light.size == blocks * block_bytes
-    and book.used.size <= book.size
-    and (every story: [u8] {
-      if could_be(book, story) { starts_recording(light, story, dimmer) }
-    })
-    and (blocks < blocks_in(book.size, dimmer)
-      or (is_recording(light, book.used, dimmer) and book.unread == 0))
-}
-
-// Tells the stories in order, and the whole round `times` times, or until the timer runs out. Each
-// is none if there's no such limit.
+// Tells the stories in order, and the whole round `times` times, or until the next telling can't
+// end before the timer does. Each is none if there's no such limit.
 pub fn print_evening(take stories: List<Story>, times: Int?, timer: Timer?, dimmer: Dimmer) {
   require not stories.is_empty()
   require if times is some(rounds) { rounds >= 1 }
@@ -101,24 +64,25 @@ pub fn print_evening(take stories: List<Story>, times: Int?, timer: Timer?, dimm
   claim before print(light) { light.size % block_bytes == 0 and is_steady(light, dimmer) }
   claim never uses Stdout except [print]
 
-  // It prints nothing but tellings. Each asks the evening's one countdown for all of its blocks,
-  // and has just those that there's time for.
+  // It prints nothing but whole tellings, and an evening that succeeds has at least one.
   claim never uses print except [print_light]
+  claim if succeeds { print_light.calls.size >= 1 }
+
+  // The evening's one countdown has had time for each of them, and the first that it has no time
+  // for ends the evening.
   claim Countdown.new.calls.size <= 1
   claim before Countdown.new(set) { set == timer }
   claim before Countdown.spend(_, _) { Countdown.spend.calls.size == print_light.calls.size }
-  claim if succeeds { Countdown.spend.calls.size == print_light.calls.size }
-  claim before print_light(book, blocks, setting, _) {
+  claim before print_light(book, setting, _) {
     Countdown.spend.calls.size == print_light.calls.size + 1
-      and last Countdown.spend(_, wanted) returned allowed
-      and wanted == blocks_in(book.size, dimmer)
-      and blocks == allowed
+      and last Countdown.spend(_, blocks) returned true
+      and blocks == blocks_in(book.size, dimmer)
       and setting == dimmer
   }
 
-  // Every telling is whole, and an evening that succeeds has at least one.
-  claim before print_light(book, blocks, _, _) { blocks == blocks_in(book.size, dimmer) }
-  claim if succeeds { print_light.calls.size >= 1 }
+  claim if fails TimerTooShort { .. } {
+    Countdown.spend returned false and print_light.calls.size == 0
+  }
 
   // There's a telling for each story in each round, unless the time is up first.
   claim if succeeds and times is some(rounds) {
@@ -126,7 +90,8 @@ pub fn print_evening(take stories: List<Story>, times: Int?, timer: Timer?, dimm
   }
 
   claim if succeeds {
-    Countdown.is_up returned true
+    Countdown.spend returned false
+      or Countdown.is_up returned true
       or (times is some(rounds) and print_light.calls.size == rounds * (old stories).size)
   }
 
@@ -137,108 +102,104 @@ pub fn print_evening(take stories: List<Story>, times: Int?, timer: Timer?, dimm
     invariant stories.size == (old stories).size and print_light.calls.size == round * stories.size
     invariant Countdown.spend.calls.size == print_light.calls.size
 
-    for edit story in stories {
-      if countdown.is_up() { return }
+    for turn, edit story in stories {
       book = story.take_out()
-      blocks = countdown.spend(recording.blocks_for(book.size, dimmer))
-      told = print_light(book, blocks, dimmer, crew)
+      blocks = recording.blocks_for(book.size, dimmer)
+      if not countdown.spend(blocks) {
+        if round == 0 and turn == 0 { fail TimerTooShort { needed: blocks * block_slots } }
+        return
+      }
+
+      told = print_light(book, dimmer, crew)
       story.put_back(told)
+      if countdown.is_up() { return }
     }
 
     round += 1
   }
 }
 
-// Prints the first `blocks` blocks of the story's recording.
-fn print_light(take story: Storybook, blocks: Blocks, dimmer: Dimmer, crew: Int) -> Storybook {
-  proved require story.used.is_empty(), blocks <= blocks_in(story.size, dimmer)
+fn print_light(take story: Storybook, dimmer: Dimmer, crew: Int) -> Storybook {
+  proved require story.used.is_empty()
 
   // Every block that's sent has exactly the chosen number of lit slots, even if a read then fails.
   claim before print(light) { light.size % block_bytes == 0 and is_steady(light, dimmer) }
   claim never uses Stdout except [print]
 
-  // It sends those blocks once, by one of these.
+  // It sends one recording, by one of these.
   claim never uses print except [print_alone, print_with_crew]
   claim print_alone.calls.size + print_with_crew.calls.size <= 1
   claim if succeeds {
-    print_alone(blocks: blocks, dimmer: dimmer) returned _
-      or print_with_crew(blocks: blocks, dimmer: dimmer) returned _
+    print_alone(dimmer: dimmer) returned _ or print_with_crew(dimmer: dimmer) returned _
   }
 
   width = bits_per_block(dimmer)
   wrapper = Wrapper.new(story.size, width)
-  wanted = blocks.ceil_div(group_size) * width
   is_short = story.size <= groups_per_piece * width
-  pieces = Pieces { story, wrapper, width, wanted }
-  if is_short or crew == 1 { return print_alone(pieces, blocks, dimmer) }
-  (_, finished) = print_with_crew(pieces, blocks, dimmer, crew)
+  pieces = Pieces { story, wrapper, width }
+  if is_short or crew == 1 { return print_alone(pieces, dimmer) }
+  (_, finished) = print_with_crew(pieces, dimmer, crew)
   take finished.story
 }
 
-fn print_alone(take pieces: Pieces, blocks: Blocks, dimmer: Dimmer) -> Storybook {
-  proved require pieces.given.is_empty(), pieces.are_for(blocks, dimmer)
+fn print_alone(take pieces: Pieces, dimmer: Dimmer) -> Storybook {
+  proved require pieces.given.is_empty(), pieces.width == bits_per_block(dimmer)
+
+  // What it has printed is the recording of the whole story.
   claim if succeeds {
-    io.printed() is some(light) and tells(light, result, blocks, dimmer)
+    io.printed() is some(light) and is_recording(light, result.used, dimmer) and result.unread == 0
   }
 
-  claim if succeeds { result.size == (old pieces).story.size }
+  claim if succeeds { result.used.size == (old pieces).story.size }
 
   // It prints no more than that, even if it then fails.
   claim before print(light) {
-    io.printed() is some(sent) and sent.size + light.size <= blocks * block_bytes
+    io.printed() is some(sent)
+      and sent.size + light.size <= blocks_in((old pieces).story.size, dimmer) * block_bytes
   }
 
-  var light = List<u8>(), blocks_left: Blocks = blocks
-  spec var made: [u8] = []
+  var light = List<u8>()
+  spec var sent: [u8] = []
   loop {
-    invariant carries(made, dimmer, pieces.given)
-    invariant io.printed() == made.first_items(blocks * block_bytes)
-    invariant blocks_left == max(blocks - made.size / block_bytes, 0)
-    invariant made.size % block_bytes == 0
+    invariant io.printed() == sent and carries(sent, dimmer, pieces.given)
 
     spec given = pieces.given
     piece = pieces.next() else break
     lamp.blink(piece, dimmer, edit light)
-    proof recording.light_joins(made, given, light, piece, dimmer)
-    print_blocks(light, edit blocks_left)
-    spec made = made + light
+    proof recording.light_joins(sent, given, light, piece, dimmer)
+    print(light)
+    spec sent = sent + light
   }
 
-  proof pieces_are_enough(pieces, made, blocks, dimmer)
   take pieces.story
 }
 
-fn print_with_crew(
-  take pieces: Pieces,
-  blocks: Blocks,
-  dimmer: Dimmer,
-  crew: Int,
-) -> (Printer, Pieces) {
-  proved require pieces.given.is_empty(), pieces.are_for(blocks, dimmer)
+fn print_with_crew(take pieces: Pieces, dimmer: Dimmer, crew: Int) -> (Printer, Pieces) {
+  proved require pieces.given.is_empty(), pieces.width == bits_per_block(dimmer)
 
   // A proof can't ask what several cores have printed, so the Printer keeps a record of that.
   claim if succeeds {
-    result.0.dimmer == dimmer and result.0.blocks == blocks and result.1.are_for(blocks, dimmer)
+    result.0.dimmer == dimmer and result.1.width == bits_per_block(dimmer)
   }
 
   claim if succeeds { result.0.bytes == result.1.given }
-  claim if succeeds { result.1.story.size == (old pieces).story.size }
-  claim if succeeds { tells(result.0.light, result.1.story, blocks, dimmer) }
+  claim if succeeds { result.1.wrapper is none }
+  claim if succeeds { result.1.story.used.size == (old pieces).story.size }
+  claim if succeeds {
+    is_recording(result.0.light, result.1.story.used, dimmer) and result.1.story.unread == 0
+  }
 
   claim never uses print except [Printer.add]
 
   cores.at_most(crew)
-  finished = cores.fold_stream(
+  cores.fold_stream(
     pieces,
     Pieces.next,
     :in_order,
-    Printer { dimmer, blocks: proof_only(blocks), blocks_left: blocks },
+    Printer { dimmer },
     piece => Blinked.of(piece, dimmer),
     (edit so_far, take blinked) => so_far.add(blinked, dimmer),
   )
-
-  proof pieces_are_enough(finished.1, finished.0.made, blocks, dimmer)
-  finished
 }
 
 // The light of one piece of the frame.
@@ -256,44 +217,20 @@ fn Blinked.of(piece: [u8], dimmer: Dimmer) -> Blinked {
 
 type Printer {
   dimmer: Dimmer,
-  blocks_left: Blocks,
-  blocks: ProofOnly<Blocks>,                    // how many it had left at first
-  made: ProofOnly<List<u8>> = proof_only([]),   // all the light that it has been given
   light: ProofOnly<List<u8>> = proof_only([]),  // all that it has printed
-  bytes: ProofOnly<List<u8>> = proof_only([]),  // the start of the frame, which `made` carries
+  bytes: ProofOnly<List<u8>> = proof_only([]),  // the start of the frame, which that carries
 }
-  claim carries(@made, @dimmer, @bytes) and @made.size % block_bytes == 0
-  claim @light == @made.first_items(@blocks * block_bytes)
-  claim @blocks_left == max(@blocks - @made.size / block_bytes, 0)
+  claim carries(@light, @dimmer, @bytes)
 
 fn Printer.add(edit self, blinked: Blinked, dimmer: Dimmer) {
   require @dimmer == dimmer, blinked.dimmer == dimmer
   claim before print(light) { light.size % block_bytes == 0 and is_steady(light, dimmer) }
-  claim before print(light) { light.size <= old @blocks_left * block_bytes }
   claim if succeeds { io.printed() is some(light) and @light == old @light + light }
   claim if succeeds { @bytes == old @bytes + blinked.bytes }
-  claim @blocks == old @blocks
 
-  spec sent = blinked.light.first_items(@blocks_left * block_bytes)
-  print_blocks(blinked.light, edit @blocks_left)
-  proof recording.light_joins(@made, @bytes, blinked.light, blinked.bytes, dimmer)
-  @made = proof_only(@made + blinked.light)
-  (@light, @bytes) = (proof_only(@light + sent), proof_only(@bytes + blinked.bytes))
-}
-
-// Prints as much of the light as there are blocks left for.
-fn print_blocks(light: [u8], edit blocks_left: Blocks) {
-  proved require light.size % block_bytes == 0
-  claim if succeeds {
-    io.printed() == light.first_items(old blocks_left * block_bytes)
-      and blocks_left == max(old blocks_left - light.size / block_bytes, 0)
-  } else {
-    blocks_left == old blocks_left
-  }
-
-  count = min(light.size / block_bytes, blocks_left)
-  print(light[..count * block_bytes])
-  blocks_left -= count
+  print(blinked.light)
+  proof recording.light_joins(@light, @bytes, blinked.light, blinked.bytes, dimmer)
+  (@light, @bytes) = (proof_only(@light + blinked.light), proof_only(@bytes + blinked.bytes))
 }
 
 fn crew_size(dimmer: Dimmer) -> Int {

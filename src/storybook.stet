@@ -98,14 +98,6 @@ pub inline fn Storybook.with_next<R: Owned>(edit self, max_bytes: Size, use: fn(
   }
 }
 
-// Call this on leaving a story unfinished. It looks for the changes that `with_next` finds only at
-// the last part.
-pub fn Storybook.check_so_far(self) {
-  if @unread > 0 and @source is :file(story) {
-    story.check_start(@size - @unread, file_details.metadata_of(story.file))
-  }
-}
-
 unique type StoryFile {
   input: io.Reader,
   file: io.File,
@@ -123,23 +115,17 @@ fn StoryFile.fill(edit self, count: Size) {
   }
 
   @checksum = crc.crc64(@checksum, @input.buffered()[..count])
-  if @input.position() + count == now.size { @check_start(now.size, now) }
-}
 
-// Fails unless the file still starts with the parts so far, which come to `size` bytes.
-//
-// `cp -p` puts `modified` back, but nothing can do that to `changed`. That also moves when the file
-// is renamed or removed, so then only its bytes can tell whether it's still the same story.
-fn StoryFile.check_start(self, size: Size, now: unix.Metadata) {
-  if now.changed != @at_first.changed and checksum_of(@file, size) != @checksum {
+  // `cp -p` puts `modified` back, but nothing can do that to `changed`. That also moves when the
+  // file is renamed or removed, so then only its bytes can tell whether it's still the same story.
+  is_last = @input.position() + count == now.size
+  if is_last and now.changed != @at_first.changed and checksum_of(@file) != @checksum {
     fail @file.error(:changed)
   }
 }
 
-fn checksum_of(file: io.File, size: Size) -> u64 {
+fn checksum_of(file: io.File) -> u64 {
   var checksum = u64(0)
-  noticing_shrinks(
-    () => file.read_with(chunk => { checksum = crc.crc64(checksum, chunk) }, max_bytes: size)
-  )
+  noticing_shrinks(() => file.read_with(chunk => { checksum = crc.crc64(checksum, chunk) }))
   checksum
 }

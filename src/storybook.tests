@@ -118,15 +118,3 @@ test "whatever is done to its file, a story that's read to the end was once in t
 
   expect meddler.stories.has(parts)
 }
-
-test "a story that's left unfinished is an error just if its file was written to" {
-  step = each(Step.all)
-  var meddler = Meddler.new(), book = open("story")
-  _ = book.with_next(part_bytes, part => part.size)
-  meddler.act(step)
-  if step is :write | :write_and_put_time_back {
-    expect book.check_so_far() fails io.Error { reason: :changed, .. }
-  } else {
-    book.check_so_far()
-  }
-}

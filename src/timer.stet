@@ -21,8 +21,7 @@ pub Timer is FromText {
   }
 }
 
-// Gives out the time in whole blocks, since part of one wouldn't have the chosen number of lit
-// slots. With no timer, it never runs out.
+// Gives out the time a telling at a time. With no timer, it never runs out.
 pub unique type Countdown { pub readonly slots_left: Slots? }
 
 type Slots = Int where it >= 0
@@ -39,21 +38,17 @@ pub fn Countdown.is_up(self) -> Bool {
   @slots_left is some(left) and left < block_slots
 }
 
-// Returns how many of these blocks there's time for, and counts that time as gone.
-pub fn Countdown.spend(edit self, wanted: Blocks) -> Blocks {
-  claim result <= wanted
-
-  // They end in time, and are all that were wanted unless one more would end too late.
+// Returns whether there's time for all of these blocks, and if so counts that time as gone.
+pub fn Countdown.spend(edit self, blocks: Blocks) -> Bool {
   claim if old @slots_left is some(slots) {
-    64 * result <= slots
-      and (result == wanted or 64 * (result + 1) > slots)
-      and @slots_left == slots - 64 * result
+    result == (64 * blocks <= slots)
+      and @slots_left == if result { slots - 64 * blocks } else { slots }
   } else {
-    result == wanted and @slots_left is none
+    result and @slots_left is none
   }
 
-  left = @slots_left else return wanted
-  blocks = min(wanted, left / block_slots)
+  left = @slots_left else return true
+  if blocks > left / block_slots { return false }
   @slots_left = left - blocks * block_slots
-  blocks
+  true
 }

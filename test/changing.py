@@ -64,7 +64,7 @@ changes = [
 ]
 ways = [("send story", 1), ("send story", 4), ("send < story", 4)]
 ways += [("send story --times 2", 4), ("send --times 2 < story", 4)]
-ways += [("send story --timer 100000000", 1), ("send story --timer 100000000", 4)]
+ways += [("send story --timer 150000000", 1), ("send story --timer 150000000", 4)]
 for arguments, cores in ways:
     for change in changes:
         write("story", old)

@@ -1,5 +1,6 @@
 #!/usr/bin/env python3
 """Compares the built program's light under a timer with its light under none."""
+import itertools
 import os
 import random
 import subprocess
@@ -13,17 +14,29 @@ def write(name, data):
         file.write(data)
 
 
-def run(command, cores=4):
+def attempt(command, cores=4):
     environment = {**os.environ, "STET_CORES": str(cores)}
     command = command.replace("send", 'timeout 120 "$PROGRAM" send')
     done = subprocess.run(command, shell=True, env=environment, capture_output=True)
-    assert (done.returncode, done.stderr) == (0, b""), (command, done.returncode, done.stderr)
-    return done.stdout
+    return done.returncode, done.stdout, done.stderr.decode()
 
 
-def expect_cut(command, evening, slots, cores=4):
-    light = run(f"{command} --timer {slots}", cores)
-    assert light == evening[: slots // 64 * 8], (command, slots, cores)
+def run(command):
+    code, light, message = attempt(command)
+    assert (code, message) == (0, ""), (command, code, message)
+    return light
+
+
+def too_short(slots):
+    return 2, b"", f"nightlight: --timer is too short: the first telling needs {slots} slots\n"
+
+
+def expect_whole(command, tellings, slots, cores=4):
+    """`tellings` are those of the evening with no timer, at least as far as `slots`."""
+    ends = itertools.accumulate(8 * len(telling) for telling in tellings)
+    light = b"".join(telling for telling, end in zip(tellings, ends) if end <= slots)
+    expected = (0, light, "") if light else too_short(8 * len(tellings[0]))
+    assert attempt(f"{command} --timer {slots}", cores) == expected, (command, slots, cores)
 
 
 rng = random.Random(1)
@@ -35,27 +48,32 @@ write("empty", b"")
 # The time runs out at or beside the end of a piece, of a telling or of a round, or anywhere.
 for dimmer in [1, 12, 32]:
     command = f"send long empty fox -d {dimmer}"
+    tellings = 2 * [run(f"send {name} -d {dimmer}") for name in ["long", "empty", "fox"]]
     evening = run(f"{command} --times 2")
-    ends = [PIECE_SLOTS, 8 * len(run(f"send long -d {dimmer}")), 8 * len(evening) // 2]
+    assert evening == b"".join(tellings)
+    ends = [PIECE_SLOTS, 8 * len(tellings[0]), 8 * len(evening) // 2]
     timers = [end + step for end in ends for step in [-1, 0, 64]]
     for slots in timers + [rng.randrange(1, 8 * len(evening))]:
         for cores in [1, 4]:
-            expect_cut(command, evening, slots, cores)
+            expect_whole(command, tellings, slots, cores)
 
 telling = run("send long")
 for command in ["send < long", "cat long | send"]:
-    expect_cut(command, 3 * telling, 20 * len(telling))
+    expect_whole(command, 3 * [telling], 20 * len(telling))
 
-# The bear hears the tellings that ended in time, and no part of the one that didn't.
+assert run('send fox --timer 600 | "$PROGRAM" receive') == b"Fox\n"
+
+# The bear hears the tellings that ended in time, and loses no slots.
 write("light", run(f"send fox long --timer {512 + 8 * len(telling) - 1}"))
 heard = subprocess.run([PROGRAM, "listen", "light"], capture_output=True)
-assert (heard.returncode, heard.stdout) == (0, b"Fox\n")
+assert (heard.returncode, heard.stdout, heard.stderr) == (0, b"Fox\n", b"")
 
-# The lamp doesn't read on once the time is up. This terabyte takes no room on the disk.
+# The lamp doesn't read a story that it has no time for. This terabyte takes no room on the disk.
 with open("endless", "wb") as file:
     file.truncate(10**12)
 for cores in [1, 4]:
-    assert len(run("send endless --timer 60000000", cores)) == 7_500_000
+    assert attempt("send endless --timer 60000000", cores) == too_short(8_533_333_333_504)
+    assert attempt("send fox endless --timer 60000000", cores) == (0, run("send fox"), "")
 os.remove("endless")
 
 # Nor does it open the next story again, which has gone by then.

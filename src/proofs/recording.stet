@@ -48,22 +48,6 @@ pub proof fn light_splits(light: [u8], dimmer: Dimmer, bytes: [u8], from: Int, t
   digits.digits_of_groups(bytes, width, from, to - from)
 }
 
-// Light that carries the start of a frame can be cut after any block.
-pub proof fn cut_light_starts_recording(
-  light: [u8],
-  bytes: [u8],
-  blocks: Int,
-  story: [u8],
-  dimmer: Dimmer,
-) {
-  require carries(light, dimmer, bytes), 0 <= blocks * block_bytes <= light.size
-  require bytes.is_prefix_of(frame_of(story, bits_per_block(dimmer)))
-  claim starts_recording(light[..blocks * block_bytes], story, dimmer)
-
-  width = bits_per_block(dimmer)
-  digits.digits_of_groups(frame_of(story, width), width, 0, light.size / group_bytes)
-}
-
 pub proof fn block_has_digit(light: [u8], dimmer: Dimmer, bytes: [u8], i: Int) {
   require carries(light, dimmer, bytes), 0 <= i < light.size / block_bytes
 

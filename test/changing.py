@@ -83,6 +83,12 @@ code, both, message = interrupted("send first story", 4, write_longer_story)
 assert (code, message) == (0, "") and both.startswith(light)
 assert receive(both[len(light) :]) == (0, new)
 
+# The lamp comes back to a story just as `cp` has emptied it, or has written the start of another.
+for size in [0, 4096]:
+    write("story", old)
+    code, evening, message = interrupted("send first story", 4, lambda: write("story", new[:size]))
+    assert (code, evening) == (2, light) and '"story"' in message, (size, code, message)
+
 # With four cores, the bear reads this file twice. It tells only the story that it has accepted.
 other_light = subprocess.check_output([os.environ["PROGRAM"], "send"], input=new[:SIZE])
 write("light", light)

@@ -118,3 +118,82 @@ test "whatever is done to its file, a story that's read to the end was once in t
 
   expect meddler.stories.has(parts)
 }
+
+// Reads a story again and again, as an evening does.
+unique type Teller {
+  story: Story,
+  book: Storybook? = none,
+  parts: List<u8> = [],
+  told: List<List<u8>> = [],
+}
+
+fn Teller.read(edit self, max_bytes: Size) {
+  var book = @book.take() else @story.take_out()
+  book.with_next(max_bytes, part => @parts.extend(part))
+  if book.unread > 0 {
+    @book = book
+  } else {
+    @story.put_back(book)
+    @told.push(replace(edit @parts, []))
+  }
+}
+
+// Up to two parts make a short story, and more make a long one.
+type Parts = Int where 0 <= it <= 4
+
+type Event = read_part | read_rest | meddle(Meddling, Parts)
+type Meddling = write | write_and_put_time_back | resize | replace | remove
+
+fn meddle(meddling: Meddling, parts: Parts) {
+  _ = tasks.sleep(1s)  // The disk's clock moves on.
+  file = io.open_to_write("story")
+  modified = file.stat().modified
+  match meddling {
+    :write => file.write_at(parts * part_bytes, "new")
+    :write_and_put_time_back => {
+      file.write_at(parts * part_bytes, "new")
+      file_details.set_metadata(file, modified: modified)
+    }
+    :resize => file.resize(parts * part_bytes)
+    :replace => {
+      io.save("story", List.filled(parts * part_bytes, u8(2)))
+      file_details.set_metadata(io.open_to_write("story"), modified: modified)
+    }
+    :remove => io.remove("story")
+  }
+}
+
+fn expect_first_story_or_error(parts: Parts, events: [Event]) {
+  first = List.filled(parts * part_bytes, u8(1))
+  io.save("story", first)
+  var teller = Teller { story: find("story") }, is_touched = false
+  for event in events + [Event.read_rest, Event.read_rest] {
+    if event is :meddle(meddling, at) {
+      meddle(meddling, at)
+      is_touched = true
+      continue
+    }
+
+    teller.read(if event is :read_part { part_bytes } else { Size.largest() }) catch e {
+      expect is_touched and first.size > max_small_file
+      expect e.reason is :changed | :missing and e.path == "story"
+      break
+    }
+  }
+
+  expect teller.told.count(told => told != first) == 0
+}
+
+test "whatever is done to its file, every telling is of the story that was first opened" (
+  parts: Parts,
+  events: [Event; 5],
+) {
+  set_time_limit(120s)
+  expect_first_story_or_error(parts, events)
+}
+
+test "that's so for each change, before, during or after the first telling" {
+  meddling = Event.meddle(each(Meddling.all), each(0, 2, 3))
+  before = each(List<Event>(), [Event.read_part], [Event.read_rest])
+  expect_first_story_or_error(3, before + [meddling])
+}

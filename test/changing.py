@@ -1,5 +1,6 @@
 #!/usr/bin/env python3
 """Changes a file while the built program, which a slow reader holds up, is partway through it."""
+import mmap
 import os
 import random
 import subprocess
@@ -88,6 +89,16 @@ for size in [0, 4096]:
     write("story", old)
     code, evening, message = interrupted("send first story", 4, lambda: write("story", new[:size]))
     assert (code, evening) == (2, light) and '"story"' in message, (size, code, message)
+
+# A second write to a mapped page moves none of the file's times. Still no two tellings differ.
+for arguments in ["send story --times 2", "send --times 2 < story"]:
+    write("story", old)
+    with open("story", "r+b") as file, mmap.mmap(file.fileno(), 0) as mapping:
+        mapping.write(old[:100])
+        mapping.seek(0)
+        code, evening, message = interrupted(arguments, 4, lambda: mapping.write(new[:100]))
+    heard = subprocess.run([os.environ["PROGRAM"], "listen"], input=evening, capture_output=True)
+    assert code == 2 and "changed" in message and heard.stdout in [old, b""], (code, message)
 
 # With four cores, the bear reads this file twice. It tells only the story that it has accepted.
 other_light = subprocess.check_output([os.environ["PROGRAM"], "send"], input=new[:SIZE])

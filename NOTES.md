@@ -21,6 +21,8 @@ None.
     timer.
 11. When `send` succeeds, its light is one or more whole tellings and nothing else, with or without
     a timer.
+12. Within an evening, every whole telling of a story is the same story: the one that `send` first
+    opened. If that can't be, `send` exits with 2 and names the file.
 
 ## Other rules
 - `send` won't write a recording to a terminal, and exits with 2.
@@ -32,16 +34,16 @@ None.
   is fully on or fully off, it marks every block as wrongly lit, since there's no setting to match.
 - `send` writes a long story's light as it reads the file. If a read fails partway, it exits with 2,
   and the light that it has written is cut short, so the bear refuses it.
-- It does the same if the file changes before it has all been read, and `report` also exits with 2.
-  A new size or modification time counts as a change. If the file has been touched in another way,
-  as by `cp -p`, a rename or a removal, it's read once more, and the story is sent only if it's the
-  same.
-- `send` opens every story before any light, and exits with 2 if it can't. Once it has read a pipe,
-  or a file of up to 64 KB, every telling of that story is the same. It opens a longer file again
-  for each telling. If that has changed since the last, the new story is sent whole, and if it has
-  gone, `send` exits with 2.
+- It does the same if that file has been touched in any way since `send` first opened it, even by
+  a rename, a removal or `chmod`. It finds that out during a telling of that story, or just before.
+- `report` exits with 2 if its file gets a new size or modification time before it has all been
+  read. If it has been touched in another way, it's read once more, and has to be the same.
+- `send` opens every story before any light, and exits with 2 if it can't. It reads a pipe, or a
+  file of up to 64 KB, just then, so a later change to such a file doesn't matter. It opens a longer
+  file again for each telling.
 - A timer of 2^63 slots or more counts as 2^63 - 1, which is 292,000 years of light.
-- Once the time is up, `send` opens no file again, so a later change to a file isn't an error.
+- `send` doesn't open a file again for a telling that it has no time for, so a change to that file
+  isn't an error.
 - `listen` says how many slots were lost with `--story` and `--log` too, and before a refusal. Empty
   light has no story and no lost slots, so its log is just the totals.
 - If a recording's file changes after the bear has accepted it, `receive` may exit with 2 having

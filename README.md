@@ -56,6 +56,9 @@ story that it found, and `--log` shows what became of the slots, which are count
     1456-1967 story 1, 5 bytes, dimmer 32, again
     2 stories, 3 tellings, 432 slots lost
 
+Every telling is of the story that `send` first opened. It holds a pipe's story, or a file of up to
+64 KB. If a longer file is changed, replaced or even just touched, `send` exits with 2 and names it.
+
 The bear takes the telling that starts earliest, and goes on from its end. Nothing is mended, so
 damage loses each telling that it touches. `listen` exits with 1 if it finds no story, or no story
 N. `receive` accepts exactly one telling, and nothing around it.
@@ -80,9 +83,11 @@ there's no light, and `send` exits with 2:
 - The bear takes each telling's setting from its first block, and the dial may not move within one.
 - A story can be crafted so that its light contains another's telling. If the outer one isn't whole,
   the inner one counts, and `listen` tells a story that the lamp was never given.
-- `send` doesn't read an untouched file twice. So it misses a write during a telling that moves
-  neither the file's size nor its times: one through a memory mapping, or within a tick of a coarse
-  disk clock. It then exits with 0, and the bear accepts a mixture of the two stories.
+- `send` doesn't read an untouched file ahead of its first telling, so until that ends, it knows of
+  a write only by the file's size and times. A write that's already under way when `send` starts, as
+  by `dd conv=notrunc`, can go unnoticed. So can one through a memory mapping, or within a tick of a
+  coarse disk clock. The bear may then accept a half-written story, or a mixture of two. Later
+  tellings are also compared with the first, by their CRC-64.
 - The bear has no defense against a forger. Whoever can write to a recording can replace its story,
   even between `receive`'s two readings, by a change that keeps the CRC-64.
 
@@ -172,8 +177,7 @@ The bear
 
 Reading the input is only tested, and so is reading the options, such as the timer's number. The
 proofs start from the bytes that the lamp or the bear is given. They don't show that those are the
-whole of the file or pipe that you named, or that they're up to date if the file changes during the
-evening.
+whole of the file or pipe that you named, or that they're the same in each telling.
 
 That a command succeeds on good input is only tested. The proofs would let it stop with an error or
 a refusal, even after the bear has accepted a story. Turning bytes into blocks, and blocks into
@@ -197,8 +201,9 @@ the output is taken to be those writes, end to end.
 - That `send` opens every story before any light, and tells them in the order given, each round.
 - Reading the timer's number, and that `send` reads no story that it has no time for. test/timer.py
   also compares whole evenings with and without a timer.
-- That `send` and `report` stop if the story's file changes. test/changing.py changes files under
-  the built program. "Limits" above says which changes are missed.
+- That every telling is of the story that `send` first opened, and that `send` and `report` stop if
+  a long story's file changes. The tests draw changes to a simulated file, and test/changing.py
+  changes real ones under the built program. "Limits" above says which changes are missed.
 - `listen`'s log, and its count of lost slots. The count, and the tellings that the log is written
   from, are also compared with a plain bear's, on evenings with damage, noise and turns of the dial.
 - How long `listen` takes. test/evening.py gives it 4 MB with no whole telling, and slow/evenings.sh

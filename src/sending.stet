@@ -91,7 +91,6 @@ pub fn print_evening(take stories: List<Story>, times: Int?, timer: Timer?, dimm
 
   claim if succeeds {
     Countdown.spend returned false
-      or Countdown.is_up returned true
       or (times is some(rounds) and print_light.calls.size == rounds * (old stories).size)
   }
 
@@ -103,16 +102,14 @@ pub fn print_evening(take stories: List<Story>, times: Int?, timer: Timer?, dimm
     invariant Countdown.spend.calls.size == print_light.calls.size
 
     for turn, edit story in stories {
-      book = story.take_out()
-      blocks = recording.blocks_for(book.size, dimmer)
+      blocks = recording.blocks_for(story.size, dimmer)
       if not countdown.spend(blocks) {
         if round == 0 and turn == 0 { fail TimerTooShort { needed: blocks * block_slots } }
         return
       }
 
-      told = print_light(book, dimmer, crew)
+      told = print_light(story.take_out(), dimmer, crew)
       story.put_back(told)
-      if countdown.is_up() { return }
     }
 
     round += 1

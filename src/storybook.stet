@@ -28,51 +28,81 @@ pub fn open(path: Path?) -> Storybook {
     return in_memory(file.read_all())
   }
 
-  in_file(file, at_first)
+  in_file(file, at_first, :any_one_story)
 }
 
-fn in_file(take file: io.File, at_first: unix.Metadata) -> Storybook {
+fn in_file(take file: io.File, at_first: unix.Metadata, wanted: Wanted) -> Storybook {
   input = file.reader()
   size = at_first.size
-  Storybook { size, unread: size, source: :file(StoryFile { input, file, at_first }) }
+  Storybook { size, unread: size, source: :file(StoryFile { input, file, at_first, wanted }) }
 }
 
 fn in_memory(take story: List<u8>) -> Storybook {
   Storybook { size: story.size, unread: story.size, source: :memory(story) }
 }
 
-fn Storybook.rewound(take self) -> Storybook {
-  match take @source {
-    :memory(story) => in_memory(story)
-    :file(story) => {
-      now = file_details.metadata_of(story.file)
-      in_file(take story.file, now)
-    }
-  }
-}
+// A story that can be read any number of times, and is the same each time. With no path, it's
+// standard input.
+pub unique type Story { pub readonly size: Size, path: Path?, kept: Kept? }
 
-// A story that can be read any number of times. With no path, it's standard input.
-pub unique type Story { path: Path?, kept: Storybook? }
+// What's kept between readings. A file that can be opened again is closed, since an evening may
+// have more stories than a program may have open files.
+unique type Kept = memory(List<u8>) | open(io.File, Original) | closed(Path, Original)
+
+// A long file as it was first opened. Its checksum is known once it has been read to the end.
+data Original { metadata: unix.Metadata, checksum: u64? }
 
 // Fails unless the story can be opened.
 pub fn find(path: Path?) -> Story {
-  var story = Story { path, kept: none }
-  story.put_back(open(path))
+  book = open(path)
+  var story = Story { size: book.size, path, kept: none }
+  story.put_back(book)
   story
 }
 
-// Starts a reading, which has to be put back before the next.
+// Starts a reading, which has to be put back before the next. It fails, now or before its last
+// part, if it might not be of the story that was first opened.
 pub fn Story.take_out(edit self) -> Storybook {
   claim if succeeds { result.unread == result.size and result.used.is_empty() }
+  claim if succeeds { result.size == old @size }
 
-  book = @kept.take() else return open(@path)
-  book.rewound()
+  kept = @kept.take() else panic("the last reading was put back")
+  book = match take kept {
+    :memory(story) => in_memory(story)
+    :open(file, original) => from_start(file, original)
+    :closed(path, original) => from_start(io.open(path), original)
+  }
+
+  if book.size != @size { panic("what was put back is this story") }
+  book
 }
 
-// A file that can be opened again is closed, since an evening may have more stories than a program
-// may have open files.
+fn from_start(take file: io.File, original: Original) -> Storybook {
+  // This comes before any read, since the name may now lead to a pipe.
+  if is_touched(original.metadata, file_details.metadata_of(file)) { fail file.error(:changed) }
+  in_file(file, original.metadata, :first_story(original.checksum))
+}
+
+// `cp -p` puts `modified` back, but nothing can do that to `changed`. That also moves when the file
+// is renamed or removed.
+fn is_touched(at_first: unix.Metadata, now: unix.Metadata) -> Bool {
+  not now.is_same_file(at_first) or is_written(at_first, now) or now.changed != at_first.changed
+}
+
+fn is_written(at_first: unix.Metadata, now: unix.Metadata) -> Bool {
+  now.size != at_first.size or now.modified != at_first.modified
+}
+
 pub fn Story.put_back(edit self, take book: Storybook) {
-  if @path is none or book.source is :memory(_) { @kept = book }
+  is_finished = book.unread == 0
+  @kept = match take book.source {
+    :memory(story) => :memory(story)
+    :file(story) => {
+      checksum = if is_finished { some(story.checksum) } else { none }
+      original = Original { metadata: story.at_first, checksum }
+      if @path is some(path) { :closed(path, original) } else { :open(take story.file, original) }
+    }
+  }
 }
 
 // Calls `use` on the next `max_bytes` bytes of the story, or on all that are left. It fails instead
@@ -102,25 +132,32 @@ unique type StoryFile {
   input: io.Reader,
   file: io.File,
   at_first: unix.Metadata,
+  wanted: Wanted,
   checksum: u64 = 0,  // of the parts so far
 }
+
+// What a file's parts have to add up to.
+type Wanted = any_one_story | first_story(checksum: u64?)
 
 // Reads the next part. The file is looked at afterward, since it could change between a look and a
 // read.
 fn StoryFile.fill(edit self, count: Size) {
   filled = noticing_shrinks(() => @input.fill(count))
   now = file_details.metadata_of(@file)
-  if filled < count or now.size != @at_first.size or now.modified != @at_first.modified {
-    fail @file.error(:changed)
-  }
+  if filled < count or is_written(@at_first, now) { fail @file.error(:changed) }
 
   @checksum = crc.crc64(@checksum, @input.buffered()[..count])
-
-  // `cp -p` puts `modified` back, but nothing can do that to `changed`. That also moves when the
-  // file is renamed or removed, so then only its bytes can tell whether it's still the same story.
   is_last = @input.position() + count == now.size
-  if is_last and now.changed != @at_first.changed and checksum_of(@file) != @checksum {
-    fail @file.error(:changed)
+  if is_last and not @is_as_wanted(now) { fail @file.error(:changed) }
+}
+
+fn StoryFile.is_as_wanted(self, now: unix.Metadata) -> Bool {
+  match @wanted {
+    :any_one_story => not is_touched(@at_first, now) or checksum_of(@file) == @checksum
+    // Reading a touched file again wouldn't show a write to a part that hadn't been read yet. The
+    // earlier reading's checksum shows a write that moved none of the file's times.
+    :first_story(earlier) =>
+      not is_touched(@at_first, now) and (earlier is none or earlier == @checksum)
   }
 }
 

@@ -28,12 +28,11 @@ test "a story can be read again and again" {
   for _ in 0..3 { expect read_whole(edit story) == bytes }
 }
 
-test "a long story that's replaced between readings is read whole" {
+test "a long story that's replaced between readings is an error" {
   Fs.files["story"] = List.filled(200_000, u8(1))
   var story = find("story")
-  newer = List.filled(each(1, 200_000, 210_000), u8(2))
-  Fs.files["story"] = newer
-  expect read_whole(edit story) == newer
+  io.save("story", List.filled(each(1, 200_000, 210_000), u8(2)))
+  expect read_whole(edit story) fails io.Error { reason: :changed, .. }
 }
 
 test "a long story that's removed between readings is an error" {

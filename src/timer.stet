@@ -32,12 +32,6 @@ pub fn Countdown.new(timer: Timer?) -> Countdown {
   Countdown { slots_left: timer?.slots }
 }
 
-pub fn Countdown.is_up(self) -> Bool {
-  claim result == (@slots_left is some(slots) and slots < 64)
-
-  @slots_left is some(left) and left < block_slots
-}
-
 // Returns whether there's time for all of these blocks, and if so counts that time as gone.
 pub fn Countdown.spend(edit self, blocks: Blocks) -> Bool {
   claim if old @slots_left is some(slots) {

@@ -73,16 +73,25 @@ for arguments, cores in ways:
         assert code == 2 and "changed" in message, (arguments, change, code, message)
         assert receive(light) == (1, b"")
 
+# The lamp can't tell this from a write whose time was put back, and then a removal.
 write("story", old)
 code, light, message = interrupted("send story", 4, give_the_name_to_another_file)
-assert (code, message) == (0, "") and receive(light) == (0, old)
+assert code == 2 and '"story"' in message and receive(light) == (1, b""), (code, message)
 
-# A story that changes before its turn is sent whole.
+
+def give_the_name_to_a_pipe():
+    os.remove("story")
+    os.mkfifo("story")
+
+
+# A story that changes before its turn isn't sent.
 write("first", old)
-write("story", old)
-code, both, message = interrupted("send first story", 4, write_longer_story)
-assert (code, message) == (0, "") and both.startswith(light)
-assert receive(both[len(light) :]) == (0, new)
+light = subprocess.check_output([os.environ["PROGRAM"], "send", "first"])
+for change in changes + [give_the_name_to_another_file, give_the_name_to_a_pipe]:
+    write("story", old)
+    code, evening, message = interrupted("send first story", 4, change)
+    assert (code, evening) == (2, light) and '"story"' in message, (change, code, message)
+os.remove("story")
 
 # The lamp comes back to a story just as `cp` has emptied it, or has written the start of another.
 for size in [0, 4096]:

@@ -78,7 +78,7 @@ os.remove("endless")
 
 # Nor does it open the next story again, which has gone by then.
 write("next", long)
-command = [PROGRAM, "send", "long", "next", "--timer", str(8 * len(telling) + 63)]
+command = [PROGRAM, "send", "long", "next", "--timer", str(16 * len(telling) - 1)]
 with subprocess.Popen(command, bufsize=0, stdout=subprocess.PIPE) as process:
     start = process.stdout.read(1)
     os.remove("next")

@@ -49,6 +49,12 @@ cat long_light long_light > twice
 "$PROGRAM" send --times 2 < long | cmp - twice
 cat long | "$PROGRAM" send --times 2 | cmp - twice
 
+# A pipe that's given twice is told twice.
+printf 'Fox\n' > fox
+printf 'Bear 22\n' > bear
+"$PROGRAM" send fox bear fox -d 2 > fox_bear_fox
+cat fox | "$PROGRAM" send /dev/stdin bear /dev/stdin -d 2 | cmp - fox_bear_fox
+
 # The bear hears it from a file or a pipe.
 cat long story > both
 expect_exit 0 "$PROGRAM" listen evening

@@ -41,6 +41,8 @@ None.
 - `send` opens every story before any light, and exits with 2 if it can't. It reads a pipe, or a
   file of up to 64 KB, just then, so a later change to such a file doesn't matter. It opens a longer
   file again for each telling.
+- A terminal that's given twice is read once, like a pipe. Which names lead to the same thing is
+  settled when `send` starts.
 - A timer of 2^63 slots or more counts as 2^63 - 1, which is 292,000 years of light.
 - `send` doesn't open a file again for a telling that it has no time for, so a change to that file
   isn't an error.

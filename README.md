@@ -58,6 +58,7 @@ story that it found, and `--log` shows what became of the slots, which are count
 
 Every telling is of the story that `send` first opened. It holds a pipe's story, or a file of up to
 64 KB. If a longer file is changed, replaced or even just touched, `send` exits with 2 and names it.
+A pipe or a file that's given twice, under any name, is one story with two turns.
 
 The bear takes the telling that starts earliest, and goes on from its end. Nothing is mended, so
 damage loses each telling that it touches. `listen` exits with 1 if it finds no story, or no story
@@ -199,6 +200,7 @@ the output is taken to be those writes, end to end.
 
 - That each command reads all of its input, from a file or a pipe, and succeeds if that's good.
 - That `send` opens every story before any light, and tells them in the order given, each round.
+- That a pipe or a file that's given twice is told twice. test/names.py draws such rounds.
 - Reading the timer's number, and that `send` reads no story that it has no time for. test/timer.py
   also compares whole evenings with and without a timer.
 - That every telling is of the story that `send` first opened, and that `send` and `report` stop if

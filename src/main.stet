@@ -135,17 +135,12 @@ fn send(options: Send) {
   if Terminal.is_terminal(:output) { fail Failure.binary_to_terminal }
   streaming(() => {
     sending.print_evening(
-      find_stories(options.stories),
+      storybook.find_round(options.stories.map(file => file.path())),
       options.rounds(),
       options.timer,
       options.dimmer,
     )
   })
-}
-
-fn find_stories(files: [cli.File]) -> List<storybook.Story> {
-  if files.is_empty() { return [storybook.find(none)] }
-  files.map(file => storybook.find(file.path()))
 }
 
 fn receive(options: Receive) {

@@ -190,6 +190,8 @@ test "send blinks the stories in order, round after round" with scenarios {
     expect evening.exit_code == 0 and evening.stdout.bytes == concat([fox, bear, fox, bear])
     expect run_command("send --times 3 -d 2", input: "Fox\n").stdout.bytes
       == concat([fox, fox, fox])
+    expect run_command("send fox bear ./fox fox bear -d 2").stdout.bytes
+      == concat([fox, bear, fox, fox, bear])
   })
 }
 

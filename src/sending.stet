@@ -8,7 +8,7 @@ import ./frame { Wrapper, frame_of }
 import ./lamp
 import ./output { print }
 import ./recording { block_bytes, blocks_in, carries, is_recording, is_steady }
-import ./storybook { Story, Storybook }
+import ./storybook { Round, Storybook }
 import ./timer { Countdown, Timer }
 
 // This makes 512 KB of light, which stays in a core's cache until it's written.
@@ -56,8 +56,8 @@ pub data TimerTooShort { needed: Int }
 
 // Tells the stories in order, and the whole round `times` times, or until the next telling can't
 // end before the timer does. Each is none if there's no such limit.
-pub fn print_evening(take stories: List<Story>, times: Int?, timer: Timer?, dimmer: Dimmer) {
-  require not stories.is_empty()
+pub fn print_evening(take round: Round, times: Int?, timer: Timer?, dimmer: Dimmer) {
+  require not round.turns.is_empty()
   require if times is some(rounds) { rounds >= 1 }
 
   // Every block of the evening has exactly the chosen number of lit slots, even if it's cut short.
@@ -86,25 +86,27 @@ pub fn print_evening(take stories: List<Story>, times: Int?, timer: Timer?, dimm
 
   // There's a telling for each story in each round, unless the time is up first.
   claim if succeeds and times is some(rounds) {
-    print_light.calls.size <= rounds * (old stories).size
+    print_light.calls.size <= rounds * (old round).turns.size
   }
 
   claim if succeeds {
     Countdown.spend returned false
-      or (times is some(rounds) and print_light.calls.size == rounds * (old stories).size)
+      or (times is some(rounds) and print_light.calls.size == rounds * (old round).turns.size)
   }
 
   // This is chosen once, since `cores.count` goes down when a telling limits the cores.
   crew = crew_size(dimmer)
-  var countdown = Countdown.new(timer), round = 0
-  while times != round {
-    invariant stories.size == (old stories).size and print_light.calls.size == round * stories.size
+  var countdown = Countdown.new(timer), rounds_told = 0
+  while times != rounds_told {
+    invariant round.turns == (old round).turns
+    invariant print_light.calls.size == rounds_told * round.turns.size
     invariant Countdown.spend.calls.size == print_light.calls.size
 
-    for turn, edit story in stories {
+    for turn, position in round.turns {
+      edit story = round.stories[position]
       blocks = recording.blocks_for(story.size, dimmer)
       if not countdown.spend(blocks) {
-        if round == 0 and turn == 0 { fail TimerTooShort { needed: blocks * block_slots } }
+        if rounds_told == 0 and turn == 0 { fail TimerTooShort { needed: blocks * block_slots } }
         return
       }
 
@@ -112,7 +114,7 @@ pub fn print_evening(take stories: List<Story>, times: Int?, timer: Timer?, dimm
       story.put_back(told)
     }
 
-    round += 1
+    rounds_told += 1
   }
 }
 

@@ -41,6 +41,36 @@ fn in_memory(take story: List<u8>) -> Storybook {
   Storybook { size: story.size, unread: story.size, source: :memory(story) }
 }
 
+// The stories of an evening. Each turn is a position in `stories`.
+pub unique data Round { stories: List<Story>, turns: List<Size> }
+
+// Fails unless every story can be opened. A pipe can only be read once, so paths that lead to the
+// same pipe or file share one story. With no paths, the round is standard input.
+pub fn find_round(paths: [Path]) -> Round {
+  if paths.is_empty() { return Round { stories: [find(none)], turns: [0] } }
+
+  // These come first, since a pipe may take a long time, and a removed file's inode can be reused.
+  identities = paths.map(path => identity_of(path))
+  var round = Round { stories: [], turns: [] }, positions = Map<Identity, Size>()
+  for i, identity in identities {
+    new = round.stories.size
+    position = if identity is some(known) { positions.get_or_insert(known, new) } else { new }
+    if position == new { round.stories.push(find(paths[i])) }
+    round.turns.push(position)
+  }
+
+  round
+}
+
+data Identity { device: Int, inode: Int }
+
+// This doesn't open the path, which would let a named pipe's next writer in. If the path can't be
+// looked at, opening it will say why.
+fn identity_of(path: Path) -> Identity? {
+  stat = try (io.stat(path) catch _ { none })
+  Identity { device: stat.device, inode: stat.inode }
+}
+
 // A story that can be read any number of times, and is the same each time. With no path, it's
 // standard input.
 pub unique type Story { pub readonly size: Size, path: Path?, kept: Kept? }
@@ -53,7 +83,7 @@ unique type Kept = memory(List<u8>) | open(io.File, Original) | closed(Path, Ori
 data Original { metadata: unix.Metadata, checksum: u64? }
 
 // Fails unless the story can be opened.
-pub fn find(path: Path?) -> Story {
+fn find(path: Path?) -> Story {
   book = open(path)
   var story = Story { size: book.size, path, kept: none }
   story.put_back(book)

@@ -152,6 +152,35 @@ test "show draws the blocks that are asked for" with scenarios {
   })
 }
 
+// The numbers of the blocks that `show` marks.
+fn marked(light: [u8], options: Str) -> List<Int> {
+  result = run_command("show {options}", input: light)
+  expect result.exit_code == 0 and result.stderr == ""
+  result.stdout.lines()
+    .filter(line => line.ends_with(" lit  <- wrongly lit"))
+    .map(line => line.trim().cut(' ').0.to_int() else panic("a line starts with its number"))
+}
+
+test "show marks a damaged first block, and not the good ones" with scenarios {
+  with_tool(() => {
+    var light = record("Fox\n", 2)
+    light[2] ^= 1
+    expect marked(light, "-n 3") == [0] and marked(light, "") == [0]
+  })
+}
+
+test "show follows a turn of the dial, wherever it starts to draw" with scenarios {
+  with_tool(() => {
+    expect marked(record("Fox\n", 2) + record("Bear\n", 32), "-n 99") == []
+
+    var light = record("Fox\n", 2) + record("Cat!\n", 3)
+    expect marked(light, "--from 14 -n 4") == []
+    for block in 24..=28 { light.store_le64(block * 8, 0) }
+    light.store_le64(29 * 8, 0b11)
+    expect marked(light, "--from 27 -n 5") == [27, 28, 29]
+  })
+}
+
 test "report has a line for every setting" with scenarios {
   with_tool(() => {
     result = run_command("report story")

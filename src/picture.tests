@@ -41,3 +41,53 @@ test "the first block that's marked is the one that the bear names as wrongly li
 
   panic("three blocks are too few for a story")
 }
+
+fn marked_numbers(blocks: [u64], from: Size, count: Size) -> List<Int> {
+  lines = drawn(blocks, from, count).lines()
+  List
+    .filled_by(lines.size, i => from + i)
+    .filter(number => lines[number - from].ends_with("<- wrongly lit"))
+}
+
+test "recordings laid end to end have no marks, whatever their settings" (
+  tellings: [(u8, Dimmer); 3],
+  from: u8,
+) {
+  blocks = tellings.flat_map(((size, dimmer)) => whole.send(List.filled(size % 32, size), dimmer))
+  expect marked_numbers(blocks, Int(from) % blocks.size, blocks.size) == []
+}
+
+// This follows README.md's rule, from block 0 on.
+fn plain_marked_numbers(counts: [Int]) -> List<Int> {
+  var marked = List<Int>(), setting = counts.first() else return []
+  for number, count in counts {
+    group = counts[number / 8 * 8..].first_items(8)
+    for shared in 1..=63 {
+      if group.count(other => other == shared) >= 5 { setting = shared }
+    }
+
+    if count != setting or count == 0 or count == 64 { marked.push(number) }
+  }
+
+  marked
+}
+
+table Glow  | lit: Int {
+  off       | 0
+  dimmest   | 1
+  dim       | 2
+  brightest | 63
+  on        | 64
+}
+
+// Runs of equally bright blocks make groups with and without a setting of their own.
+test "a block is marked just if the rule says so, wherever the drawing starts" (
+  runs: [(Glow, u8); 9],
+) {
+  counts = runs.flat_map(((glow, length)) => List.filled(length % 7, glow.lit))
+  blocks = counts.map(lit => if lit == 0 { u64(0) } else { u64.max_value() >> (64 - lit) })
+  marked = plain_marked_numbers(counts)
+  for from in 0..=blocks.size {
+    expect marked_numbers(blocks, from, 10) == marked.filter(number => from <= number < from + 10)
+  }
+}

@@ -23,15 +23,16 @@ None.
     a timer.
 12. Within an evening, every whole telling of a story is the same story: the one that `send` first
     opened. If that can't be, `send` exits with 2 and names the file.
+13. `show` marks no block of undamaged recordings laid end to end, whatever their settings.
 
 ## Other rules
 - `send` won't write a recording to a terminal, and exits with 2.
 - An empty story is a story: it's sent in a frame like any other. An empty recording is refused.
 - `receive` accepts exactly one telling. Any block after the story's end has it refused.
-- A block is "wrongly lit" if its count of lit slots differs from that of its telling's first block,
-  or if it's fully on or fully off.
-- `show` draws damaged recordings too, unless they stop partway through a block. If the first block
-  is fully on or fully off, it marks every block as wrongly lit, since there's no setting to match.
+- To the bear, a block is "wrongly lit" if its count of lit slots differs from that of its telling's
+  first block, or if it's fully on or fully off. `show` has its own rule, which README.md gives.
+- `show` draws damaged recordings too, unless they stop partway through a block. A last group of fewer
+  than eight blocks still needs five alike to have a setting of its own.
 - `send` writes a long story's light as it reads the file. If a read fails partway, it exits with 2,
   and the light that it has written is cut short, so the bear refuses it.
 - It does the same if that file has been touched in any way since `send` first opened it, even by

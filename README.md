@@ -37,6 +37,11 @@ from 1 to 63. The story is carried by *which* slots are lit.
 The seconds are the simulated lamp's. On four cores, that whole report takes about 0.15 s. A story
 can be any bytes.
 
+`show` takes the blocks in groups of eight from block 0, whatever `--from` is. A count from 1 to 63
+that five or more blocks of a group share is that group's setting. Any other group keeps the setting
+before it, which at the start is block 0's count. A block is marked "wrongly lit" if it differs from
+its group's setting, or is fully on or fully off.
+
 The exit code is 1 if a story is refused or doesn't arrive, 2 for a bad command line or input that
 can't be read, and 3 if the output can't be written.
 
@@ -82,6 +87,8 @@ there's no light, and `send` exits with 2:
 ## Limits
 
 - The bear takes each telling's setting from its first block, and the dial may not move within one.
+- To `show`, five blocks of a group that are wrong alike look like a turn of the dial. It marks the
+  group's good blocks, and not those.
 - A story can be crafted so that its light contains another's telling. If the outer one isn't whole,
   the inner one counts, and `listen` tells a story that the lamp was never given.
 - `send` doesn't read an untouched file ahead of its first telling, so until that ends, it knows of
@@ -170,6 +177,11 @@ The bear
   starts inside an earlier one that it took. The tellings that it takes don't overlap.
 - It fails if it has found no story, or no story N, and a refusal prints no story. That it's refused
   for no other reason is proved just for its last step, which prints what it found.
+
+`show`
+- Its choice of marks spares every group of eight that's evenly lit at some setting, as all the
+  groups of a recording are, and includes every block that's fully on or fully off. The rest of its
+  rule, and drawing the marks, are only tested.
 
 `report`
 - A setting's line says "arrived" only if the bear accepted the same bytes, and every block had the

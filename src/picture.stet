@@ -4,8 +4,7 @@ import ./dimmer { Dimmer }
 import ./packing { group_size }
 
 // Draws up to `count` blocks, starting at number `from`. Each line ends with the block's count of
-// lit slots, and is marked if it's fully on or off, or the first block of all has a different
-// count.
+// lit slots, and is marked if it's fully on or off, or differs from its group's setting.
 pub fn draw<E>(blocks: [u64], from: Size, count: Size, add: fn([u8]) fails E) {
   number_width = "{blocks.size}".size
   for i, is_marked in marks(blocks, from, count) {
@@ -42,11 +41,35 @@ fn marks(blocks: [u64], from: Size, count: Size) -> List<Bool> {
   }
 
   var marked = List<Bool>()
+  if from >= blocks.size { return marked }
+  var setting = setting_before(blocks, from / group_size)
   for number in from..min(from + count, blocks.size) {
-    marked.push(Dimmer.of(blocks[0].count_ones()) != blocks[number].count_ones())
+    setting = shared_setting(blocks, number / group_size) else setting
+    lit = blocks[number].count_ones()
+    marked.push(lit != setting or lit is 0 | 64)
   }
 
   marked
+}
+
+// The setting that a group keeps if it has none of its own.
+fn setting_before(blocks: [u64], group: Size) -> Int {
+  for earlier in reverse 0..group {
+    if shared_setting(blocks, earlier) is some(setting) { return setting }
+  }
+
+  blocks[0].count_ones()
+}
+
+// The setting that five or more of a group's blocks share. The last group may be short.
+fn shared_setting(blocks: [u64], group: Size) -> Dimmer? {
+  members = blocks[group * group_size..].first_items(group_size)
+  for block in members {
+    lit = block.count_ones()
+    if members.count(other => other.count_ones() == lit) >= 5 { return Dimmer.of(lit) }
+  }
+
+  none
 }
 
 fn slots(block: u64) -> Text {

@@ -1,11 +1,14 @@
 #!/usr/bin/env python3
-"""Times the built program's light through a pipe, for short stories and for a long one."""
+"""Times the built program's light through a pipe, for short stories and for a long one.
+The argument is how many minutes of light to send each time."""
 import os
+import random
 import subprocess
+import sys
 import time
 
 PROGRAM = os.environ["PROGRAM"]
-HOUR = 3_600_000_000
+SLOTS = 60_000_000 * int(sys.argv[1] if sys.argv[1:] else 10)
 
 
 def write(name, data):
@@ -13,18 +16,18 @@ def write(name, data):
         file.write(data)
 
 
-def seconds_for(arguments, slots):
-    command = f'"$PROGRAM" send {arguments} --timer {slots} | cat > /dev/null'
+def seconds_for(arguments):
+    command = f'"$PROGRAM" send {arguments} --timer {SLOTS} | cat > /dev/null'
     start = time.monotonic()
     subprocess.run(["bash", "-o", "pipefail", "-c", command], check=True)
     return time.monotonic() - start
 
 
-def expect_quick(stories, dimmer, slots):
+def expect_quick(stories, dimmer):
     """The two take turns, and may try again, since other work can hold up either."""
     tries = []
     for _ in range(5):
-        long, short = (seconds_for(f"{names} -d {dimmer}", slots) for names in ["long", stories])
+        long, short = (seconds_for(f"{names} -d {dimmer}") for names in ["long", stories])
         if short <= 3 * long:
             return
         tries.append((short, long))
@@ -37,4 +40,12 @@ write("fox", b"Fox\n")
 write("bear", b"Bear\n")
 
 for stories in ["story", "fox bear"]:
-    expect_quick(stories, 32, HOUR)
+    expect_quick(stories, 32)
+
+# That's so for any round of short stories, from the empty one up to 64 KB, at any setting.
+rng = random.Random(1)
+for bits in range(0, 17, 2):
+    names = [f"short{i}" for i in range(rng.choice([1, 3, 300]))]
+    for name in names:
+        write(name, rng.randbytes(rng.randint(0, 2**bits)))
+    expect_quick(" ".join(names), rng.choice([1, 63, rng.randint(2, 62)]))

@@ -1,0 +1,10 @@
+#!/bin/sh
+# Runs test/nights.py for an hour of light, on the built program whose whole path is in $PROGRAM.
+# Use what `stet build` makes. The gate's build is so slow at a long story that it's easy to match.
+set -eu
+
+script=$(realpath "$(dirname "$0")/../test/nights.py")
+folder=$(mktemp -d)
+trap 'rm -r "$folder"' EXIT
+cd "$folder"
+python3 "$script" 60

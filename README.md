@@ -113,6 +113,11 @@ machine whose times vary by about a third. A report on 32 MB takes 1.2 s and 7 M
 At 1 and 63 the light comes to 2.1 GB, and most of the time is the system's, copying it. Without
 AVX-512 the report takes five or six times as long.
 
+An hour of light at 32 takes about 0.45 s through a pipe with a 3 MB story, and under 0.3 s with
+short ones, in memory that doesn't grow with the timer. `send` works out the light of each story of
+up to 64 KB once, and keeps it, until that has cost 16 MB more than the stories themselves. Any
+further ones are worked out for each telling, which is slower.
+
 `listen` uses one core, and waits for the light to end. It takes under 0.1 s for a whole telling of
 4 MB. If no telling is whole, it has to try every slot. Then 4 MB of made-up stories take 0.1 s at
 32, and under 2 s at 1 or 63. Zeros take up to about 3 s. The time grows in step with the light.
@@ -218,6 +223,8 @@ the output is taken to be those writes, end to end.
 - That every telling is of the story that `send` first opened, and that `send` and `report` stop if
   a long story's file changes. The tests draw changes to a simulated file, and test/changing.py
   changes real ones under the built program. "Limits" above says which changes are missed.
+- That short stories are quick to send. test/nights.py times them against a long one, and
+  slow/nights.sh does so for a whole hour of light. Their memory was only measured by hand.
 - `listen`'s log, and its count of lost slots. The count, and the tellings that the log is written
   from, are also compared with a plain bear's, on evenings with damage, noise and turns of the dial.
 - How long `listen` takes. test/evening.py gives it 4 MB with no whole telling, and slow/evenings.sh

@@ -1,6 +1,8 @@
-// Turns each story into a recording as it's read, so that neither has to be held in memory.
+// Sends an evening. A long story is turned into a recording as it's read, so that neither has to be
+// held in memory.
 import cores
 import io
+import ./batches { Batch, Recording }
 import ./binomials { block_slots }
 import ./crews
 import ./dimmer { Dimmer, Width, bits_per_block }
@@ -8,7 +10,7 @@ import ./frame { Wrapper, frame_of }
 import ./lamp
 import ./output { print }
 import ./recording { block_bytes, blocks_in, carries, is_recording, is_steady }
-import ./storybook { Round, Storybook }
+import ./storybook { Round, Story, Storybook }
 import ./timer { Countdown, Timer }
 
 // This makes 512 KB of light, which stays in a core's cache until it's written.
@@ -65,56 +67,118 @@ pub fn print_evening(take round: Round, times: Int?, timer: Timer?, dimmer: Dimm
   claim never uses Stdout except [print]
 
   // It prints nothing but whole tellings, and an evening that succeeds has at least one.
-  claim never uses print except [print_light]
-  claim if succeeds { print_light.calls.size >= 1 }
+  claim never uses print except [tell, Batch.flush]
+  claim if succeeds { tell.calls.size >= 1 }
+
+  // No telling is left waiting in the batch.
+  claim Batch.new.calls.size <= 1
+  claim if succeeds {
+    after tell returned _ { Batch.flush returned _ }
+  }
 
   // The evening's one countdown has had time for each of them, and the first that it has no time
   // for ends the evening.
   claim Countdown.new.calls.size <= 1
   claim before Countdown.new(set) { set == timer }
-  claim before Countdown.spend(_, _) { Countdown.spend.calls.size == print_light.calls.size }
-  claim before print_light(book, setting, _) {
-    Countdown.spend.calls.size == print_light.calls.size + 1
+  claim before Countdown.spend(_, _) { Countdown.spend.calls.size == tell.calls.size }
+  claim before tell(story, batch, _) {
+    Countdown.spend.calls.size == tell.calls.size + 1
       and last Countdown.spend(_, blocks) returned true
-      and blocks == blocks_in(book.size, dimmer)
-      and setting == dimmer
+      and blocks == blocks_in(story.size(), dimmer)
+      and batch.dimmer == dimmer
   }
 
-  claim if fails TimerTooShort { .. } {
-    Countdown.spend returned false and print_light.calls.size == 0
-  }
+  claim if fails TimerTooShort { .. } { Countdown.spend returned false and tell.calls.size == 0 }
 
   // There's a telling for each story in each round, unless the time is up first.
-  claim if succeeds and times is some(rounds) {
-    print_light.calls.size <= rounds * (old round).turns.size
-  }
+  claim if succeeds and times is some(rounds) { tell.calls.size <= rounds * (old round).turns.size }
 
   claim if succeeds {
     Countdown.spend returned false
-      or (times is some(rounds) and print_light.calls.size == rounds * (old round).turns.size)
+      or (times is some(rounds) and tell.calls.size == rounds * (old round).turns.size)
   }
 
   // This is chosen once, since `cores.count` goes down when a telling limits the cores.
   crew = crew_size(dimmer)
+  turns = take round.turns
+  var stories = prepare(take round.stories, dimmer), batch = Batch.new(dimmer)
   var countdown = Countdown.new(timer), rounds_told = 0
   while times != rounds_told {
-    invariant round.turns == (old round).turns
-    invariant print_light.calls.size == rounds_told * round.turns.size
-    invariant Countdown.spend.calls.size == print_light.calls.size
+    invariant tell.calls.size == rounds_told * turns.size
+    invariant Countdown.spend.calls.size == tell.calls.size
 
-    for turn, position in round.turns {
-      edit story = round.stories[position]
-      blocks = recording.blocks_for(story.size, dimmer)
+    for turn, position in turns {
+      edit story = stories[position]
+      blocks = recording.blocks_for(story.size(), dimmer)
       if not countdown.spend(blocks) {
         if rounds_told == 0 and turn == 0 { fail TimerTooShort { needed: blocks * block_slots } }
-        return
+        return batch.flush()
       }
 
-      told = print_light(story.take_out(), dimmer, crew)
-      story.put_back(told)
+      tell(edit story, edit batch, crew)
     }
 
     rounds_told += 1
+  }
+
+  batch.flush()
+}
+
+unique type Prepared = recorded(Recording) | streamed(Story)
+
+fn Prepared.size(self) -> Size {
+  match self {
+    :recorded(recorded) => recorded.story_size
+    :streamed(story) => story.size
+  }
+}
+
+// At a dim setting, a recording is ten times its story's size. This is how much more memory the
+// recordings may take than the stories that they replace.
+const room_for_recordings = 16 * 1024 * 1024
+
+// Records the short stories, while there's room.
+fn prepare(take stories: List<Story>, dimmer: Dimmer) -> List<Prepared> {
+  var prepared = List<Prepared>(), room = room_for_recordings
+  for story in take stories {
+    growth = recording.blocks_for(story.size, dimmer) * block_bytes - story.size
+    if story.size <= storybook.max_small_file and growth <= room {
+      room -= growth
+      var short = story, book = short.take_out()
+      prepared.push(:recorded(book.with_next(book.size, whole => Recording.of(whole, dimmer))))
+    } else {
+      prepared.push(:streamed(story))
+    }
+  }
+
+  prepared
+}
+
+// Sends one telling, after those that are in the batch.
+fn tell(edit story: Prepared, edit batch: Batch, crew: Int) {
+  claim batch.dimmer == old batch.dimmer
+  claim before print(light) {
+    light.size % block_bytes == 0 and is_steady(light, old batch.dimmer)
+  }
+
+  claim never uses Stdout except [print]
+
+  // It sends the story once, in one of these two ways.
+  claim never uses print except [Batch.add, Batch.flush, print_light]
+  claim Batch.add.calls.size + print_light.calls.size <= 1
+  claim if succeeds { Batch.add returned _ or print_light returned _ }
+  claim before Batch.add(_, telling) { telling.story_size == (old story).size() }
+  claim before print_light(book, setting, _) {
+    book.size == (old story).size() and setting == old batch.dimmer and Batch.flush returned _
+  }
+
+  match edit story {
+    :recorded(recorded) => batch.add(recorded)
+    :streamed(long) => {
+      batch.flush()
+      told = print_light(long.take_out(), batch.dimmer, crew)
+      long.put_back(told)
+    }
   }
 }
 

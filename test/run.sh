@@ -76,6 +76,10 @@ for unreadable in missing .; do
 done
 
 if [ -w /dev/full ]; then
+  for length in '--times 1' '--timer 99999999999999'; do
+    expect_exit 3 sh -c '"$PROGRAM" send story $0 > /dev/full' "$length"
+    expect_text err 'the output is incomplete'
+  done
   expect_exit 3 sh -c '"$PROGRAM" receive light > /dev/full'
   expect_text err 'the output is incomplete'
   expect_exit 3 sh -c '"$PROGRAM" listen light > /dev/full'

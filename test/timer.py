@@ -63,6 +63,21 @@ for command in ["send < long", "cat long | send"]:
 
 assert run('send fox --timer 600 | "$PROGRAM" receive') == b"Fox\n"
 
+# Short tellings are gathered into batches, and keep their places among the long ones. At dimmer 1,
+# there isn't room to keep the light of all 40 of the largest short stories.
+sizes = [0, 4, 525, 20_000, 65_537] + 40 * [65_536]
+for number, size in enumerate(sizes):
+    write(f"s{number}", rng.randbytes(size))
+for dimmer in [1, 32]:
+    alone = [run(f"send s{number} -d {dimmer}") for number in range(len(sizes))]
+    for numbers in [[0, 1, 2], rng.choices(range(5), k=9), rng.sample(range(45), k=45)]:
+        command = f"send {' '.join(f's{number}' for number in numbers)} -d {dimmer}"
+        tellings = [alone[number] for number in numbers]
+        times = 2 + 1_000_000 // sum(map(len, tellings))
+        evening = run(f"{command} --times {times}")
+        assert evening == b"".join(times * tellings), command
+        expect_whole(command, times * tellings, rng.randrange(4 * len(evening), 8 * len(evening)))
+
 # The bear hears the tellings that ended in time, and loses no slots.
 write("light", run(f"send fox long --timer {512 + 8 * len(telling) - 1}"))
 heard = subprocess.run([PROGRAM, "listen", "light"], capture_output=True)

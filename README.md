@@ -154,11 +154,13 @@ The lamp
 - Every block that `send` prints has exactly the chosen number of lit slots, even if the run then
   fails. No block is fully on or fully off.
 - When `send` succeeds, it has printed one or more whole recordings, and nothing else.
-- The light never lasts longer than the timer.
+- The light never lasts longer than the timer. The timer is refused as too short only if the first
+  telling doesn't fit, and then there's no light.
 - The lamp doesn't stop early, unless the run fails. It sends as many tellings as there are stories
   times rounds, or else goes on until the next telling would end after the timer.
 - So with a timer, every telling that would have ended in time is sent in its usual place, as long
-  as the stories take their turns in the order given, with none skipped. That order is only tested.
+  as the stories take their turns in the order given, with none skipped. That order is only tested,
+  and so is that each recording is of the story whose turn it is.
 
 The bear
 - It accepts a story only if every block has the same number of lit slots. It never accepts an empty
@@ -210,8 +212,10 @@ the output is taken to be those writes, end to end.
 - The build checks every entry that's used in the tables of binomials, patterns, guesses and
   layouts. The proofs start from those checks, and not from the code that fills the tables.
 - Each run checks that stretches of light reach the bear in order, that a frame gets as many bytes
-  as its length says, and that a second reading has as many parts as the first. It also checks any
-  index or sum that the compiler couldn't prove safe. A failure there is a panic.
+  as its length says, and that a second reading has as many parts as the first. `send` checks that a
+  story keeps its size, that a kept recording has the evening's setting, and that several cores
+  print no more of a telling than the timer allowed for. Each run also checks any index or sum that
+  the compiler couldn't prove safe. A failure there is a panic.
 
 ## What's only tested
 

@@ -81,6 +81,10 @@ pub fn print_evening(take round: Round, times: Int?, timer: Timer?, dimmer: Dimm
   claim Countdown.new.calls.size <= 1
   claim before Countdown.new(set) { set == timer }
   claim before Countdown.spend(_, _) { Countdown.spend.calls.size == tell.calls.size }
+  claim before Countdown.spend(_, blocks) {
+    last Prepared.size returned size and blocks == blocks_in(size, dimmer)
+  }
+
   claim before tell(story, batch, _) {
     Countdown.spend.calls.size == tell.calls.size + 1
       and last Countdown.spend(_, blocks) returned true
@@ -196,6 +200,9 @@ fn print_light(take story: Storybook, dimmer: Dimmer, crew: Int) -> Storybook {
     print_alone(dimmer: dimmer) returned _ or print_with_crew(dimmer: dimmer) returned _
   }
 
+  claim before print_alone(pieces, _) { pieces.story.size == (old story).size }
+  claim before print_with_crew(pieces, _, _) { pieces.story.size == (old story).size }
+
   width = bits_per_block(dimmer)
   wrapper = Wrapper.new(story.size, width)
   is_short = story.size <= groups_per_piece * width
@@ -255,11 +262,12 @@ fn print_with_crew(take pieces: Pieces, dimmer: Dimmer, crew: Int) -> (Printer, 
   claim never uses print except [Printer.add]
 
   cores.at_most(crew)
+  blocks_left = recording.blocks_for(pieces.story.size, dimmer)
   cores.fold_stream(
     pieces,
     Pieces.next,
     :in_order,
-    Printer { dimmer },
+    Printer { dimmer, blocks_left },
     piece => Blinked.of(piece, dimmer),
     (edit so_far, take blinked) => so_far.add(blinked, dimmer),
   )
@@ -280,6 +288,7 @@ fn Blinked.of(piece: [u8], dimmer: Dimmer) -> Blinked {
 
 type Printer {
   dimmer: Dimmer,
+  blocks_left: Int,                             // of those that the timer has allowed for
   light: ProofOnly<List<u8>> = proof_only([]),  // all that it has printed
   bytes: ProofOnly<List<u8>> = proof_only([]),  // the start of the frame, which that carries
 }
@@ -287,11 +296,14 @@ type Printer {
 
 fn Printer.add(edit self, blinked: Blinked, dimmer: Dimmer) {
   require @dimmer == dimmer, blinked.dimmer == dimmer
+  require blinked.light.size / block_bytes <= @blocks_left
+  claim before print(light) { light.size <= old @blocks_left * block_bytes }
   claim before print(light) { light.size % block_bytes == 0 and is_steady(light, dimmer) }
   claim if succeeds { io.printed() is some(light) and @light == old @light + light }
   claim if succeeds { @bytes == old @bytes + blinked.bytes }
 
   print(blinked.light)
+  @blocks_left -= blinked.light.size / block_bytes
   proof recording.light_joins(@light, @bytes, blinked.light, blinked.bytes, dimmer)
   (@light, @bytes) = (proof_only(@light + blinked.light), proof_only(@bytes + blinked.bytes))
 }

@@ -47,6 +47,8 @@ pub unique data Round { stories: List<Story>, turns: List<Size> }
 // Fails unless every story can be opened. A pipe can only be read once, so paths that lead to the
 // same pipe or file share one story. With no paths, the round is standard input.
 pub fn find_round(paths: [Path]) -> Round {
+  claim if succeeds { result.turns.size == max(paths.size, 1) }
+
   if paths.is_empty() { return Round { stories: [find(none)], turns: [0] } }
 
   // These come first, since a pipe may take a long time, and a removed file's inode can be reused.

@@ -44,7 +44,6 @@ spec fn are_recordings(light: [u8], stories: [List<u8>], dimmer: Dimmer) -> Bool
 pub fn Batch.new(dimmer: Dimmer) -> Batch {
   claim result.dimmer == dimmer and result.light.is_empty()
 
-  proof recording.nothing_carries_nothing(dimmer)
   Batch { dimmer }
 }
 
@@ -92,7 +91,6 @@ pub fn Batch.flush(edit self) {
   )
 
   print(@light)
-  proof recording.nothing_carries_nothing(@dimmer)
   @light.clear()
   @stories = proof_only([])
 }

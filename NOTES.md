@@ -31,12 +31,12 @@ None.
 - `receive` accepts exactly one telling. Any block after the story's end has it refused.
 - To the bear, a block is "wrongly lit" if its count of lit slots differs from that of its telling's
   first block, or if it's fully on or fully off. `show` has its own rule, which README.md gives.
-- `show` draws damaged recordings too, unless they stop partway through a block. A last group of fewer
-  than eight blocks still needs five alike to have a setting of its own.
+- `show` draws damaged recordings too, unless they stop partway through a block. A last group of
+  fewer than eight blocks still needs five alike to have a setting of its own.
 - `send` writes a long story's light as it reads the file. If a read fails partway, it exits with 2,
   and the light that it has written is cut short, so the bear refuses it.
 - It does the same if that file has been touched in any way since `send` first opened it, even by
-  a rename, a removal or `chmod`. It finds that out during a telling of that story, or just before.
+  a rename, a removal or `chmod`. If that was before the telling began, none of it is sent.
 - `report` exits with 2 if its file gets a new size or modification time before it has all been
   read. If it has been touched in another way, it's read once more, and has to be the same.
 - `send` opens every story before any light, and exits with 2 if it can't. It reads a pipe, or a

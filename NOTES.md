@@ -27,6 +27,8 @@ None.
 
 ## Other rules
 - `send` won't write a recording to a terminal, and exits with 2.
+- If the output's reader goes away, a command ends quietly with 141. But where SIGPIPE is ignored,
+  `invent`, `show` and `report` say that the output is incomplete, and exit with 3.
 - An empty story is a story: it's sent in a frame like any other.
 - A terminal that's given to `send` twice is read once, like a pipe. Which names lead to the same
   thing is settled when `send` starts.

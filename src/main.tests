@@ -52,6 +52,33 @@ test "a refused story prints nothing but the reason" with scenarios {
   })
 }
 
+fn light_with(blocks: [u64]) -> List<u8> {
+  var light = List<u8>()
+  light.put_le64s(blocks, block => block)
+  light
+}
+
+// The recording of "Fox\n" at dimmer 2. It's written out so that it doesn't depend on the lamp.
+const fox_blocks: List<u64> = [
+  0xa, 0x3, 0x3, 0x3, 0x3, 0x3, 0x4020, 0x40000400, 0x1000000004, 0x100040000, 0x42000000, 0x11,
+  0x1400000000, 0x200000002, 0x2000020000, 0x4400000000,
+]
+
+test "a known recording is told, unless a slot is added or a block is changed" with scenarios {
+  with_tool(() => {
+    write_file("light", light_with(fox_blocks))
+    expect run_command("receive light") == CommandResult { stdout: "Fox\n" }
+
+    var brighter = copy fox_blocks, changed = copy fox_blocks
+    brighter[5] |= 1 << 40
+    changed[7] = 0b101
+    expect run_command("receive", input: light_with(brighter))
+      == refusal("block 5 has 3 lit slots, but block 0 has 2")
+    expect run_command("receive", input: light_with(changed))
+      == refusal("the checksum doesn't match")
+  })
+}
+
 // The bear comes in late, a slot is flipped, and the dial is turned partway through a telling.
 fn broken_evening() -> List<u8> {
   (fox, bear) = ("Fox\n", "Bear 22\n")
@@ -127,6 +154,10 @@ test "there's no story 0, and no log of one story" with scenarios {
       result = run_command("listen {options}", input: record(bedtime, 5))
       expect result.exit_code == 2 and result.stdout == "" and result.stderr.contains("--story")
     }
+
+    write_file("light", light_with(fox_blocks))
+    both = run_command("listen light --story 1 --log")
+    expect both.exit_code == 2 and both.stdout == "" and both.stderr.contains("together")
   })
 }
 
@@ -149,6 +180,38 @@ test "show draws the blocks that are asked for" with scenarios {
     expect run_command("show light").stdout.count("1 lit\n") == 16
     expect run_command("show light --from 1 -n 1")
       == CommandResult { stdout: " 1  ●{"·".repeat(63)}  1 lit\nThe recording has 48 blocks.\n" }
+  })
+}
+
+test "a last group of four blocks keeps the setting before it" with scenarios {
+  with_tool(() => {
+    var blocks = fox_blocks[..8] + [0b10101, 0b111, 0b111, 0b111]
+    blocks[0] = 0
+    write_file("light", light_with(blocks))
+    drawing = """
+       0  ································································  0 lit  <- wrongly lit
+       1  ●●······························································  2 lit
+       2  ●●······························································  2 lit
+       3  ●●······························································  2 lit
+       4  ●●······························································  2 lit
+       5  ●●······························································  2 lit
+       6  ·····●········●·················································  2 lit
+       7  ··········●···················●·································  2 lit
+       8  ●·●·●···························································  3 lit  <- wrongly lit
+       9  ●●●·····························································  3 lit  <- wrongly lit
+      10  ●●●·····························································  3 lit  <- wrongly lit
+      11  ●●●·····························································  3 lit  <- wrongly lit
+      The recording has 12 blocks.
+
+      """
+    expect run_command("show light") == CommandResult { stdout: drawing }
+  })
+}
+
+test "show refuses light that stops partway through a block" with scenarios {
+  with_tool(() => {
+    expect run_command("show", input: light_with(fox_blocks)[..125])
+      == refusal("the light stops partway through a block")
   })
 }
 
@@ -188,6 +251,83 @@ test "report has a line for every setting" with scenarios {
     expect result.stdout.starts_with("A story of 18 bytes")
     expect result.stdout.count("  arrived  ") == 63
     expect result.stdout.ends_with("It arrived whole at 63 of 63 settings.\n")
+  })
+}
+
+test "the whole report on a story of four bytes" with scenarios {
+  with_tool(() => {
+    printed = """
+      A story of 4 bytes, in blocks of 64 slots, at 1,000,000 slots a second.
+
+      dimmer   glow  bits/block  blocks  seconds  story
+           1   1.6%           6      32    0.002  arrived  ███
+           2   3.1%          10      16    0.001  arrived  █████
+           3   4.7%          15      16    0.001  arrived  ███████▌
+           4   6.3%          19      16    0.001  arrived  █████████▌
+           5   7.8%          22       8    0.001  arrived  ███████████
+           6   9.4%          26       8    0.001  arrived  █████████████
+           7  10.9%          29       8    0.001  arrived  ██████████████▌
+           8  12.5%          32       8    0.001  arrived  ████████████████
+           9  14.1%          34       8    0.001  arrived  █████████████████
+          10  15.6%          37       8    0.001  arrived  ██████████████████▌
+          11  17.2%          39       8    0.001  arrived  ███████████████████▌
+          12  18.8%          41       8    0.001  arrived  ████████████████████▌
+          13  20.3%          43       8    0.001  arrived  █████████████████████▌
+          14  21.9%          45       8    0.001  arrived  ██████████████████████▌
+          15  23.4%          47       8    0.001  arrived  ███████████████████████▌
+          16  25.0%          48       8    0.001  arrived  ████████████████████████
+          17  26.6%          50       8    0.001  arrived  █████████████████████████
+          18  28.1%          51       8    0.001  arrived  █████████████████████████▌
+          19  29.7%          52       8    0.001  arrived  ██████████████████████████
+          20  31.3%          54       8    0.001  arrived  ███████████████████████████
+          21  32.8%          55       8    0.001  arrived  ███████████████████████████▌
+          22  34.4%          56       8    0.001  arrived  ████████████████████████████
+          23  35.9%          57       8    0.001  arrived  ████████████████████████████▌
+          24  37.5%          57       8    0.001  arrived  ████████████████████████████▌
+          25  39.1%          58       8    0.001  arrived  █████████████████████████████
+          26  40.6%          59       8    0.001  arrived  █████████████████████████████▌
+          27  42.2%          59       8    0.001  arrived  █████████████████████████████▌
+          28  43.8%          59       8    0.001  arrived  █████████████████████████████▌
+          29  45.3%          60       8    0.001  arrived  ██████████████████████████████
+          30  46.9%          60       8    0.001  arrived  ██████████████████████████████
+          31  48.4%          60       8    0.001  arrived  ██████████████████████████████
+          32  50.0%          60       8    0.001  arrived  ██████████████████████████████
+          33  51.6%          60       8    0.001  arrived  ██████████████████████████████
+          34  53.1%          60       8    0.001  arrived  ██████████████████████████████
+          35  54.7%          60       8    0.001  arrived  ██████████████████████████████
+          36  56.3%          59       8    0.001  arrived  █████████████████████████████▌
+          37  57.8%          59       8    0.001  arrived  █████████████████████████████▌
+          38  59.4%          59       8    0.001  arrived  █████████████████████████████▌
+          39  60.9%          58       8    0.001  arrived  █████████████████████████████
+          40  62.5%          57       8    0.001  arrived  ████████████████████████████▌
+          41  64.1%          57       8    0.001  arrived  ████████████████████████████▌
+          42  65.6%          56       8    0.001  arrived  ████████████████████████████
+          43  67.2%          55       8    0.001  arrived  ███████████████████████████▌
+          44  68.8%          54       8    0.001  arrived  ███████████████████████████
+          45  70.3%          52       8    0.001  arrived  ██████████████████████████
+          46  71.9%          51       8    0.001  arrived  █████████████████████████▌
+          47  73.4%          50       8    0.001  arrived  █████████████████████████
+          48  75.0%          48       8    0.001  arrived  ████████████████████████
+          49  76.6%          47       8    0.001  arrived  ███████████████████████▌
+          50  78.1%          45       8    0.001  arrived  ██████████████████████▌
+          51  79.7%          43       8    0.001  arrived  █████████████████████▌
+          52  81.3%          41       8    0.001  arrived  ████████████████████▌
+          53  82.8%          39       8    0.001  arrived  ███████████████████▌
+          54  84.4%          37       8    0.001  arrived  ██████████████████▌
+          55  85.9%          34       8    0.001  arrived  █████████████████
+          56  87.5%          32       8    0.001  arrived  ████████████████
+          57  89.1%          29       8    0.001  arrived  ██████████████▌
+          58  90.6%          26       8    0.001  arrived  █████████████
+          59  92.2%          22       8    0.001  arrived  ███████████
+          60  93.8%          19      16    0.001  arrived  █████████▌
+          61  95.3%          15      16    0.001  arrived  ███████▌
+          62  96.9%          10      16    0.001  arrived  █████
+          63  98.4%           6      32    0.002  arrived  ███
+
+      It arrived whole at 63 of 63 settings.
+
+      """
+    expect run_command("report", input: "Fox\n") == CommandResult { stdout: printed }
   })
 }
 
@@ -321,6 +461,8 @@ test "a missing file, and help" with scenarios {
     expect run_command("send story x -d 2 --timer 1024") == missing
     expect run_command("receive x") == missing
     expect run_command("listen x") == missing
+    expect run_command("show x") == missing
+    expect run_command("report x") == missing
     expect run_command("--help").stdout.contains("usage")
   })
 }

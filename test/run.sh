@@ -80,8 +80,15 @@ if [ -w /dev/full ]; then
     expect_exit 3 sh -c '"$PROGRAM" send story $0 > /dev/full' "$length"
     expect_text err 'the output is incomplete'
   done
-  expect_exit 3 sh -c '"$PROGRAM" receive light > /dev/full'
-  expect_text err 'the output is incomplete'
-  expect_exit 3 sh -c '"$PROGRAM" listen light > /dev/full'
-  expect_text err 'the output is incomplete'
+  for command in invent 'receive light' 'listen light' 'show light' 'report story'; do
+    expect_exit 3 sh -c '"$PROGRAM" $0 > /dev/full' "$command"
+    expect_text err 'the output is incomplete'
+  done
 fi
+
+# With SIGPIPE ignored, the commands differ in what they make of a reader that goes away.
+ignoring_sigpipe() { bash -o pipefail -c 'trap "" PIPE; "$PROGRAM" "$@" | true' bash "$@"; }
+expect_exit 141 ignoring_sigpipe send story --timer 99999999999999
+[ ! -s err ]
+expect_exit 3 ignoring_sigpipe invent --bytes 99999999999999
+expect_text err 'the output is incomplete'

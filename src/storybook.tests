@@ -1,7 +1,7 @@
-import file_details
 import random
 import system { FakeDisk }
 import tasks
+import ./meddling { Extent, Meddler, Meddling, Parts, Step, part_bytes }
 
 with Fs, Disk, FileInfo, FileControl = FakeDisk.new()
 
@@ -63,55 +63,26 @@ test "no part is used once another story has been written over the file" {
   expect parts == List.filled(70_000, u8(1))
 }
 
-const part_count = 3
-const part_bytes = max_small_file / 2
-
-// The story's reader takes a turn, or another program does something to its file.
-type Step = read_part | write | write_and_put_time_back | add_name | remove_name
-
-// The other program. It remembers every story that the file has held.
-type Meddler { file: io.File, names: List<Text>, stories: List<List<u8>> }
-
-fn Meddler.new() -> Meddler {
-  var meddler = Meddler { file: io.open_to_write("story"), names: ["story"], stories: [] }
-  meddler.write()
-  meddler
-}
-
-fn Meddler.write(edit self) {
-  story = List.filled(part_count * part_bytes, u8(@stories.size))
-  @file.write_at(0, story)
-  @stories.push(story)
-}
-
-fn Meddler.act(edit self, step: Step) {
-  _ = tasks.sleep(1s)  // The disk's clock moves on.
-  match step {
-    :read_part => {}
-    :write => @write()
-    :write_and_put_time_back => {
-      modified = @file.stat().modified
-      @write()
-      file_details.set_metadata(@file, modified: modified)
-    }
-    :add_name => if @names.last() is some(name) {
-      file_details.make_hard_link("./{name}", "./{name}+")
-      @names.push("{name}+")
-    }
-    :remove_name => if @names.pop() is some(name) { io.remove("./{name}") }
-  }
-}
-
 test "whatever is done to its file, a story that's read to the end was once in that file" {
   set_time_limit(120s)
-  steps = [each(Step.all), each(Step.all), each(Step.all), each(Step.all)]
-  var meddler = Meddler.new(), book = open("story"), parts = List<u8>()
-  for step in steps[..] + [Step.read_part; part_count] {
-    meddler.act(step)
-    if step is not :read_part or book.unread == 0 { continue }
-    book.with_next(part_bytes, part => parts.extend(part)) catch e {
-      expect e.reason is :changed and meddler.stories.size > 1
-      return
+  kinds: List<Step> = [
+    :read_part,
+    :meddle(:write(:whole_file)),
+    :meddle(:write_and_put_time_back(:whole_file)),
+    :meddle(:add_name),
+    :meddle(:remove_name),
+  ]
+
+  steps = [each(kinds), each(kinds), each(kinds), each(kinds)]
+  var meddler = Meddler.new(3), book = open("story"), parts = List<u8>()
+  for step in steps[..] + [Step.read_part; 3] {
+    if step is :meddle(meddling) {
+      meddler.act(meddling)
+    } else if book.unread > 0 {
+      book.with_next(part_bytes, part => parts.extend(part)) catch e {
+        expect e.reason is :changed and meddler.stories.size > 1
+        return
+      }
     }
   }
 
@@ -137,43 +108,17 @@ fn Teller.read(edit self, max_bytes: Size) {
   }
 }
 
-// Up to two parts make a short story, and more make a long one.
-type Parts = Int where 0 <= it <= 4
-
-type Event = read_part | read_rest | meddle(Meddling, Parts)
-type Meddling = write | write_and_put_time_back | resize | replace | remove
-
-fn meddle(meddling: Meddling, parts: Parts) {
-  _ = tasks.sleep(1s)  // The disk's clock moves on.
-  file = io.open_to_write("story")
-  modified = file.stat().modified
-  match meddling {
-    :write => file.write_at(parts * part_bytes, "new")
-    :write_and_put_time_back => {
-      file.write_at(parts * part_bytes, "new")
-      file_details.set_metadata(file, modified: modified)
-    }
-    :resize => file.resize(parts * part_bytes)
-    :replace => {
-      io.save("story", List.filled(parts * part_bytes, u8(2)))
-      file_details.set_metadata(io.open_to_write("story"), modified: modified)
-    }
-    :remove => io.remove("story")
-  }
-}
-
-fn expect_first_story_or_error(parts: Parts, events: [Event]) {
-  first = List.filled(parts * part_bytes, u8(1))
-  io.save("story", first)
-  var teller = Teller { story: find("story") }, is_touched = false
-  for event in events + [Event.read_rest, Event.read_rest] {
-    if event is :meddle(meddling, at) {
-      meddle(meddling, at)
+fn expect_first_story_or_error(parts: Parts, steps: [Step]) {
+  var meddler = Meddler.new(parts), teller = Teller { story: find("story") }, is_touched = false
+  first = meddler.stories[0]
+  for step in steps + [Step.read_rest, Step.read_rest] {
+    if step is :meddle(meddling) {
+      meddler.act(meddling)
       is_touched = true
       continue
     }
 
-    teller.read(if event is :read_part { part_bytes } else { Size.largest() }) catch e {
+    teller.read(if step is :read_part { part_bytes } else { Size.largest() }) catch e {
       expect is_touched and first.size > max_small_file
       expect e.reason is :changed | :missing and e.path == "story"
       break
@@ -185,14 +130,29 @@ fn expect_first_story_or_error(parts: Parts, events: [Event]) {
 
 test "whatever is done to its file, every telling is of the story that was first opened" (
   parts: Parts,
-  events: [Event; 5],
+  steps: [Step; 5],
 ) {
   set_time_limit(120s)
-  expect_first_story_or_error(parts, events)
+  expect_first_story_or_error(parts, steps)
 }
 
 test "that's so for each change, before, during or after the first telling" {
-  meddling = Event.meddle(each(Meddling.all), each(0, 2, 3))
-  before = each(List<Event>(), [Event.read_part], [Event.read_rest])
-  expect_first_story_or_error(3, before + [meddling])
+  parts = each(0, 2, 3)
+  extent = each(Extent.whole_file, Extent.few_bytes(parts))
+  meddling = each(
+    Meddling.write(extent),
+    Meddling.write_and_put_time_back(extent),
+    Meddling.resize(parts),
+    Meddling.replace(parts),
+    Meddling.add_name,
+    Meddling.remove_name,
+  )
+
+  before = each(List<Step>(), [Step.read_part], [Step.read_rest])
+  expect_first_story_or_error(3, before + [Step.meddle(meddling)])
+}
+
+test "that's so if its file is removed, and another of the same size and time takes the name" {
+  before = each(List<Step>(), [Step.read_part], [Step.read_rest])
+  expect_first_story_or_error(3, before + [Step.meddle(:remove_name), Step.meddle(:replace(3))])
 }

@@ -226,7 +226,7 @@ fn make_trips(file: cli.File?) -> (Size, List<trips.Trip>) {
     result.1.size == 63 and every trip in result.1 { trip.outcome is :arrived }
   }
 
-  var story = storybook.open(file?.path())
+  var story = storybook.Storybook.new(storybook.Source.open(file?.path(), :any_one_story))
   var under_way = trips.Trips.new(story.size)
   while story.unread > 0 {
     // The story that makes the trips is the one that's read.

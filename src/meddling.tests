@@ -2,9 +2,9 @@
 import file_details
 import io
 import tasks
-import ./storybook { max_small_file }
+import ./storybook { max_short_story }
 
-pub const part_bytes = max_small_file / 2
+pub const part_bytes = max_short_story / 2
 
 // Up to two parts make a short story, and more make a long one.
 pub type Parts = Int where 0 <= it <= 4

@@ -146,7 +146,7 @@ fn prepare(take stories: List<Story>, dimmer: Dimmer) -> List<Prepared> {
   var prepared = List<Prepared>(), room = room_for_recordings
   for story in take stories {
     growth = recording.blocks_for(story.size, dimmer) * block_bytes - story.size
-    if story.size <= storybook.max_small_file and growth <= room {
+    if story.size <= storybook.max_short_story and growth <= room {
       room -= growth
       var short = story, book = short.take_out()
       prepared.push(:recorded(book.with_next(book.size, whole => Recording.of(whole, dimmer))))

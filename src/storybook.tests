@@ -5,10 +5,13 @@ import ./meddling { Extent, Meddler, Meddling, Parts, Step, part_bytes }
 
 with Fs, Disk, FileInfo, FileControl = FakeDisk.new()
 
+// This is how `report` reads a story.
+fn read_once() -> Storybook { Storybook.new(Source.open("story", :any_one_story)) }
+
 test "the parts make up the story, whether it's read whole or not" {
-  story = random.new(1).bytes(each(0, 1, max_small_file, max_small_file + 1, 200_000))
+  story = random.new(1).bytes(each(0, 1, max_short_story, max_short_story + 1, 200_000))
   Fs.files["story"] = story
-  var book = open("story"), parts = List<u8>()
+  var book = read_once(), parts = List<u8>()
   expect book.size == story.size
   while book.unread > 0 { book.with_next(70_000, part => parts.extend(part)) }
   expect parts == story
@@ -22,36 +25,36 @@ fn read_whole(edit story: Story) -> List<u8> {
 }
 
 test "a story can be read again and again" {
-  bytes = random.new(1).bytes(each(0, 1, max_small_file, max_small_file + 1))
+  bytes = random.new(1).bytes(each(0, 1, max_short_story, max_short_story + 1))
   Fs.files["story"] = bytes
-  var story = find("story")
+  var story = Story.open("story")
   for _ in 0..3 { expect read_whole(edit story) == bytes }
 }
 
 test "a long story that's replaced between readings is an error" {
   Fs.files["story"] = List.filled(200_000, u8(1))
-  var story = find("story")
+  var story = Story.open("story")
   io.save("story", List.filled(each(1, 200_000, 210_000), u8(2)))
   expect read_whole(edit story) fails io.Error { reason: :changed, .. }
 }
 
 test "a long story that's removed between readings is an error" {
   Fs.files["story"] = List.filled(200_000, u8(1))
-  var story = find("story")
+  var story = Story.open("story")
   io.remove("story")
   expect read_whole(edit story) fails io.Error { reason: :missing, .. }
 }
 
 test "a long story that shrinks as it's read is an error" {
   Fs.files["story"] = List.filled(200_000, u8(1))
-  var book = open("story")
+  var book = read_once()
   Fs.files["story"] = List.filled(100_000, u8(1))
   expect book.with_next(book.size, part => part.size) fails io.Error { reason: :changed, .. }
 }
 
 test "no part is used once another story has been written over the file" {
   Fs.files["story"] = List.filled(200_000, u8(1))
-  var book = open("story"), parts = List<u8>()
+  var book = read_once(), parts = List<u8>()
   book.with_next(70_000, part => parts.extend(part))
   _ = tasks.sleep(1s)  // The disk's clock moves on.
   io.open_to_write("story").write_at(0, List.filled(each(1, 200_000, 210_000), u8(2)))
@@ -74,7 +77,7 @@ test "whatever is done to its file, a story that's read to the end was once in t
   ]
 
   steps = [each(kinds), each(kinds), each(kinds), each(kinds)]
-  var meddler = Meddler.new(3), book = open("story"), parts = List<u8>()
+  var meddler = Meddler.new(3), book = read_once(), parts = List<u8>()
   for step in steps[..] + [Step.read_part; 3] {
     if step is :meddle(meddling) {
       meddler.act(meddling)
@@ -109,7 +112,9 @@ fn Teller.read(edit self, max_bytes: Size) {
 }
 
 fn expect_first_story_or_error(parts: Parts, steps: [Step]) {
-  var meddler = Meddler.new(parts), teller = Teller { story: find("story") }, is_touched = false
+  var meddler = Meddler.new(parts)
+  var teller = Teller { story: Story.open("story") }
+  var is_touched = false
   first = meddler.stories[0]
   for step in steps + [Step.read_rest, Step.read_rest] {
     if step is :meddle(meddling) {
@@ -119,7 +124,7 @@ fn expect_first_story_or_error(parts: Parts, steps: [Step]) {
     }
 
     teller.read(if step is :read_part { part_bytes } else { Size.largest() }) catch e {
-      expect is_touched and first.size > max_small_file
+      expect is_touched and first.size > max_short_story
       expect e.reason is :changed | :missing and e.path == "story"
       break
     }

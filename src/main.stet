@@ -10,10 +10,11 @@ import ./output
 import ./picture
 import ./receiving
 import ./recording
+import ./round
 import ./sending
 import ./shrinking { noticing_shrinks }
 import ./stories
-import ./storybook
+import ./story_reader { Source, StoryReader }
 import ./timer { Timer }
 import ./trips
 
@@ -135,7 +136,7 @@ fn send(options: Send) {
   if Terminal.is_terminal(:output) { fail Failure.binary_to_terminal }
   streaming(() => {
     sending.print_evening(
-      storybook.find_round(options.stories.map(file => file.path())),
+      round.open_round(options.stories.map(file => file.path())),
       options.rounds(),
       options.timer,
       options.dimmer,
@@ -226,7 +227,7 @@ fn make_trips(file: cli.File?) -> (Size, List<trips.Trip>) {
     result.1.size == 63 and every trip in result.1 { trip.outcome is :arrived }
   }
 
-  var story = storybook.Storybook.new(storybook.Source.open(file?.path(), :any_one_story))
+  var story = StoryReader.new(Source.open(file?.path(), :any_one_story))
   var under_way = trips.Trips.new(story.size)
   while story.unread > 0 {
     // The story that makes the trips is the one that's read.

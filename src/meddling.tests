@@ -2,7 +2,7 @@
 import file_details
 import io
 import tasks
-import ./storybook { max_short_story }
+import ./story_reader { max_short_story }
 
 pub const part_bytes = max_short_story / 2
 

@@ -7,10 +7,12 @@ import ./binomials { block_slots }
 import ./crews
 import ./dimmer { Dimmer, Width, bits_per_block }
 import ./frame { Wrapper, frame_of }
+import ./kept_story { KeptStory }
 import ./lamp
 import ./output { print }
 import ./recording { block_bytes, blocks_in, carries, is_recording, is_steady }
-import ./storybook { Round, Story, Storybook }
+import ./round { Round }
+import ./story_reader { StoryReader }
 import ./timer { Countdown, Timer }
 
 // This makes 512 KB of light, which stays in a core's cache until it's written.
@@ -18,7 +20,7 @@ const groups_per_piece = 8192
 
 // Gives out a story's frame in pieces of one size, apart from the last.
 unique type Pieces {
-  story: Storybook,
+  story: StoryReader,
   wrapper: Wrapper?,
   width: Width,
   given: ProofOnly<List<u8>> = proof_only([]),
@@ -128,7 +130,7 @@ pub fn print_evening(take round: Round, times: Int?, timer: Timer?, dimmer: Dimm
   batch.flush()
 }
 
-unique type Prepared = recorded(Recording) | streamed(Story)
+unique type Prepared = recorded(Recording) | streamed(KeptStory)
 
 fn Prepared.size(self) -> Size {
   match self {
@@ -142,14 +144,14 @@ fn Prepared.size(self) -> Size {
 const room_for_recordings = 16 * 1024 * 1024
 
 // Records the short stories, while there's room.
-fn prepare(take stories: List<Story>, dimmer: Dimmer) -> List<Prepared> {
+fn prepare(take stories: List<KeptStory>, dimmer: Dimmer) -> List<Prepared> {
   var prepared = List<Prepared>(), room = room_for_recordings
   for story in take stories {
     growth = recording.blocks_for(story.size, dimmer) * block_bytes - story.size
-    if story.size <= storybook.max_short_story and growth <= room {
+    if story.size <= story_reader.max_short_story and growth <= room {
       room -= growth
-      var short = story, book = short.take_out()
-      prepared.push(:recorded(book.with_next(book.size, whole => Recording.of(whole, dimmer))))
+      var short = story, reader = short.take_out()
+      prepared.push(:recorded(reader.with_next(reader.size, whole => Recording.of(whole, dimmer))))
     } else {
       prepared.push(:streamed(story))
     }
@@ -172,8 +174,8 @@ fn tell(edit story: Prepared, edit batch: Batch, crew: Int) {
   claim Batch.add.calls.size + print_light.calls.size <= 1
   claim if succeeds { Batch.add returned _ or print_light returned _ }
   claim before Batch.add(_, telling) { telling.story_size == (old story).size() }
-  claim before print_light(book, setting, _) {
-    book.size == (old story).size() and setting == old batch.dimmer and Batch.flush returned _
+  claim before print_light(reader, setting, _) {
+    reader.size == (old story).size() and setting == old batch.dimmer and Batch.flush returned _
   }
 
   match edit story {
@@ -186,7 +188,7 @@ fn tell(edit story: Prepared, edit batch: Batch, crew: Int) {
   }
 }
 
-fn print_light(take story: Storybook, dimmer: Dimmer, crew: Int) -> Storybook {
+fn print_light(take story: StoryReader, dimmer: Dimmer, crew: Int) -> StoryReader {
   proved require story.used.is_empty()
 
   // Every block that's sent has exactly the chosen number of lit slots, even if a read then fails.
@@ -212,7 +214,7 @@ fn print_light(take story: Storybook, dimmer: Dimmer, crew: Int) -> Storybook {
   take finished.story
 }
 
-fn print_alone(take pieces: Pieces, dimmer: Dimmer) -> Storybook {
+fn print_alone(take pieces: Pieces, dimmer: Dimmer) -> StoryReader {
   proved require pieces.given.is_empty(), pieces.width == bits_per_block(dimmer)
 
   // What it has printed is the recording of the whole story.

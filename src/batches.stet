@@ -7,7 +7,7 @@ import ./output { print }
 import ./recording { block_bytes, blocks_in, carries, is_recording, is_steady }
 
 // The light of one whole telling.
-pub type Recording {
+pub type RecordedTelling {
   pub readonly story_size: Size,
   pub readonly dimmer: Dimmer,
   light: List<u8>,
@@ -16,13 +16,13 @@ pub type Recording {
   claim is_recording(@light, @story, @dimmer) and @story_size == @story.size
   claim @light.size == blocks_in(@story_size, @dimmer) * block_bytes
 
-pub fn Recording.of(story: [u8], dimmer: Dimmer) -> Recording {
+pub fn RecordedTelling.of(story: [u8], dimmer: Dimmer) -> RecordedTelling {
   claim result.story == story and result.dimmer == dimmer
 
   var wrapper = Wrapper.new(story.size, bits_per_block(dimmer)), light = List<u8>()
   groups = wrapper.add(story)
   lamp.blink(groups + wrapper.finish(), dimmer, edit light)
-  Recording { story_size: story.size, dimmer, light, story: proof_only(story) }
+  RecordedTelling { story_size: story.size, dimmer, light, story: proof_only(story) }
 }
 
 // This is enough that the cost of each write hardly counts, and it stays in a core's cache.
@@ -47,7 +47,7 @@ pub fn Batch.new(dimmer: Dimmer) -> Batch {
   Batch { dimmer }
 }
 
-pub fn Batch.add(edit self, telling: Recording) {
+pub fn Batch.add(edit self, telling: RecordedTelling) {
   require telling.dimmer == @dimmer
   claim @dimmer == old @dimmer
   claim before print(light) {

@@ -1,59 +1,13 @@
-// Sends an evening. A long story is turned into a recording as it's read, so that neither has to be
-// held in memory.
-import cores
-import io
-import ./batches { Batch, Recording }
+// Schedules the evening that `send` prints: whose turn it is, and whether there's time for it.
+import ./batches { Batch }
 import ./binomials { block_slots }
-import ./crews
-import ./dimmer { Dimmer, Width, bits_per_block }
-import ./frame { Wrapper, frame_of }
-import ./kept_story { KeptStory }
-import ./lamp
+import ./dimmer { Dimmer }
 import ./output { print }
-import ./recording { block_bytes, blocks_in, carries, is_recording, is_steady }
+import ./preparing { Prepared, prepare }
+import ./recording { block_bytes, blocks_in, is_steady }
 import ./round { Round }
-import ./story_reader { StoryReader }
+import ./streaming { stream_telling }
 import ./timer { Countdown, Timer }
-
-// This makes 512 KB of light, which stays in a core's cache until it's written.
-const groups_per_piece = 8192
-
-// Gives out a story's frame in pieces of one size, apart from the last.
-unique type Pieces {
-  story: StoryReader,
-  wrapper: Wrapper?,
-  width: Width,
-  given: ProofOnly<List<u8>> = proof_only([]),
-}
-  claim @story.used.size + (@wrapper?.missing else 0) == @story.size
-  claim if @wrapper is some(wrapper) {
-    wrapper.width == @width and wrapper.story == @story.used and wrapper.given == @given
-  } else {
-    @story.unread == 0 and @given == frame_of(@story.used, @width)
-  }
-
-fn Pieces.next(edit self) -> List<u8>? {
-  claim @width == old @width and @story.size == old @story.size
-  claim if succeeds {
-    if result is some(piece) {
-      @given == old @given + piece
-    } else {
-      @given == old @given and @wrapper is none
-    }
-  }
-
-  if @story.unread == 0 {
-    last_piece = (try @wrapper.take()).finish()
-    @given = proof_only(@given + last_piece)
-    return last_piece
-  }
-
-  edit wrapper = @wrapper else panic("the wrapper is kept until the story has been read")
-  piece_size = groups_per_piece * @width
-  piece = @story.with_next(piece_size - wrapper.held_bytes(), part => wrapper.add(part))
-  @given = proof_only(@given + piece)
-  piece
-}
 
 // The timer leaves no time for the evening's first telling, which has this many slots.
 pub data TimerTooShort { needed: Int }
@@ -105,7 +59,7 @@ pub fn print_evening(take round: Round, times: Int?, timer: Timer?, dimmer: Dimm
   }
 
   // This is chosen once, since `cores.count` goes down when a telling limits the cores.
-  crew = crew_size(dimmer)
+  crew = streaming.crew_size(dimmer)
   turns = take round.turns
   var stories = prepare(take round.stories, dimmer), batch = Batch.new(dimmer)
   var countdown = Countdown.new(timer), rounds_told = 0
@@ -130,36 +84,6 @@ pub fn print_evening(take round: Round, times: Int?, timer: Timer?, dimmer: Dimm
   batch.flush()
 }
 
-unique type Prepared = recorded(Recording) | streamed(KeptStory)
-
-fn Prepared.size(self) -> Size {
-  match self {
-    :recorded(recorded) => recorded.story_size
-    :streamed(story) => story.size
-  }
-}
-
-// At a dim setting, a recording is ten times its story's size. This is how much more memory the
-// recordings may take than the stories that they replace.
-const room_for_recordings = 16 * 1024 * 1024
-
-// Records the short stories, while there's room.
-fn prepare(take stories: List<KeptStory>, dimmer: Dimmer) -> List<Prepared> {
-  var prepared = List<Prepared>(), room = room_for_recordings
-  for story in take stories {
-    growth = recording.blocks_for(story.size, dimmer) * block_bytes - story.size
-    if story.size <= story_reader.max_short_story and growth <= room {
-      room -= growth
-      var short = story, reader = short.take_out()
-      prepared.push(:recorded(reader.with_next(reader.size, whole => Recording.of(whole, dimmer))))
-    } else {
-      prepared.push(:streamed(story))
-    }
-  }
-
-  prepared
-}
-
 // Sends one telling, after those that are in the batch.
 fn tell(edit story: Prepared, edit batch: Batch, crew: Int) {
   claim batch.dimmer == old batch.dimmer
@@ -170,152 +94,20 @@ fn tell(edit story: Prepared, edit batch: Batch, crew: Int) {
   claim never uses Stdout except [print]
 
   // It sends the story once, in one of these two ways.
-  claim never uses print except [Batch.add, Batch.flush, print_light]
-  claim Batch.add.calls.size + print_light.calls.size <= 1
-  claim if succeeds { Batch.add returned _ or print_light returned _ }
+  claim never uses print except [Batch.add, Batch.flush, stream_telling]
+  claim Batch.add.calls.size + stream_telling.calls.size <= 1
+  claim if succeeds { Batch.add returned _ or stream_telling returned _ }
   claim before Batch.add(_, telling) { telling.story_size == (old story).size() }
-  claim before print_light(reader, setting, _) {
+  claim before stream_telling(reader, setting, _) {
     reader.size == (old story).size() and setting == old batch.dimmer and Batch.flush returned _
   }
 
   match edit story {
     :recorded(recorded) => batch.add(recorded)
-    :streamed(long) => {
+    :streamed(kept) => {
       batch.flush()
-      told = print_light(long.take_out(), batch.dimmer, crew)
-      long.put_back(told)
+      told = stream_telling(kept.take_out(), batch.dimmer, crew)
+      kept.put_back(told)
     }
-  }
-}
-
-fn print_light(take story: StoryReader, dimmer: Dimmer, crew: Int) -> StoryReader {
-  proved require story.used.is_empty()
-
-  // Every block that's sent has exactly the chosen number of lit slots, even if a read then fails.
-  claim before print(light) { light.size % block_bytes == 0 and is_steady(light, dimmer) }
-  claim never uses Stdout except [print]
-
-  // It sends one recording, by one of these.
-  claim never uses print except [print_alone, print_with_crew]
-  claim print_alone.calls.size + print_with_crew.calls.size <= 1
-  claim if succeeds {
-    print_alone(dimmer: dimmer) returned _ or print_with_crew(dimmer: dimmer) returned _
-  }
-
-  claim before print_alone(pieces, _) { pieces.story.size == (old story).size }
-  claim before print_with_crew(pieces, _, _) { pieces.story.size == (old story).size }
-
-  width = bits_per_block(dimmer)
-  wrapper = Wrapper.new(story.size, width)
-  is_short = story.size <= groups_per_piece * width
-  pieces = Pieces { story, wrapper, width }
-  if is_short or crew == 1 { return print_alone(pieces, dimmer) }
-  (_, finished) = print_with_crew(pieces, dimmer, crew)
-  take finished.story
-}
-
-fn print_alone(take pieces: Pieces, dimmer: Dimmer) -> StoryReader {
-  proved require pieces.given.is_empty(), pieces.width == bits_per_block(dimmer)
-
-  // What it has printed is the recording of the whole story.
-  claim if succeeds {
-    io.printed() is some(light) and is_recording(light, result.used, dimmer) and result.unread == 0
-  }
-
-  claim if succeeds { result.used.size == (old pieces).story.size }
-
-  // It prints no more than that, even if it then fails.
-  claim before print(light) {
-    io.printed() is some(sent)
-      and sent.size + light.size <= blocks_in((old pieces).story.size, dimmer) * block_bytes
-  }
-
-  var light = List<u8>()
-  spec var sent: [u8] = []
-  loop {
-    invariant io.printed() == sent and carries(sent, dimmer, pieces.given)
-
-    spec given = pieces.given
-    piece = pieces.next() else break
-    lamp.blink(piece, dimmer, edit light)
-    proof recording.light_joins(sent, given, light, piece, dimmer)
-    print(light)
-    spec sent = sent + light
-  }
-
-  take pieces.story
-}
-
-fn print_with_crew(take pieces: Pieces, dimmer: Dimmer, crew: Int) -> (Printer, Pieces) {
-  proved require pieces.given.is_empty(), pieces.width == bits_per_block(dimmer)
-
-  // A proof can't ask what several cores have printed, so the Printer keeps a record of that.
-  claim if succeeds {
-    result.0.dimmer == dimmer and result.1.width == bits_per_block(dimmer)
-  }
-
-  claim if succeeds { result.0.bytes == result.1.given }
-  claim if succeeds { result.1.wrapper is none }
-  claim if succeeds { result.1.story.used.size == (old pieces).story.size }
-  claim if succeeds {
-    is_recording(result.0.light, result.1.story.used, dimmer) and result.1.story.unread == 0
-  }
-
-  claim never uses print except [Printer.add]
-
-  cores.at_most(crew)
-  blocks_left = recording.blocks_for(pieces.story.size, dimmer)
-  cores.fold_stream(
-    pieces,
-    Pieces.next,
-    :in_order,
-    Printer { dimmer, blocks_left },
-    piece => Blinked.of(piece, dimmer),
-    (edit so_far, take blinked) => so_far.add(blinked, dimmer),
-  )
-}
-
-// The light of one piece of the frame.
-type Blinked { dimmer: Dimmer, light: List<u8>, bytes: ProofOnly<List<u8>> }
-  claim carries(@light, @dimmer, @bytes)
-  claim @light.size % block_bytes == 0 and is_steady(@light, @dimmer)
-
-fn Blinked.of(piece: [u8], dimmer: Dimmer) -> Blinked {
-  claim result.dimmer == dimmer and result.bytes == piece
-
-  var light = List<u8>()
-  lamp.blink(piece, dimmer, edit light)
-  Blinked { dimmer, light, bytes: proof_only(piece) }
-}
-
-type Printer {
-  dimmer: Dimmer,
-  blocks_left: Int,                             // of those that the timer has allowed for
-  light: ProofOnly<List<u8>> = proof_only([]),  // all that it has printed
-  bytes: ProofOnly<List<u8>> = proof_only([]),  // the start of the frame, which that carries
-}
-  claim carries(@light, @dimmer, @bytes)
-
-fn Printer.add(edit self, blinked: Blinked, dimmer: Dimmer) {
-  require @dimmer == dimmer, blinked.dimmer == dimmer
-  require blinked.light.size / block_bytes <= @blocks_left
-  claim before print(light) { light.size <= old @blocks_left * block_bytes }
-  claim before print(light) { light.size % block_bytes == 0 and is_steady(light, dimmer) }
-  claim if succeeds { io.printed() is some(light) and @light == old @light + light }
-  claim if succeeds { @bytes == old @bytes + blinked.bytes }
-
-  print(blinked.light)
-  @blocks_left -= blinked.light.size / block_bytes
-  proof recording.light_joins(@light, @bytes, blinked.light, blinked.bytes, dimmer)
-  (@light, @bytes) = (proof_only(@light + blinked.light), proof_only(@bytes + blinked.bytes))
-}
-
-fn crew_size(dimmer: Dimmer) -> Int {
-  // This only decides the speed, so an output that can't be looked at counts as a file.
-  output = io.stat("/dev/stdout") catch _ { none }
-  if output?.kind is some(:pipe | :socket) {
-    crews.for_pipe(dimmer, cores.count())
-  } else {
-    crews.for_writing_file(dimmer, cores.count())
   }
 }

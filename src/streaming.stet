@@ -74,18 +74,19 @@ pub fn stream_telling(take story: StoryReader, dimmer: Dimmer, crew: Int) -> Sto
   pieces = Pieces { story, wrapper, width }
   if fits_in_a_piece or crew == 1 { return print_alone(pieces, dimmer) }
   (_, finished) = print_with_crew(pieces, dimmer, crew)
-  take finished.story
+  finished
+}
+
+// Whether the story has been read to its end, all `size` bytes, and the light is its recording.
+spec fn is_whole_telling(light: [u8], story: StoryReader, size: Size, dimmer: Dimmer) -> Bool {
+  story.unread == 0 and story.used.size == size and is_recording(light, story.used, dimmer)
 }
 
 fn print_alone(take pieces: Pieces, dimmer: Dimmer) -> StoryReader {
   proved require pieces.given.is_empty(), pieces.width == bits_per_block(dimmer)
-
-  // What it has printed is the recording of the whole story.
   claim if succeeds {
-    io.printed() is some(light) and is_recording(light, result.used, dimmer) and result.unread == 0
+    io.printed() is some(light) and is_whole_telling(light, result, (old pieces).story.size, dimmer)
   }
-
-  claim if succeeds { result.used.size == (old pieces).story.size }
 
   // It prints no more than that, even if it then fails.
   claim before print(light) {
@@ -109,26 +110,18 @@ fn print_alone(take pieces: Pieces, dimmer: Dimmer) -> StoryReader {
   take pieces.story
 }
 
-fn print_with_crew(take pieces: Pieces, dimmer: Dimmer, crew: Int) -> (Printer, Pieces) {
+// A proof can't ask what several cores have printed, so the Printer keeps a record of that.
+fn print_with_crew(take pieces: Pieces, dimmer: Dimmer, crew: Int) -> (Printer, StoryReader) {
   proved require pieces.given.is_empty(), pieces.width == bits_per_block(dimmer)
-
-  // A proof can't ask what several cores have printed, so the Printer keeps a record of that.
   claim if succeeds {
-    result.0.dimmer == dimmer and result.1.width == bits_per_block(dimmer)
-  }
-
-  claim if succeeds { result.0.bytes == result.1.given }
-  claim if succeeds { result.1.wrapper is none }
-  claim if succeeds { result.1.story.used.size == (old pieces).story.size }
-  claim if succeeds {
-    is_recording(result.0.light, result.1.story.used, dimmer) and result.1.story.unread == 0
+    is_whole_telling(result.0.light, result.1, (old pieces).story.size, dimmer)
   }
 
   claim never uses print except [Printer.add]
 
   cores.at_most(crew)
   blocks_left = recording.blocks_for(pieces.story.size, dimmer)
-  cores.fold_stream(
+  (printer, finished) = cores.fold_stream(
     pieces,
     Pieces.next,
     :in_order,
@@ -136,6 +129,10 @@ fn print_with_crew(take pieces: Pieces, dimmer: Dimmer, crew: Int) -> (Printer, 
     piece => Blinked.of(piece, dimmer),
     (edit so_far, take blinked) => so_far.add(blinked, dimmer),
   )
+
+  prove printer.dimmer == dimmer and finished.width == bits_per_block(dimmer)
+  prove printer.bytes == finished.given and finished.wrapper is none
+  (printer, take finished.story)
 }
 
 // The light of one piece of the frame.

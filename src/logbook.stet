@@ -1,8 +1,8 @@
 // Writes what `listen --log` prints.
-import ./evening { Evening }
+import ./listening { HeardEvening }
 
 // Has a line for each telling and each unbroken lost stretch, and then the totals.
-pub fn text(heard: Evening) -> Text {
+pub fn text(heard: HeardEvening) -> Text {
   var log = "", logged_slots = 0, logged_stories = 0
   for telling in heard.taken {
     log.add(lost_line(logged_slots, telling.start))
@@ -21,7 +21,7 @@ pub fn text(heard: Evening) -> Text {
   log
 }
 
-pub fn losses(heard: Evening) -> Text { "{counted(heard.lost_slots(), "slot", "slots")} lost" }
+pub fn losses(heard: HeardEvening) -> Text { "{counted(heard.lost_slots(), "slot", "slots")} lost" }
 
 fn lost_line(start: Int, end: Int) -> Text {
   if start == end { "" } else { "{span(start, end)} lost\n" }

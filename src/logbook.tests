@@ -1,6 +1,6 @@
 import ./plain_light { dark, light_of, told }
 
-fn log_of(slots: [Bool]) -> Text { text(evening.hear(light_of(slots))) }
+fn log_of(slots: [Bool]) -> Text { text(listening.listen(light_of(slots))) }
 
 test "a bear that comes in late logs what it lost, and each repeat" {
   telling = told("Sleep\n", 1)

@@ -4,7 +4,8 @@ import io
 import system
 import ./bear
 import ./dimmer { Dimmer }
-import ./evening { Evening }
+import ./inventing
+import ./listening { HeardEvening }
 import ./logbook
 import ./output
 import ./picture
@@ -13,7 +14,6 @@ import ./recording
 import ./round
 import ./sending
 import ./shrinking { noticing_shrinks }
-import ./stories
 import ./story_reader { Source, StoryReader }
 import ./timer { Timer }
 import ./trips
@@ -107,7 +107,7 @@ fn print_with(fill: fn(fn([u8]) fails io.Error) fails io.Error) {
 }
 
 fn invent(options: Invent) {
-  print_with(add => stories.tell(options.bytes, options.seed, add))
+  print_with(add => inventing.invent(options.bytes, options.seed, add))
 }
 
 // Runs something that both reads and writes, and says which of those failed.
@@ -157,7 +157,7 @@ fn receive(options: Receive) {
     receiving.Hearing.retell returned _ and receiving.Hearing.retell.calls.size == 1
   }
 
-  hearing = receiving.listen(options.light?.path()) catch e { fail Failure.read_failed("{e}") }
+  hearing = receiving.hear(options.light?.path()) catch e { fail Failure.read_failed("{e}") }
   _ = hearing.bear.finish() catch refusal { fail Failure.refused("{refusal}") }
   streaming(() => hearing.retell())
 }
@@ -165,7 +165,7 @@ fn receive(options: Receive) {
 fn listen(options: Listen) {
   // It prints what the bear made of the light, once, and in the way that was asked for.
   claim before print_heard(heard, asked) {
-    identical(asked, options) and last evening.hear returned made and identical(made, heard)
+    identical(asked, options) and last listening.listen returned made and identical(made, heard)
   }
 
   claim never uses Stdout except [print_heard]
@@ -176,7 +176,7 @@ fn listen(options: Listen) {
     fail Failure.read_failed("{e}")
   }
 
-  heard = evening.hear(light)
+  heard = listening.listen(light)
   if heard.lost_slots() > 0 {
     Log.line("nightlight: {system.unquoted_line(logbook.losses(heard))}")
   }
@@ -184,7 +184,7 @@ fn listen(options: Listen) {
   print_heard(heard, options)
 }
 
-fn print_heard(heard: Evening, options: Listen) {
+fn print_heard(heard: HeardEvening, options: Listen) {
   spec stories = heard.stories.keys()
   claim if succeeds { stories.size >= (options.story else 1) }
   claim if succeeds and not options.log {

@@ -1,5 +1,5 @@
+import ./inventing
 import ./plain_light { dark, light_of, told }
-import ./stories
 import ./whole { record }
 
 test "a story of any length opens at its first slot, at every setting" {
@@ -13,7 +13,7 @@ test "a story of any length opens at its first slot, at every setting" {
 
 test "few slots of a made-up story need a closer look" {
   var story = List<u8>()
-  stories.tell(1, 1, part => story.extend(part))
+  inventing.invent(1, 1, part => story.extend(part))
   light = light_of(dark(3) + told(story, each(1, 8, 32, 63)))
   sieve = Sieve.new(light)
   var count = 0, from: Size = 0

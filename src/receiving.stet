@@ -19,48 +19,52 @@ const piece_bytes = 256 * 1024
 fn stretch_bytes(dimmer: Dimmer?) -> Size { piece_bytes * (128 / bits_per_block(dimmer else 32)) }
 
 // The bear has heard the whole recording, and has yet to give its verdict.
-pub unique type Hearing { pub readonly bear: Bear, story: Story }
+pub unique type Hearing { pub readonly bear: Bear, story: PendingStory }
   claim @bear.story == match @story {
     :held(parts) => parts.flat_map(part => part)
     :in_file(_, marks) => marks.flat_map(mark => mark.part)
   }
 
-unique type Story = held(parts: List<List<u8>>) | in_file(light: LightFile, marks: List<Mark>)
+// Where the story waits for the verdict.
+unique type PendingStory =
+  | held(parts: List<List<u8>>)
+  | in_file(light: LightFile, marks: List<Mark>)
 
-pub fn listen(path: Path?) -> Hearing {
+// Has the bear hear a whole recording. With no path, that's standard input.
+pub fn hear(path: Path?) -> Hearing {
   opened = if path is some(named) { some(io.open(named)) } else { io.open_stdin() }
-  file = take opened else return listen_to_stream(Stream { file: none })
+  file = take opened else return hold_from_stream(Stream { file: none })
   stat = file.stat()
-  if stat.kind is not :file or stat.size <= piece_bytes { return listen_to_stream(Stream { file }) }
+  if stat.kind is not :file or stat.size <= piece_bytes { return hold_from_stream(Stream { file }) }
 
   light = LightFile.new(file, stat.size)
   if light.dimmer is some(dimmer) and crews.can_read_twice(dimmer, cores.count()) {
-    return listen_without_holding(light)
+    return mark_from_file(light)
   }
 
-  listen_and_hold(light)
+  hold_from_file(light)
 }
 
-fn listen_and_hold(light: LightFile) -> Hearing {
+fn hold_from_file(light: LightFile) -> Hearing {
   claim if succeeds { result.bear.light.size == light.size }
 
   cores.use_huge_pages()
-  light.hear(Listener { bear: Bear.new(light.dimmer) }, Listener.hear).hearing()
+  light.hear(Holder { bear: Bear.new(light.dimmer) }, Holder.hear).hearing()
 }
 
 // A bear, and the parts of the story that it has returned.
-type Listener { bear: Bear, parts: List<List<u8>> = [] }
+type Holder { bear: Bear, parts: List<List<u8>> = [] }
   claim @bear.story == @parts.flat_map(part => part)
 
-fn Listener.hear(edit self, take reading: Reading) {
+fn Holder.hear(edit self, take reading: Reading) {
   claim @bear.light == old @bear.light + (old reading).light and @bear.dimmer == old @bear.dimmer
   claim @bear.seen == (old reading).end
 
   @parts.push(@bear.hear(reading))
 }
 
-fn Listener.hearing(take self) -> Hearing {
-  Listener { bear, parts } = take self
+fn Holder.hearing(take self) -> Hearing {
+  Holder { bear, parts } = take self
   Hearing { bear, story: :held(parts) }
 }
 
@@ -77,7 +81,7 @@ fn Marker.hear(edit self, take reading: Reading) {
   @marks.push(Mark { size: part.size, checksum: crc.crc64(0, part), part: proof_only(part) })
 }
 
-fn listen_without_holding(take light: LightFile) -> Hearing {
+fn mark_from_file(take light: LightFile) -> Hearing {
   claim if succeeds { result.bear.light.size == (old light).size }
 
   Marker { bear, marks } = light.hear(Marker { bear: Bear.new(light.dimmer) }, Marker.hear)
@@ -294,14 +298,14 @@ fn Stream.next(edit self) -> Piece? {
   if piece.light.is_empty() { none } else { piece }
 }
 
-fn listen_to_stream(take stream: Stream) -> Hearing {
+fn hold_from_stream(take stream: Stream) -> Hearing {
   proved require stream.taken.is_empty()
 
-  (listener, _) = hear_stream(stream)
-  listener.hearing()
+  (holder, _) = hear_stream(stream)
+  holder.hearing()
 }
 
-fn hear_stream(take stream: Stream) -> (Listener, Stream) {
+fn hear_stream(take stream: Stream) -> (Holder, Stream) {
   proved require stream.taken.is_empty()
 
   // The bear sees all of the input, in order.
@@ -311,21 +315,21 @@ fn hear_stream(take stream: Stream) -> (Listener, Stream) {
   var light = List.filled(piece_bytes, u8(0))
   stream.read(edit light)
   dimmer = bear.setting_of(light)
-  var listener = Listener { bear: Bear.new(dimmer) }
-  listener.parts.push(listener.bear.watch(light))
+  var holder = Holder { bear: Bear.new(dimmer) }
+  holder.parts.push(holder.bear.watch(light))
   if not stream.has_ended { cores.use_huge_pages() }
 
   crew = if dimmer is some(lit) { crews.for_pipe(lit, cores.count()) } else { 1 }
   if stream.has_ended or crew == 1 {
-    while not stream.has_ended { listener.hear(stream.read_stretch(dimmer, edit light)) }
+    while not stream.has_ended { holder.hear(stream.read_stretch(dimmer, edit light)) }
 
-    return (listener, stream)
+    return (holder, stream)
   }
 
   cores.at_most(crew)
-  cores.fold_stream(stream, Stream.next, :in_order, listener, piece => {
+  cores.fold_stream(stream, Stream.next, :in_order, holder, piece => {
     var reading = Reading.new(dimmer, piece.start, piece.light.size)
     reading.add(piece.light)
     reading
-  }, Listener.hear)
+  }, Holder.hear)
 }

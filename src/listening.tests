@@ -3,11 +3,11 @@ import ./plain_frame
 import ./plain_light { light_of, slots_of, told }
 import ./whole { record }
 
-fn stories_in(light: [u8]) -> List<List<u8>> { hear(light).stories.keys() }
+fn stories_in(light: [u8]) -> List<List<u8>> { listen(light).stories.keys() }
 
 test "each story is told once, in the order of its first whole telling" {
   fox = told("Fox", 2)
-  evening = hear(light_of(fox[5..] + told("Bear", 1) + fox + told("Bear", 40) + told("", 9)))
+  evening = listen(light_of(fox[5..] + told("Bear", 1) + fox + told("Bear", 40) + told("", 9)))
   expect evening.stories.keys() == [copy "Bear".bytes, copy "Fox".bytes, []]
   expect evening.taken.map(telling => telling.story) == [0, 1, 0, 2]
   expect evening.lost_slots() == fox.size
@@ -35,7 +35,7 @@ test "a telling inside another counts only if the outer one isn't whole" {
   expect stories_in(light[..light.size - 1]) == [copy "inner".bytes]
 }
 
-// The plain bear follows the ticket. It asks `receive` about every run of whole groups.
+// The plain bear follows README.md's rule. It asks `receive` about every run of whole groups.
 fn plain_telling(slots: [Bool], start: Size) -> (Size, whole.Heard)? {
   if start + 512 > slots.size { return none }
   lit = slots[start..][..64].count(is_lit => is_lit)
@@ -65,7 +65,7 @@ fn expect_same_as_plain_bear(light: [u8]) {
     }
   }
 
-  evening = hear(light)
+  evening = listen(light)
   expect (evening.taken, evening.stories.keys(), evening.lost_slots()) == (taken, stories, lost)
 }
 

@@ -1,4 +1,4 @@
-// What the bear makes of an evening's light.
+// What the bear makes of an evening's light, for `listen`.
 import ./dimmer { Dimmer }
 import ./slots
 import ./tellings { Seeker, Telling }
@@ -6,7 +6,7 @@ import ./tellings { Seeker, Telling }
 // A telling that the bear took. `story` is a position in the evening's stories.
 pub data Taken { start: Size, end: Size, dimmer: Dimmer, story: Size }
 
-pub type Evening {
+pub type HeardEvening {
   pub readonly slots: Size,
   pub readonly taken: List<Taken> = [],
   pub readonly stories: Set<List<u8>> = Set(),  // in the order of their first tellings
@@ -34,7 +34,7 @@ spec fn has_story(taken: [Taken], story: Int) -> Bool {
 }
 
 // Takes the telling that starts earliest, and goes on from the slot after its end.
-pub fn hear(light: [u8]) -> Evening {
+pub fn listen(light: [u8]) -> HeardEvening {
   spec taken = result.taken
   spec stories = result.stories.keys()
   claim result.slots == 8 * light.size
@@ -54,7 +54,8 @@ pub fn hear(light: [u8]) -> Evening {
     every earlier in 0..one.story { has_story(taken[..i], earlier) }
   }
 
-  var evening = Evening { slots: slots.count(light) }, seeker = Seeker.new(light), from: Size = 0
+  var evening = HeardEvening { slots: slots.count(light) }
+  var seeker = Seeker.new(light), from: Size = 0
   while seeker.next(from) is some(telling) {
     invariant every one in evening.taken {
       one.is_in(light, evening.stories.keys()) and one.end <= from
@@ -86,6 +87,6 @@ pub fn hear(light: [u8]) -> Evening {
   evening
 }
 
-pub fn Evening.lost_slots(self) -> Int {
+pub fn HeardEvening.lost_slots(self) -> Int {
   @slots - @taken.sum(telling => telling.end - telling.start)
 }

@@ -1,6 +1,6 @@
 fn told(min_bytes: Size, seed: Int) -> List<Text> {
   var stories = List<Text>()
-  tell(min_bytes, seed, story => stories.push(story.utf8_lossy()))
+  invent(min_bytes, seed, story => stories.push(story.utf8_lossy()))
   stories
 }
 

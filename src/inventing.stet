@@ -72,7 +72,7 @@ fn make_up(edit rng: random.Rng) -> Text {
 
 // Passes whole stories to `add`, until they come to at least `min_bytes`. The same seed always
 // gives the same stories.
-pub fn tell<E>(min_bytes: Size, seed: Int, add: fn([u8]) fails E) {
+pub fn invent<E>(min_bytes: Size, seed: Int, add: fn([u8]) fails E) {
   var rng = random.new(seed), told_bytes = 0
   while told_bytes < min_bytes {
     story = make_up(edit rng)

@@ -1,5 +1,6 @@
 import random
 import system { FakeDisk, FakeStdout }
+import ./dimmer { Dimmer }
 import ./whole
 
 with Fs, Disk = FakeDisk.new()

@@ -83,45 +83,17 @@ Listen is cli.Cli { light as "LIGHT" }
 Show is cli.Cli { light as "LIGHT", blocks as "-n --blocks" }
 Report is cli.Cli { story as "STORY" }
 
-// The ways that a run can fail. A Text is the message for the user.
-type Failure =
-  | refused(Text)
-  | story_lost
-  | binary_to_terminal
-  | timer_too_short(needed: Int)
-  | reader_gone
-  | read_failed(Text)
-  | write_failed(Text)
+// The failures that the commands find themselves. `main` also reports those of other modules.
+type Failure = refused(reason: Text) | story_lost | binary_to_terminal
 
 fn read_light(file: cli.File?) -> List<u64> {
-  recording.read_blocks(io.reader_or_stdin(file?.path())) catch e {
-    match e {
-      recording.PartialBlock(_) => fail Failure.refused("{bear.Refusal.partial_block}")
-      io.Error(reason) => fail Failure.read_failed("{reason}")
-    }
+  recording.read_blocks(io.reader_or_stdin(file?.path())) catch recording.PartialBlock(_) {
+    fail Failure.refused("{bear.Refusal.partial_block}")
   }
-}
-
-fn print_with(fill: fn(fn([u8]) fails io.Error) fails io.Error) {
-  io.with_stdout(fill) catch e { fail Failure.write_failed("the output is incomplete: {e}") }
 }
 
 fn invent(options: Invent) {
-  print_with(add => inventing.invent(options.bytes, options.seed, add))
-}
-
-// Runs something that both reads and writes, and says which of those failed.
-fn streaming(run: fn() fails io.Error | output.WriteFailed | sending.TimerTooShort) {
-  run() catch e {
-    match e {
-      io.Error(error) => fail Failure.read_failed("{error}")
-      output.WriteFailed(failed) => {
-        if failed.error.reason is :closed { fail Failure.reader_gone }
-        fail Failure.write_failed("the output is incomplete: {failed.error}")
-      }
-      sending.TimerTooShort(short) => fail Failure.timer_too_short(short.needed)
-    }
-  }
+  output.print_buffered(add => inventing.invent(options.bytes, options.seed, add))
 }
 
 fn send(options: Send) {
@@ -134,14 +106,8 @@ fn send(options: Send) {
   claim if succeeds { sending.print_evening returned _ }
 
   if Terminal.is_terminal(:output) { fail Failure.binary_to_terminal }
-  streaming(() => {
-    sending.print_evening(
-      round.open_round(options.stories.map(file => file.path())),
-      options.rounds(),
-      options.timer,
-      options.dimmer,
-    )
-  })
+  stories = round.open_round(options.stories.map(file => file.path()))
+  sending.print_evening(stories, options.rounds(), options.timer, options.dimmer)
 }
 
 fn receive(options: Receive) {
@@ -157,9 +123,9 @@ fn receive(options: Receive) {
     receiving.Hearing.retell returned _ and receiving.Hearing.retell.calls.size == 1
   }
 
-  hearing = receiving.hear(options.light?.path()) catch e { fail Failure.read_failed("{e}") }
+  hearing = receiving.hear(options.light?.path())
   _ = hearing.bear.finish() catch refusal { fail Failure.refused("{refusal}") }
-  streaming(() => hearing.retell())
+  hearing.retell()
 }
 
 fn listen(options: Listen) {
@@ -172,10 +138,7 @@ fn listen(options: Listen) {
   claim print_heard.calls.size <= 1
   claim if succeeds { print_heard returned _ }
 
-  light = noticing_shrinks(() => io.reader_or_stdin(options.light?.path()).read_all()) catch e {
-    fail Failure.read_failed("{e}")
-  }
-
+  light = noticing_shrinks(() => io.reader_or_stdin(options.light?.path()).read_all())
   heard = listening.listen(light)
   if heard.lost_slots() > 0 {
     Log.line("nightlight: {system.unquoted_line(logbook.losses(heard))}")
@@ -201,13 +164,13 @@ fn print_heard(heard: HeardEvening, options: Listen) {
     stories.size < (options.story else 1) and (options.log or output.print never called)
   }
 
-  if options.log { streaming(() => output.print(logbook.text(heard))) }
+  if options.log { output.print(logbook.text(heard)) }
   if heard.stories.is_empty() { fail Failure.refused("the light has no whole telling") }
   if options.story is some(number) {
     if number > heard.stories.size { fail Failure.refused("the light has no story {number}") }
-    streaming(() => output.print(heard.stories.key_at(number - 1)))
+    output.print(heard.stories.key_at(number - 1))
   } else if not options.log {
-    streaming(() => print_stories(heard.stories))
+    print_stories(heard.stories)
   }
 }
 
@@ -219,7 +182,7 @@ fn print_stories(told: Set<List<u8>>) {
 
 fn show(options: Show) {
   blocks = read_light(options.light)
-  print_with(add => picture.draw(blocks, options.from, options.blocks, add))
+  output.print_buffered(add => picture.draw(blocks, options.from, options.blocks, add))
 }
 
 fn make_trips(file: cli.File?) -> (Size, List<trips.Trip>) {
@@ -240,8 +203,8 @@ fn make_trips(file: cli.File?) -> (Size, List<trips.Trip>) {
 }
 
 fn report(options: Report) {
-  (story_size, made) = make_trips(options.story) catch e { fail Failure.read_failed("{e}") }
-  print_with(add => add(trips.report(story_size, made)))
+  (story_size, made) = make_trips(options.story)
+  output.print_buffered(add => add(trips.report(story_size, made)))
   if not made.all(trip => trip.has_arrived()) { fail Failure.story_lost }
 }
 
@@ -264,14 +227,15 @@ fn main() -> u8 {
   command = cli.read<Command>("nightlight") catch e { return cli.report(e) }
   run(command) catch failure {
     return match failure {
-      :refused(reason) => report_error(1, "refused: {reason}")
-      :story_lost => report_error(1, "the story didn't arrive at every setting")
-      :binary_to_terminal => report_error(2, "a recording isn't text: save it, or pipe it to show")
-      :timer_too_short(needed) =>
-        report_error(2, "--timer is too short: the first telling needs {needed} slots")
-      :reader_gone => 141
-      :read_failed(message) => report_error(2, message)
-      :write_failed(message) => report_error(3, message)
+      Failure(:refused(reason)) => report_error(1, "refused: {reason}")
+      Failure(:story_lost) => report_error(1, "the story didn't arrive at every setting")
+      Failure(:binary_to_terminal) =>
+        report_error(2, "a recording isn't text: save it, or pipe it to show")
+      sending.TimerTooShort(short) =>
+        report_error(2, "--timer is too short: the first telling needs {short.needed} slots")
+      io.Error(unreadable) => report_error(2, "{unreadable}")
+      output.WriteFailed(:incomplete(error)) => report_error(3, "the output is incomplete: {error}")
+      output.WriteFailed(:reader_gone) => 141
     }
   }
 

@@ -10,7 +10,6 @@ import ./logbook
 import ./output
 import ./picture
 import ./receiving
-import ./recording
 import ./round
 import ./sending
 import ./shrinking { noticing_shrinks }
@@ -85,12 +84,6 @@ Report is cli.Cli { story as "STORY" }
 
 // The failures that the commands find themselves. `main` also reports those of other modules.
 type Failure = refused(reason: Text) | story_lost | binary_to_terminal
-
-fn read_light(file: cli.File?) -> List<u64> {
-  recording.read_blocks(io.reader_or_stdin(file?.path())) catch recording.PartialBlock(_) {
-    fail Failure.refused("{bear.Refusal.partial_block}")
-  }
-}
 
 fn invent(options: Invent) {
   output.print_buffered(add => inventing.invent(options.bytes, options.seed, add))
@@ -181,7 +174,11 @@ fn print_stories(told: Set<List<u8>>) {
 }
 
 fn show(options: Show) {
-  blocks = read_light(options.light)
+  input = io.reader_or_stdin(options.light?.path())
+  blocks = picture.read_blocks(input) catch picture.PartialBlock(_) {
+    fail Failure.refused("{bear.Refusal.partial_block}")
+  }
+
   output.print_buffered(add => picture.draw(blocks, options.from, options.blocks, add))
 }
 

@@ -1,7 +1,24 @@
-// Draws the light in slow motion, with a line for each block.
+// Reads a recording's blocks for `show`, and draws them in slow motion, with a line for each.
+import io
 import ./binomials { block_slots }
 import ./dimmer { Dimmer }
 import ./packing { group_size }
+import ./recording { block_bytes }
+import ./shrinking { noticing_shrinks }
+
+pub type PartialBlock {}
+
+pub fn read_blocks(take input: io.Reader) -> List<u64> {
+  var blocks = List<u64>()
+  while noticing_shrinks(() => input.fill(block_bytes)) >= block_bytes {
+    whole_bytes = input.buffered().size / block_bytes * block_bytes
+    blocks.append(input.buffered()[..whole_bytes].load_le64s(block => block))
+    input.skip(whole_bytes)
+  }
+
+  if not input.buffered().is_empty() { fail PartialBlock {} }
+  blocks
+}
 
 // Draws up to `count` blocks, starting at number `from`. Each line ends with the block's count of
 // lit slots, and is marked if it's fully on or off, or differs from its group's setting.

@@ -2,14 +2,12 @@
 // slot and nothing else: eight bytes to a block, lowest bit first.
 part proofs/recording
 
-import io
 import cpu/simd512
 import ./digits { digit }
 import ./dimmer { Dimmer, bits_per_block }
 import ./frame { frame_of }
 import ./numbering { nth_pattern }
 import ./packing { group_size }
-import ./shrinking { noticing_shrinks }
 
 pub const block_bytes = 8
 pub const group_bytes = group_size * block_bytes
@@ -53,20 +51,6 @@ pub fn blocks_for(story_size: Size, dimmer: Dimmer) -> Blocks {
 
   width = bits_per_block(dimmer)
   frame.size_for(story_size, width) / width * group_size
-}
-
-pub type PartialBlock {}
-
-pub fn read_blocks(take input: io.Reader) -> List<u64> {
-  var blocks = List<u64>()
-  while noticing_shrinks(() => input.fill(block_bytes)) >= block_bytes {
-    whole_bytes = input.buffered().size / block_bytes * block_bytes
-    blocks.append(input.buffered()[..whole_bytes].load_le64s(block => block))
-    input.skip(whole_bytes)
-  }
-
-  if not input.buffered().is_empty() { fail PartialBlock {} }
-  blocks
 }
 
 pub simd fn load_blocks(light: [u8], edit blocks: [u64]) {

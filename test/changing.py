@@ -3,34 +3,22 @@
 import mmap
 import os
 import random
-import subprocess
 import time
+
+from helpers import attempt, interrupted, run, write
 
 SIZE = 12_000_000
 old, new = (random.Random(seed).randbytes(SIZE + 1_000_000) for seed in [1, 2])
 old = old[:SIZE]
 
 
-def write(name, data, mode="wb"):
-    with open(name, mode) as file:
-        file.write(data)
-
-
-def interrupted(arguments, cores, change):
-    """Calls `change` once the first output has come. Returns the exit code, output and message."""
+def changed_under(arguments, cores, change):
     time.sleep(0.02)  # The disk's clock moves on.
-    command = f'STET_CORES={cores} "$PROGRAM" {arguments}'
-    pipes = {"stdout": subprocess.PIPE, "stderr": subprocess.PIPE}
-    with subprocess.Popen(command, shell=True, bufsize=0, **pipes) as process:
-        start = process.stdout.read(1)
-        change()
-        rest, message = process.communicate()
-    return process.returncode, start + rest, message.decode()
+    return interrupted(f"nightlight {arguments}", change, cores=cores)
 
 
-def receive(light):
-    done = subprocess.run([os.environ["PROGRAM"], "receive"], input=light, capture_output=True)
-    return done.returncode, done.stdout
+def is_refused(light):
+    return attempt("nightlight receive", light)[:2] == (1, b"")
 
 
 def write_longer_story():
@@ -69,14 +57,14 @@ ways += [("send story --timer 150000000", 1), ("send story --timer 150000000", 4
 for arguments, cores in ways:
     for change in changes:
         write("story", old)
-        code, light, message = interrupted(arguments, cores, change)
+        code, light, message = changed_under(arguments, cores, change)
         assert code == 2 and "changed" in message, (arguments, change, code, message)
-        assert receive(light) == (1, b"")
+        assert is_refused(light)
 
 # The lamp can't tell this from a write whose time was put back, and then a removal.
 write("story", old)
-code, light, message = interrupted("send story", 4, give_the_name_to_another_file)
-assert code == 2 and '"story"' in message and receive(light) == (1, b""), (code, message)
+code, light, message = changed_under("send story", 4, give_the_name_to_another_file)
+assert code == 2 and '"story"' in message and is_refused(light), (code, message)
 
 
 def give_the_name_to_a_pipe():
@@ -86,17 +74,18 @@ def give_the_name_to_a_pipe():
 
 # A story that changes before its turn isn't sent.
 write("first", old)
-light = subprocess.check_output([os.environ["PROGRAM"], "send", "first"])
+light = run("nightlight send first")
 for change in changes + [give_the_name_to_another_file, give_the_name_to_a_pipe]:
     write("story", old)
-    code, evening, message = interrupted("send first story", 4, change)
+    code, evening, message = changed_under("send first story", 4, change)
     assert (code, evening) == (2, light) and '"story"' in message, (change, code, message)
 os.remove("story")
 
 # The lamp comes back to a story just as `cp` has emptied it, or has written the start of another.
 for size in [0, 4096]:
     write("story", old)
-    code, evening, message = interrupted("send first story", 4, lambda: write("story", new[:size]))
+    start_to_copy = lambda: write("story", new[:size])
+    code, evening, message = changed_under("send first story", 4, start_to_copy)
     assert (code, evening) == (2, light) and '"story"' in message, (size, code, message)
 
 # A second write to a mapped page moves none of the file's times. Still no two tellings differ.
@@ -105,13 +94,13 @@ for arguments in ["send story --times 2", "send --times 2 < story"]:
     with open("story", "r+b") as file, mmap.mmap(file.fileno(), 0) as mapping:
         mapping.write(old[:100])
         mapping.seek(0)
-        code, evening, message = interrupted(arguments, 4, lambda: mapping.write(new[:100]))
-    heard = subprocess.run([os.environ["PROGRAM"], "listen"], input=evening, capture_output=True)
-    assert code == 2 and "changed" in message and heard.stdout in [old, b""], (code, message)
+        code, evening, message = changed_under(arguments, 4, lambda: mapping.write(new[:100]))
+    _, heard, _ = attempt("nightlight listen", evening)
+    assert code == 2 and "changed" in message and heard in [old, b""], (code, message)
 
 # With four cores, the bear reads this file twice. It tells only the story that it has accepted.
-other_light = subprocess.check_output([os.environ["PROGRAM"], "send"], input=new[:SIZE])
+other_light = run("nightlight send", new[:SIZE])
 write("light", light)
-code, told, message = interrupted("receive light", 4, lambda: write("light", other_light, "r+b"))
+code, told, message = changed_under("receive light", 4, lambda: write("light", other_light, "r+b"))
 assert code == 2 and "changed" in message, (code, message)
 assert old.startswith(told) and 0 < len(told) < SIZE

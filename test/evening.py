@@ -1,23 +1,20 @@
 #!/usr/bin/env python3
 """Has the built program listen to megabytes of light. The arguments are the settings to try."""
-import os
 import random
-import subprocess
 import sys
 
+from helpers import attempt, run
+
 SIZE = 4_000_000
-PROGRAM = os.environ["PROGRAM"]
 
 
 def send(story, dimmer):
-    return subprocess.check_output([PROGRAM, "send", "-d", str(dimmer)], input=story)
+    return run(f"nightlight send -d {dimmer}", story)
 
 
-def listen(light, *options):
+def listen(light, options=""):
     """A search that went through the light again for each likely start would take hours."""
-    command = [PROGRAM, "listen", *options]
-    done = subprocess.run(command, input=light, capture_output=True, timeout=120)
-    return done.returncode, done.stdout, done.stderr.decode()
+    return attempt(f"nightlight listen {options}", light, seconds=120)
 
 
 def delayed(light, slots):
@@ -30,7 +27,7 @@ def expect_nothing_in(light):
     assert listen(light) == (1, b"", lost + "nightlight: refused: the light has no whole telling\n")
 
 
-made_up = subprocess.check_output([PROGRAM, "invent", "--bytes", str(SIZE)])
+made_up = run(f"nightlight invent --bytes {SIZE}")
 
 # Each of these numbers looks like the length of a story.
 rng = random.Random(1)

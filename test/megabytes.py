@@ -2,12 +2,8 @@
 """Sends megabytes of stories through the built program, and checks its light with a second bear."""
 import math
 import os
-import subprocess
 
-
-def run(*arguments, data=b""):
-    command = [os.environ["PROGRAM"], *map(str, arguments)]
-    return subprocess.run(command, input=data, stdout=subprocess.PIPE, check=True).stdout
+from helpers import attempt, run, write
 
 
 def blocks_of(light):
@@ -37,40 +33,36 @@ def plain_receive(light, dimmer):
     return frame[8 : 8 + int.from_bytes(frame[:8], "little")]
 
 
-story = run("invent")
+story = run("nightlight invent")
 for dimmer in range(1, 64):
-    assert plain_receive(run("send", "-d", dimmer, data=story), dimmer) == story
+    assert plain_receive(run(f"nightlight send -d {dimmer}", story), dimmer) == story
 
-stories = run("invent", "--bytes", 5_000_000)
+stories = run("nightlight invent --bytes 5000000")
 assert len(stories) >= 5_000_000
-assert run("report", data=stories).endswith(b"It arrived whole at 63 of 63 settings.\n")
+assert run("nightlight report", stories).endswith(b"It arrived whole at 63 of 63 settings.\n")
 
 for dimmer in [1, 26, 63]:
-    light = run("send", "-d", dimmer, data=stories)
+    light = run(f"nightlight send -d {dimmer}", stories)
     assert all(bin(block).count("1") == dimmer for block in set(blocks_of(light)))
-    assert run("receive", data=light) == stories
+    assert run("nightlight receive", light) == stories
 
 # A story in a file is sent as it's read, and one from a pipe is held first. The sizes put the end
 # of the story, and of its frame, at the edge of a piece.
 for dimmer in [1, 8, 32, 63]:
     piece = 8192 * (math.comb(64, dimmer).bit_length() - 1)
     for size in [3 * piece - 17, 3 * piece - 16, 3 * piece - 8, 3 * piece - 7, 3 * piece]:
-        with open("story", "wb") as file:
-            file.write(stories[:size])
-        light = run("send", "-d", dimmer, "story")
-        assert light == run("send", "-d", dimmer, data=stories[:size])
-        assert run("receive", data=light) == stories[:size]
+        write("story", stories[:size])
+        light = run(f"nightlight send -d {dimmer} story")
+        assert light == run(f"nightlight send -d {dimmer}", stories[:size])
+        assert run("nightlight receive", light) == stories[:size]
 
 
 def receive_every_way(light):
     """Returns the exit code, output and message, which a file, a pipe and a named pipe agree on."""
-    with open("light", "wb") as file:
-        file.write(light)
+    write("light", light)
     ways = ["{} light", "{} < light", "cat light | {}", "cat light > fifo & {} fifo"]
     ways += ["STET_CORES=1 {} light", "STET_CORES=4 {} light", "cat light | STET_CORES=4 {}"]
-    commands = [way.format('"$PROGRAM" receive') for way in ways]
-    runs = [subprocess.run(command, shell=True, capture_output=True) for command in commands]
-    [outcome] = {(done.returncode, done.stdout, done.stderr.decode()) for done in runs}
+    [outcome] = {attempt(way.format("nightlight receive")) for way in ways}
     return outcome
 
 
@@ -87,11 +79,11 @@ os.mkfifo("fifo")
 # A file of up to 256 KB is read as a stream is, and a larger one by its size.
 for groups in [4095, 4096, 4097]:
     story = stories[: groups * 60 - 16]
-    assert receive_every_way(run("send", data=story)) == (0, story, "")
+    assert receive_every_way(run("nightlight send", story)) == (0, story, "")
 
 # Damage far into a recording is found by another core, and is still reported in order.
 for dimmer, size in [(1, 600_000), (9, 4_000_000)]:
-    light = run("send", "-d", dimmer, data=stories[:size])
+    light = run(f"nightlight send -d {dimmer}", stories[:size])
     assert receive_every_way(light) == (0, stories[:size], "")
     expect_refusal(light[:-3], "the light stops partway through a block")
     expect_refusal(light[: 2**22], "the light stops before the story ends")

@@ -2,19 +2,13 @@
 """Gives the built program rounds of pipes and files, each any number of times and by any name."""
 import os
 import random
-import subprocess
 import tempfile
 
-PROGRAM = os.environ["PROGRAM"]
-
-
-def write(name, data):
-    with open(name, "wb") as file:
-        file.write(data)
+from helpers import attempt, finish, run, start, write
 
 
 def recording(story):
-    return subprocess.check_output([PROGRAM, "send"], input=story)
+    return run("nightlight send", story)
 
 
 def names_of(name):
@@ -38,11 +32,10 @@ def expect_round(rng):
     arguments = " ".join(rng.choice(names[source]) for source in sources)
     times = rng.randint(1, 2)
     writers = [f"timeout 20 cp {fifo}.story {fifo} &" for fifo in set(sources) if "fifo" in fifo]
-    send = f'timeout 20 "$PROGRAM" send {arguments} --times {times}'
-    command = f"{' '.join(writers)} cat input.story | {send} 3< <(cat descriptor.story) 4<&3"
-    done = subprocess.run(["bash", "-c", command], capture_output=True)
+    send = f"nightlight send {arguments} --times {times} 3< <(cat descriptor.story) 4<&3"
+    code, light, message = attempt(" ".join(writers + [send]), stories["input"], seconds=20)
     expected = times * b"".join(recording(stories[source]) for source in sources)
-    assert (done.returncode, done.stdout == expected) == (0, True), (arguments, done.stderr)
+    assert (code, light == expected) == (0, True), (arguments, message)
 
 
 for seed in range(60):
@@ -54,9 +47,8 @@ for seed in range(60):
 # A short file is one story too, though it's rewritten while the lamp waits for a pipe.
 write("fox", b"Fox\n")
 os.mkfifo("fifo")
-with subprocess.Popen([PROGRAM, "send", "fox", "fifo", "fox"], stdout=subprocess.PIPE) as process:
-    with open("fifo", "wb") as fifo:
-        write("fox", b"Cat!\n")
-        fifo.write(b"Bear\n")
-    light = process.communicate()[0]
-assert (process.returncode, light) == (0, b"".join(map(recording, [b"Fox\n", b"Bear\n", b"Fox\n"])))
+process = start("nightlight send fox fifo fox")
+with open("fifo", "wb") as fifo:
+    write("fox", b"Cat!\n")
+    fifo.write(b"Bear\n")
+assert finish(process) == (0, b"".join(map(recording, [b"Fox\n", b"Bear\n", b"Fox\n"])), "")

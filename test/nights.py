@@ -1,25 +1,18 @@
 #!/usr/bin/env python3
 """Times the built program's light through a pipe, for short stories and for a long one.
 The argument is how many minutes of light to send each time."""
-import os
 import random
-import subprocess
 import sys
 import time
 
-PROGRAM = os.environ["PROGRAM"]
+from helpers import run, write
+
 SLOTS = 60_000_000 * int(sys.argv[1] if sys.argv[1:] else 10)
 
 
-def write(name, data):
-    with open(name, "wb") as file:
-        file.write(data)
-
-
 def seconds_for(arguments):
-    command = f'"$PROGRAM" send {arguments} --timer {SLOTS} | cat > /dev/null'
     start = time.monotonic()
-    subprocess.run(["bash", "-o", "pipefail", "-c", command], check=True)
+    run(f"nightlight send {arguments} --timer {SLOTS} | cat > /dev/null")
     return time.monotonic() - start
 
 
@@ -34,8 +27,8 @@ def expect_quick(stories, dimmer):
     raise AssertionError((stories, dimmer, tries))
 
 
-write("long", subprocess.check_output([PROGRAM, "invent", "--bytes", "3000000"]))
-write("story", subprocess.check_output([PROGRAM, "invent"]))
+write("long", run("nightlight invent --bytes 3000000"))
+write("story", run("nightlight invent"))
 write("fox", b"Fox\n")
 write("bear", b"Bear\n")
 

@@ -3,28 +3,11 @@
 import itertools
 import os
 import random
-import subprocess
 
-PROGRAM = os.environ["PROGRAM"]
+from helpers import attempt, interrupted, run, write
+
+os.environ["STET_CORES"] = "4"  # This holds wherever a command isn't given its own cores.
 PIECE_SLOTS = 8192 * 512  # The lamp works out this much light at a time.
-
-
-def write(name, data):
-    with open(name, "wb") as file:
-        file.write(data)
-
-
-def attempt(command, cores=4):
-    environment = {**os.environ, "STET_CORES": str(cores)}
-    command = command.replace("send", 'timeout 120 "$PROGRAM" send')
-    done = subprocess.run(command, shell=True, env=environment, capture_output=True)
-    return done.returncode, done.stdout, done.stderr.decode()
-
-
-def run(command):
-    code, light, message = attempt(command)
-    assert (code, message) == (0, ""), (command, code, message)
-    return light
 
 
 def too_short(slots):
@@ -36,7 +19,7 @@ def expect_whole(command, tellings, slots, cores=4):
     ends = itertools.accumulate(8 * len(telling) for telling in tellings)
     light = b"".join(telling for telling, end in zip(tellings, ends) if end <= slots)
     expected = (0, light, "") if light else too_short(8 * len(tellings[0]))
-    assert attempt(f"{command} --timer {slots}", cores) == expected, (command, slots, cores)
+    assert attempt(f"{command} --timer {slots}", cores=cores) == expected, (command, slots, cores)
 
 
 rng = random.Random(1)
@@ -47,8 +30,8 @@ write("empty", b"")
 
 # The time runs out at or beside the end of a piece, of a telling or of a round, or anywhere.
 for dimmer in [1, 12, 32]:
-    command = f"send long empty fox -d {dimmer}"
-    tellings = 2 * [run(f"send {name} -d {dimmer}") for name in ["long", "empty", "fox"]]
+    command = f"nightlight send long empty fox -d {dimmer}"
+    tellings = 2 * [run(f"nightlight send {name} -d {dimmer}") for name in ["long", "empty", "fox"]]
     evening = run(f"{command} --times 2")
     assert evening == b"".join(tellings)
     ends = [PIECE_SLOTS, 8 * len(tellings[0]), 8 * len(evening) // 2]
@@ -57,11 +40,11 @@ for dimmer in [1, 12, 32]:
         for cores in [1, 4]:
             expect_whole(command, tellings, slots, cores)
 
-telling = run("send long")
-for command in ["send < long", "cat long | send"]:
+telling = run("nightlight send long")
+for command in ["nightlight send < long", "cat long | nightlight send"]:
     expect_whole(command, 3 * [telling], 20 * len(telling))
 
-assert run('send fox --timer 600 | "$PROGRAM" receive') == b"Fox\n"
+assert run("nightlight send fox --timer 600 | nightlight receive") == b"Fox\n"
 
 # Short tellings are gathered into batches, and keep their places among the long ones. At dimmer 1,
 # there isn't room to keep the light of all 40 of the largest short stories.
@@ -69,9 +52,9 @@ sizes = [0, 4, 525, 20_000, 65_537] + 40 * [65_536]
 for number, size in enumerate(sizes):
     write(f"s{number}", rng.randbytes(size))
 for dimmer in [1, 32]:
-    alone = [run(f"send s{number} -d {dimmer}") for number in range(len(sizes))]
+    alone = [run(f"nightlight send s{number} -d {dimmer}") for number in range(len(sizes))]
     for numbers in [[0, 1, 2], rng.choices(range(5), k=9), rng.sample(range(45), k=45)]:
-        command = f"send {' '.join(f's{number}' for number in numbers)} -d {dimmer}"
+        command = f"nightlight send {' '.join(f's{number}' for number in numbers)} -d {dimmer}"
         tellings = [alone[number] for number in numbers]
         times = 2 + 1_000_000 // sum(map(len, tellings))
         evening = run(f"{command} --times {times}")
@@ -79,22 +62,20 @@ for dimmer in [1, 32]:
         expect_whole(command, times * tellings, rng.randrange(4 * len(evening), 8 * len(evening)))
 
 # The bear hears the tellings that ended in time, and loses no slots.
-write("light", run(f"send fox long --timer {512 + 8 * len(telling) - 1}"))
-heard = subprocess.run([PROGRAM, "listen", "light"], capture_output=True)
-assert (heard.returncode, heard.stdout, heard.stderr) == (0, b"Fox\n", b"")
+write("light", run(f"nightlight send fox long --timer {512 + 8 * len(telling) - 1}"))
+assert run("nightlight listen light") == b"Fox\n"
 
 # The lamp doesn't read a story that it has no time for. This terabyte takes no room on the disk.
 with open("endless", "wb") as file:
     file.truncate(10**12)
 for cores in [1, 4]:
-    assert attempt("send endless --timer 60000000", cores) == too_short(8_533_333_333_504)
-    assert attempt("send fox endless --timer 60000000", cores) == (0, run("send fox"), "")
+    refused = attempt("nightlight send endless --timer 60000000", cores=cores)
+    assert refused == too_short(8_533_333_333_504)
+    light = run("nightlight send fox endless --timer 60000000", cores=cores)
+    assert light == run("nightlight send fox")
 os.remove("endless")
 
 # Nor does it open the next story again, which has gone by then.
 write("next", long)
-command = [PROGRAM, "send", "long", "next", "--timer", str(16 * len(telling) - 1)]
-with subprocess.Popen(command, bufsize=0, stdout=subprocess.PIPE) as process:
-    start = process.stdout.read(1)
-    os.remove("next")
-    assert start + process.communicate()[0] == telling and process.returncode == 0
+command = f"nightlight send long next --timer {16 * len(telling) - 1}"
+assert interrupted(command, lambda: os.remove("next")) == (0, telling, "")

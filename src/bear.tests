@@ -1,6 +1,7 @@
 import random
-import ./binomials { block_slots, choose }
+import ./binomials { block_slots }
 import ./plain_frame
+import ./plain_light { plain_rank }
 import ./whole { Heard, receive, send }
 
 const bedtime: [u8] = "Good night, moon."
@@ -122,18 +123,6 @@ fn plain_receive(light: [u8]) -> Heard fails Refusal {
   story = plain_frame.unwrap(bytes, width) catch damage { fail :damaged(damage) }
   if blocks.size % 8 != 0 { fail :damaged(:runs_on) }
   Heard { story, dimmer }
-}
-
-fn plain_rank(block: u64) -> u64 {
-  var rank = u64(0), lit = 0
-  for slot in 0..block_slots {
-    if (block >> slot) & 1 == 1 {
-      lit += 1
-      rank += choose(slot, lit)
-    }
-  }
-
-  rank
 }
 
 // Each reading has two stretches of `groups` groups.

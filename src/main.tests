@@ -5,8 +5,14 @@ import ./whole { record }
 
 const bedtime = "Good night, moon.\n"
 
+// Every scene starts with these three files.
 fn with_tool(scene: fn()) {
-  scenarios.run(main, autostart: false, files: [("story", bedtime)], scene)
+  scenarios.run(
+    main,
+    autostart: false,
+    files: [("story", bedtime), ("fox", "Fox\n"), ("bear", "Bear 22\n")],
+    scene,
+  )
 }
 
 fn refusal(reason: Str) -> CommandResult {
@@ -352,8 +358,6 @@ test "an evening has at least one round" with scenarios {
 // With two lit slots, these two stories' light happens to be ASCII.
 test "send blinks the stories in order, round after round" with scenarios {
   with_tool(() => {
-    write_file("fox", "Fox\n")
-    write_file("bear", "Bear 22\n")
     (fox, bear) = (record("Fox\n", 2), record("Bear 22\n", 2))
     evening = run_command("send fox bear --times 2 -d 2")
     expect evening.exit_code == 0 and evening.stdout.bytes == concat([fox, bear, fox, bear])
@@ -366,8 +370,6 @@ test "send blinks the stories in order, round after round" with scenarios {
 
 // The light has to be ASCII, as it is for these stories at the dimmest settings.
 fn expect_light(command: Str, light: [u8], input: Str = "") {
-  write_file("fox", "Fox\n")
-  write_file("bear", "Bear 22\n")
   result = run_command(command, input: input)
   expect result.exit_code == 0 and result.stderr == ""
   expect result.stdout.bytes == light
@@ -396,7 +398,6 @@ test "the timer lets through just the tellings that end in time" with scenarios 
   with_tool(() => {
     round = record("Fox\n", 2) + record("Bear 22\n", 2)
     for slots in [1, 8, 63, 64, 65, 1023] {
-      write_file("fox", "Fox\n")
       expect run_command("send fox story -d 2 --timer {slots}") == too_short(1024)
     }
 
@@ -425,8 +426,6 @@ fn too_short(slots: Int) -> CommandResult {
 
 test "there's no light if the first telling can't end in time" with scenarios {
   with_tool(() => {
-    write_file("fox", "Fox\n")
-    write_file("bear", "Bear 22\n")
     expect run_command("send bear fox -d 2 --timer 1500") == too_short(1536)
     expect run_command("send fox --timer 1") == too_short(512)
   })

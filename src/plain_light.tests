@@ -1,4 +1,5 @@
 // Makes and reads light a slot at a time, for the tests.
+import ./binomials { block_slots, choose }
 import ./dimmer { Dimmer }
 import ./whole { record }
 
@@ -19,3 +20,15 @@ pub fn light_of(slots: [Bool]) -> List<u8> {
 pub fn told(story: [u8], dimmer: Dimmer) -> List<Bool> { slots_of(record(story, dimmer)) }
 
 pub fn dark(count: Size) -> List<Bool> { List.filled(count, false) }
+
+pub fn plain_rank(block: u64) -> u64 {
+  var rank = u64(0), lit = 0
+  for slot in 0..block_slots {
+    if (block >> slot) & 1 == 1 {
+      lit += 1
+      rank += choose(slot, lit)
+    }
+  }
+
+  rank
+}

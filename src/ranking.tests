@@ -1,16 +1,5 @@
 import random
-
-fn plain_rank(pattern: u64) -> u64 {
-  var rank = u64(0), lit = 0
-  for slot in 0..block_slots {
-    if (pattern >> slot) & 1 == 1 {
-      lit += 1
-      rank += choose(slot, lit)
-    }
-  }
-
-  rank
-}
+import ./plain_light { plain_rank }
 
 fn expect_same_as_plain(patterns: [u64], lit_count: SparseCount) {
   var words = copy patterns

@@ -1,5 +1,6 @@
 #!/bin/bash
-# Times TICKET.md's load. Usage: bench/load.sh PROGRAM...
+# Times a report on 32 MB of stories, and sending and receiving 200 MB, for README.md's figures.
+# Usage: bench/load.sh PROGRAM...
 #
 # The programs take turns, and each line has the best of $ROUNDS runs of each: the seconds, and the
 # peak memory of the largest process. It needs GNU time, and 3 GB of room in $TMPDIR.

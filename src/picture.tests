@@ -36,7 +36,8 @@ test "a block that's fully off or fully on is marked, even if it's the first" {
   expect drawn([each(u64(0), u64.max_value()); 2], 0, 16).count("<- wrongly lit") == 2
 }
 
-test "the first block that's marked is the one that the bear names as wrongly lit" {
+// Three blocks are too few for a setting of their own, so `show` goes by block 0, like the bear.
+test "in three blocks, the first that's marked is the one that the bear names as wrongly lit" {
   kinds = [u64(0), 0b01, 0b10, 0b11, u64.max_value() - 1, u64.max_value()]
   blocks = [each(kinds), each(kinds), each(kinds)]
   marked = drawn(blocks, 0, 16).lines().find_where(line => line.ends_with("<- wrongly lit"))
@@ -58,6 +59,13 @@ fn marked_numbers(blocks: [u64], from: Size, count: Size) -> List<Int> {
   List
     .filled_by(lines.size, i => from + i)
     .filter(number => lines[number - from].ends_with("<- wrongly lit"))
+}
+
+test "in a whole group, a wrongly lit block 0 is marked, though the bear names block 1" {
+  var blocks = whole.send("Fox\n", 2)
+  blocks[0] |= 1
+  expect marked_numbers(blocks, 0, blocks.size) == [0]
+  expect whole.receive(blocks) fails :wrongly_lit(1, 2, 3)
 }
 
 test "recordings laid end to end have no marks, whatever their settings" (

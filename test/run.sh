@@ -64,6 +64,14 @@ tail -c +4 evening | dd bs=4099 2> /dev/null | expect_exit 0 "$PROGRAM" listen -
 cmp out long
 
 # An evening may have more long stories than the lamp may have open files.
+for seed in $(seq 1 100); do
+  "$PROGRAM" invent --bytes 70000 --seed "$seed" > "tale$seed"
+done
+for tale in tale*; do "$PROGRAM" send "$tale"; done > round
+(ulimit -n 64; "$PROGRAM" send tale* --times 2) > out
+cat round round | cmp - out
+
+# One long story may have as many turns.
 (ulimit -n 64; "$PROGRAM" send $(yes long | head -n 100)) > out
 [ "$(wc -c < out)" -eq $((100 * $(wc -c < long_light))) ]
 

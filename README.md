@@ -1,56 +1,50 @@
 # Storytelling Nightlight
 
-A simulated nightlight blinks bedtime stories to a teddy bear, and the child never sees its glow
-change. Time is cut into blocks of 64 on-or-off slots, and the dimmer says how many of them are lit,
-from 1 to 63. The story is carried by *which* slots are lit.
+This command simulates a nightlight that blinks bedtime stories to a teddy bear, without the child
+ever seeing its glow change. It plays both ends, so that a toy designer can try the idea, and see
+how much each brightness carries.
 
-## Running it
+The *lamp* is the nightlight, which sends a story. A story can be any bytes. Time is cut into
+*blocks* of 64 *slots*, and in each slot the lamp is on or off. The *dimmer* sets how many of each
+block's slots are lit, from 1 to 63, so the glow holds steady. The story is carried by which slots
+those are.
+
+A story's *recording* is the light that carries it, written down with a bit for each slot. The
+*bear* is the receiver. It reads that light, and either prints the story or refuses it as damaged.
+
+## Sending a story
+
+Build the program with Stet, from the top of this project:
 
     stet build -o tmp/nightlight && cd tmp
 
-    ./nightlight invent > story                   # make up a story
-    ./nightlight send story --dimmer 12 > light   # the lamp blinks it
-    ./nightlight receive light                    # the bear tells it back
-    head -c 80 light | ./nightlight receive       # a damaged story is refused
+`send` is the lamp, and `receive` is the bear. Each reads a file, or else standard input:
 
-`show` draws the light, and `report` sends a story at all 63 settings:
+    $ echo "Good night, moon." > story
+    $ ./nightlight send story --dimmer 12 > light
+    $ ./nightlight receive light
+    Good night, moon.
 
-    $ echo "Good night" | ./nightlight send -d 12 | ./nightlight show -n 3
-    0  ●·●●●●●●●●●●●···················································  12 lit
-    1  ·●········●●··········●··●········●●····●·········●···●●·····●··  12 lit
-    2  ····●··········●··●··●·····●··········●●··●·······●●·······●·●··  12 lit
-    The recording has 8 blocks.
+`receive` accepts exactly one recording, with nothing missing and nothing around it:
 
-    $ ./nightlight invent --bytes 4000000 | ./nightlight report
-    A story of 4,000,331 bytes, in blocks of 64 slots, at 1,000,000 slots a second.
+    $ head -c 16 light | ./nightlight receive
+    nightlight: refused: the light stops before the story ends
 
-    dimmer   glow  bits/block     blocks  seconds  story
-         1   1.6%           6  5,333,800  341.363  arrived  ███
-         2   3.1%          10  3,200,280  204.818  arrived  █████
-         …
-        32  50.0%          60    533,384   34.137  arrived  ██████████████████████████████
-         …
-        63  98.4%           6  5,333,800  341.363  arrived  ███
+The dimmer is at 32 unless you set it. If you need a story, `./nightlight invent` makes one up.
+`--help` lists the commands, and each command's options.
 
-    It arrived whole at 63 of 63 settings.
-
-The seconds are the simulated lamp's. On four cores, that whole report takes about 0.15 s. A story
-can be any bytes.
-
-`show` takes the blocks in groups of eight from block 0, whatever `--from` is. A count from 1 to 63
-that five or more blocks of a group share is that group's setting. Any other group keeps the setting
-before it, which at the start is block 0's count. A block is marked "wrongly lit" if it differs from
-its group's setting, or is fully on or fully off.
-
-The exit code is 1 if a story is refused or doesn't arrive, 2 for a bad command line or input that
-can't be read, and 3 if the output can't be written.
+The exit code is 0 for success, 1 if a story is refused or doesn't arrive, 2 for a bad command line
+or input that can't be read, and 3 if the output can't be written.
 
 ## An evening of stories
 
-`send` takes several stories, and blinks the whole round `--times` times. The bear can `listen` from
-any moment. It prints each story once, if it saw a whole *telling* of it: a run of slots that's
-exactly the story's recording, at any setting, starting at any slot. `--story N` prints only the Nth
-story that it found, and `--log` shows what became of the slots, which are counted from 0:
+`send` takes several stories, and blinks them in the order given. That's one *round*, and `--times`
+repeats it. All of that light is an *evening*, which is just recordings laid end to end. Each time
+that a story's recording appears in the light is a *telling* of it.
+
+`listen` is a bear that may come in at any moment. It prints each story once, if it saw a whole
+telling of it, at any setting and starting at any slot. `--story N` prints only the Nth story that
+it found, and `--log` shows what became of the slots, which are counted from 0:
 
     $ echo Fox > fox; echo Bear > bear
     $ ./nightlight send fox bear --times 2 | tail -c +11 | ./nightlight listen --log
@@ -61,13 +55,14 @@ story that it found, and `--log` shows what became of the slots, which are count
     1456-1967 story 1, 5 bytes, dimmer 32, again
     2 stories, 3 tellings, 432 slots lost
 
-Every telling is of the story that `send` first opened. It holds a pipe's story, or a file of up to
-64 KB. If a longer file is changed, replaced or even just touched, `send` exits with 2 and names it.
-A pipe or a file that's given twice, under any name, is one story with two turns.
-
 The bear takes the telling that starts earliest, and goes on from its end. Nothing is mended, so
 damage loses each telling that it touches. `listen` exits with 1 if it finds no story, or no story
-N. `receive` accepts exactly one telling, and nothing around it.
+N.
+
+`send` opens every story before any light. It reads a pipe, or a *short* file of up to 64 KB, just
+then, so a later change to that file doesn't matter. It reads a *long* file again for each telling.
+If that has been changed, replaced or even just touched, `send` exits with 2 and names it. A pipe or
+a file that's given twice, under any name, is one story with two turns.
 
 ## The sleep timer
 
@@ -84,11 +79,44 @@ there's no light, and `send` exits with 2:
     $ ./nightlight send fox --timer 500 > light
     nightlight: --timer is too short: the first telling needs 512 slots
 
+## Looking at the light
+
+`show` draws a recording, with a line for each block:
+
+    $ echo "Good night" | ./nightlight send -d 12 | ./nightlight show -n 3
+    0  ●·●●●●●●●●●●●···················································  12 lit
+    1  ·●········●●··········●··●········●●····●·········●···●●·····●··  12 lit
+    2  ····●··········●··●··●·····●··········●●··●·······●●·······●·●··  12 lit
+    The recording has 8 blocks.
+
+It marks a block as "wrongly lit" if that's fully on or fully off, or differs from its group's
+setting. The groups are of eight blocks, from block 0 on, wherever `--from` starts the drawing. A
+count from 1 to 63 that five or more blocks of a group share is that group's setting. Any other
+group keeps the setting before it, which at the start is block 0's count.
+
+## Comparing the settings
+
+`report` sends a story from the lamp to the bear at all 63 settings. The seconds are the simulated
+lamp's, and on four cores this whole report takes about 0.15 s:
+
+    $ ./nightlight invent --bytes 4000000 | ./nightlight report
+    A story of 4,000,331 bytes, in blocks of 64 slots, at 1,000,000 slots a second.
+
+    dimmer   glow  bits/block     blocks  seconds  story
+         1   1.6%           6  5,333,800  341.363  arrived  ███
+         2   3.1%          10  3,200,280  204.818  arrived  █████
+         …
+        32  50.0%          60    533,384   34.137  arrived  ██████████████████████████████
+         …
+        63  98.4%           6  5,333,800  341.363  arrived  ███
+
+    It arrived whole at 63 of 63 settings.
+
 ## Limits
 
-- The bear takes each telling's setting from its first block, and the dial may not move within one.
-- To `show`, five blocks of a group that are wrong alike look like a turn of the dial. It marks the
-  group's good blocks, and not those.
+- The bear takes each telling's setting from its first block, so the dimmer may not move within one.
+- To `show`, five blocks of a group that are wrong alike look like a turn of the dimmer. It marks
+  the group's good blocks, and not those.
 - A story can be crafted so that its light contains another's telling. If the outer one isn't whole,
   the inner one counts, and `listen` tells a story that the lamp was never given.
 - `send` doesn't read an untouched file ahead of its first telling, so until that ends, it knows of
@@ -98,11 +126,16 @@ there's no light, and `send` exits with 2:
   tellings are also compared with the first, by their CRC-64.
 - The bear has no defense against a forger. Whoever can write to a recording can replace its story,
   even between `receive`'s two readings, by a change that keeps the CRC-64.
+- The timer doesn't stop `send` reading a pipe that never ends. It sends no light, and fills the
+  memory. Don't try this without a bound on the pipe or the memory.
+- A crafted story can cost `listen` far more memory than its light. One of 4 MB, with its first
+  block cut, took 1.4 GB for 43 MB of light at dimmer 1.
 
 ## Speed and memory
 
-`bench/load.sh tmp/nightlight` measures these. They're from four cores with AVX-512, on a shared
-machine whose times vary by about a third. A report on 32 MB takes 1.2 s and 7 MB. For 200 MB:
+`bench/load.sh tmp/nightlight` measures the report and the table below. All the figures are from
+four cores with AVX-512, on a shared machine whose times vary by about a third. A report on 32 MB
+takes 1.2 s and 7 MB. A story of 200 MB takes this much:
 
 | Dimmer | `send` to a file | `receive` from a file | Both, through a pipe |
 |-|-|-|-|
@@ -141,16 +174,18 @@ they have to:
    C(s1, 1) + C(s2, 2) + ….
 4. A recording has 8 bytes for each block, with slot 0 in the first byte's lowest bit.
 
-The bear takes the dimmer's setting from the first block. An evening is recordings, end to end.
-
 ## What's proved
 
 The proofs are about the code that the commands run, vector code included. They hold for any story,
-at any setting, however the story and its light are cut into pieces. A story's *recording* is its
-light in the format above. src/recording.stet defines that, from the definitions in src/frame.stet,
-src/digits.stet and src/numbering.stet. The lemmas are in src/proofs/.
+at any setting, however the story and its light are cut into pieces. src/recording.stet defines a
+story's recording, from the definitions in src/frame.stet, src/digits.stet and src/numbering.stet.
+The lemmas are in src/proofs/.
 
-The lamp
+The proofs trust Stet's standard library: for example, that its CRC-64 is right, and that work on
+several cores gives the same result as on one. Where several cores print, each write is proved, and
+the output is taken to be those writes, end to end.
+
+### The lamp
 - Every block that `send` prints has exactly the chosen number of lit slots, even if the run then
   fails. No block is fully on or fully off.
 - When `send` succeeds, it has printed one or more whole recordings, and nothing else.
@@ -158,54 +193,40 @@ The lamp
   telling doesn't fit, and then there's no light.
 - The lamp doesn't stop early, unless the run fails. It sends as many tellings as there are stories
   times rounds, or else goes on until the next telling would end after the timer.
-- So with a timer, every telling that would have ended in time is sent in its usual place, as long
-  as the stories take their turns in the order given, with none skipped. That order is only tested,
-  and so is that each recording is of the story whose turn it is.
 
-The bear
+### The bear
 - It accepts a story only if every block has the same number of lit slots. It never accepts an empty
   recording, or one with a block that's fully on or fully off.
 - What it accepts is exactly the recording of the story that it returns, with that story's length,
   padding and checksum.
 - A clean link gives every byte back: a bear that has the right setting accepts any story's
-  recording, and returns that story. That `receive` gives it the right setting is only tested.
+  recording, and returns that story.
+- Turning bytes into blocks, and blocks into bytes, never crashes or hangs, however damaged the
+  light is.
 
-`receive`
+### `receive`
 - It prints nothing until the bear has accepted the story. If it has held the story, it then prints
   exactly the one that was accepted.
 - If it reads the file a second time, each part that it prints has the size and the CRC-64 of the
   same part of the accepted story. If it succeeds, and the light was the same both times, it has
-  printed exactly that story. The proof doesn't rule out a change that keeps a part's CRC.
+  printed exactly that story.
 
-`listen`
+### `listen`
 - Every story that it prints had a whole telling in the light. It prints each once, in the order of
   the first tellings that it took, or with `--story N` just the Nth.
 - It misses no story that had a whole telling, from any slot and at any setting, unless that telling
   starts inside an earlier one that it took. The tellings that it takes don't overlap.
-- It fails if it has found no story, or no story N, and a refusal prints no story. That it's refused
-  for no other reason is proved just for its last step, which prints what it found.
+- It fails if it has found no story, or no story N. Its last step, which prints what it found,
+  refuses for no other reason, and a refusal prints no story.
 
-`show`
+### `show`
 - Its choice of marks spares every group of eight that's evenly lit at some setting, as all the
-  groups of a recording are, and includes every block that's fully on or fully off. The rest of its
-  rule, and drawing the marks, are only tested.
+  groups of a recording are. It includes every block that's fully on or fully off.
 
-`report`
+### `report`
 - A setting's line says "arrived" only if the bear accepted the same bytes, and every block had the
   chosen number of lit slots. That's so for any light that the trip might have carried.
 - Its link is clean, so every story does arrive at all 63 settings.
-
-Reading the input is only tested, and so is reading the options, such as the timer's number. The
-proofs start from the bytes that the lamp or the bear is given. They don't show that those are the
-whole of the file or pipe that you named, or that they're the same in each telling.
-
-That a command succeeds on good input is only tested. The proofs would let it stop with an error or
-a refusal, even after the bear has accepted a story. Turning bytes into blocks, and blocks into
-bytes, is proved never to crash or hang, however damaged the light is. The code around that isn't.
-
-The proofs trust Stet's standard library: for example, that its CRC-64 is right, and that work on
-several cores gives the same result as on one. Where several cores print, each write is proved, and
-the output is taken to be those writes, end to end.
 
 ## What's checked as it's built or run
 
@@ -219,29 +240,41 @@ the output is taken to be those writes, end to end.
 
 ## What's only tested
 
-- That each command reads all of its input, from a file or a pipe, and succeeds if that's good.
-- That `send` opens every story before any light, and tells them in the order given, each round.
-- That a pipe or a file that's given twice is told twice. test/names.py draws such rounds.
-- Reading the timer's number, and that `send` reads no story that it has no time for. test/timer.py
-  also compares whole evenings with and without a timer.
-- That every telling is of the story that `send` first opened, and that `send` and `report` stop if
-  a long story's file changes. The tests draw changes to a simulated file, and test/changing.py
+### Every command
+- The tests check that a command reads all of its input, from a file or a pipe. The proofs start
+  from the bytes that the lamp or the bear is given.
+- They check that it succeeds on good input. The proofs would let it stop with an error or a
+  refusal, even after the bear has accepted a story. Nor do they rule out a crash or a hang, outside
+  the code that turns bytes into blocks and back.
+- They check how it reads its options, such as the timer's number, and its messages and exit codes.
+- They check that the proofs' definitions match the format above, against plain versions and a bear
+  in Python. slow/library.sh sends 200 MB, and compares the recordings with those of the program
+  before it was tuned.
+
+### The lamp
+- Each recording is of the story whose turn it is, in the order given, and a pipe or a file that's
+  given twice is told twice. test/names.py draws such rounds.
+- With a timer, each telling is in its usual place, and no story is read that there's no time for.
+  test/timer.py compares whole evenings with and without a timer.
+- Every story is opened before any light, and there may be more long stories than open files.
+- Every telling is of the story that `send` first opened, and `send` stops if a long story's file
+  changes, as `report` does. The tests draw changes to a simulated file, and test/changing.py
   changes real ones under the built program. "Limits" above says which changes are missed.
-- That short stories are quick to send. test/nights.py times them against a long one, and
-  slow/nights.sh does so for a whole hour of light. Their memory was only measured by hand.
-- `listen`'s log, and its count of lost slots. The count, and the tellings that the log is written
-  from, are also compared with a plain bear's, on evenings with damage, noise and turns of the dial.
-- How long `listen` takes. test/evening.py gives it 4 MB with no whole telling, and slow/evenings.sh
-  does so at every setting.
-- That `receive` gives the bear the first block's setting. A wrong one could only have a story
-  refused.
-- That a second reading of an unchanged file succeeds.
-- That the checksum catches a block that's been swapped for another just as bright. A CRC-64 catches
-  any one such block, and misses wider random damage about once in 2^64 times. It's no defense
-  against a forger.
-- Which reason the bear gives for a refusal. It's compared with a plain bear, on damaged light.
-- That the definitions match the format above. The tests compare the program with plain versions and
-  with a bear in Python. slow/library.sh sends 200 MB, and compares the recordings with those of the
-  program before it was tuned.
-- The command line, the exit codes, the rest of the report's table, the drawings and the made-up
-  stories.
+- Short stories are quick to send. test/nights.py times them against a long one, and slow/nights.sh
+  does so for a whole hour of light. Their memory was only measured by hand.
+
+### The bear
+- `receive` gives the bear the first block's setting. A wrong one could only have a story refused.
+- A second reading of an unchanged file succeeds.
+- The checksum catches a block that's been swapped for another just as bright. A CRC-64 catches any
+  one such block, and misses wider random damage about once in 2^64 times.
+- The reason for a refusal is the one that a plain bear gives, on damaged light.
+- `listen`'s log and its count of lost slots are right. The count, and the tellings that the log is
+  written from, are compared with a plain bear's, on evenings with damage, noise and turns of the
+  dimmer.
+- `listen` finishes in good time. test/evening.py gives it 4 MB with no whole telling, and
+  slow/evenings.sh does so at every setting.
+
+### The other commands
+- `show` follows the rest of its rule for marks, and draws the blocks and the marks rightly.
+- The rest of `report`'s table is right, and `invent` makes up whole stories.

@@ -130,6 +130,7 @@ fn print_with_crew(take pieces: Pieces, dimmer: Dimmer, crew: Int) -> (Printer, 
     (edit so_far, take blinked) => so_far.add(blinked, dimmer),
   )
 
+  // The Printer has had the whole frame, at the setting that it was cut for.
   prove printer.dimmer == dimmer and finished.width == bits_per_block(dimmer)
   prove printer.bytes == finished.given and finished.wrapper is none
   (printer, take finished.story)
